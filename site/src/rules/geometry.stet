@@ -1,0 +1,72 @@
+// Points, edges and bounds. They're whole numbers, so that what is scored is exactly what is drawn.
+
+// The room is measured from its top left corner, in tenths of a pixel of a full-sized picture.
+pub const room_width = 9600
+pub const room_height = 6400
+pub const room_bounds = Bounds { left: 0, top: 0, right: room_width, bottom: room_height }
+
+pub data Point { x: Int, y: Int }
+
+pub fn Point.plus(self, other: Point) -> Point { Point { x: @x + other.x, y: @y + other.y } }
+pub fn Point.minus(self, other: Point) -> Point { Point { x: @x - other.x, y: @y - other.y } }
+pub fn Point.dot(self, other: Point) -> Int { @x * other.x + @y * other.y }
+pub fn Point.cross(self, other: Point) -> Int { @x * other.y - @y * other.x }
+pub fn Point.length(self) -> F64 { F64(@dot(self)).sqrt() }
+
+pub fn Point.is_within(self, distance: Int, other: Point) -> Bool {
+  gap = @minus(other)
+  gap.x.abs() <= distance and gap.y.abs() <= distance and gap.dot(gap) <= distance * distance
+}
+
+pub data Edge { from: Point, to: Point }
+
+pub fn Edge.heading(self) -> Point { @to.minus(@from) }
+
+// The point that lies `part` out of `whole` of the way along the edge.
+pub fn Edge.point_at(self, part: Int, whole: Int) -> Point {
+  require 0 <= part <= whole and whole > 0
+  claim min(@from.x, @to.x) <= result.x <= max(@from.x, @to.x)
+  claim min(@from.y, @to.y) <= result.y <= max(@from.y, @to.y)
+
+  heading = @heading()
+  Point { x: @from.x + heading.x * part / whole, y: @from.y + heading.y * part / whole }
+}
+
+pub fn Edge.nearest_to(self, point: Point) -> Point {
+  heading = @heading()
+  whole = heading.dot(heading)
+  if whole <= 0 { return @from }
+  @point_at(point.minus(@from).dot(heading).clamp(0, whole), whole)
+}
+
+// Whether the edge crosses a ray that leaves `point` to the right.
+pub fn Edge.passes_right_of(self, point: Point) -> Bool {
+  if (@from.y > point.y) == (@to.y > point.y) { return false }
+  (@heading().cross(point.minus(@from)) > 0) == (@to.y > @from.y)
+}
+
+pub data Bounds { left: Int, top: Int, right: Int, bottom: Int }
+
+pub fn Bounds.around(points: [Point]) -> Bounds {
+  claim every point in points { result.has(point) }
+
+  first = points.first() else Point { x: 0, y: 0 }
+  var bounds = Bounds { left: first.x, top: first.y, right: first.x, bottom: first.y }
+  for point in points {
+    bounds.left = min(bounds.left, point.x)
+    bounds.top = min(bounds.top, point.y)
+    bounds.right = max(bounds.right, point.x)
+    bounds.bottom = max(bounds.bottom, point.y)
+  }
+
+  bounds
+}
+
+pub fn Bounds.width(self) -> Int { @right - @left }
+pub fn Bounds.height(self) -> Int { @bottom - @top }
+pub fn Bounds.middle(self) -> Point { Point { x: (@left + @right) / 2, y: (@top + @bottom) / 2 } }
+
+// Whether the point is inside, or no more than `margin` outside.
+pub fn Bounds.has(self, point: Point, margin: Int = 0) -> Bool {
+  @left - margin <= point.x <= @right + margin and @top - margin <= point.y <= @bottom + margin
+}

@@ -1,0 +1,50 @@
+// A shape is one stroke of the pen. A picture is a list of them, from the back to the front.
+import ./geometry { Bounds, Edge, Point, room_bounds }
+
+// A bare line hides nothing. Every other tone is a wash that hides whatever is behind it.
+pub type Tone = line | paper | wood | leaf | rose | sky | gold
+
+pub type Shape {
+  pub readonly tone: Tone,
+  pub readonly points: List<Point>,
+  pub readonly bounds: Bounds,
+}
+  claim every point in @points { @bounds.has(point) }
+
+pub fn Shape.new(tone: Tone, take points: List<Point>) -> Shape {
+  bounds = Bounds.around(points)
+  Shape { tone, points, bounds }
+}
+
+pub fn Shape.edge_count(self) -> Int { max(@points.size - 1, 0) }
+
+pub fn Shape.edge(self, index: Int) -> Edge {
+  Edge { from: @points[index], to: @points[index + 1] }
+}
+
+// A point is inside if a ray from it crosses the outline an odd number of times, which is how the
+// page fills the shape too.
+pub fn Shape.covers(self, point: Point) -> Bool {
+  if @tone == :line or not @bounds.has(point) { return false }
+
+  var crossings = 0
+  for index in 0..@edge_count() {
+    if @edge(index).passes_right_of(point) { crossings += 1 }
+  }
+
+  crossings % 2 == 1
+}
+
+// Whether ink at this point of `picture[layer]` can be seen.
+pub fn is_visible(picture: [Shape], layer: Size, point: Point) -> Bool {
+  claim result
+    == (room_bounds.has(point)
+      and every nearer in layer + 1..picture.size { not picture[nearer].covers(point) })
+
+  if not room_bounds.has(point) { return false }
+  for nearer in layer + 1..picture.size {
+    if picture[nearer].covers(point) { return false }
+  }
+
+  true
+}

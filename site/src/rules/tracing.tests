@@ -1,0 +1,92 @@
+import ./geometry { Point }
+import ./shape { Shape, Tone }
+
+fn polyline(tone: Tone, corners: [(Int, Int)]) -> Shape {
+  Shape(tone, corners.map(((x, y)) => Point { x, y }))
+}
+
+fn line(from: (Int, Int), to: (Int, Int)) -> Shape { polyline(:line, [from, to]) }
+
+fn block(tone: Tone, left: Int, top: Int, right: Int, bottom: Int) -> Shape {
+  polyline(tone, [(left, top), (right, top), (right, bottom), (left, bottom), (left, top)])
+}
+
+// A level stretch that's 600 long, with a mark in the middle of each hundred.
+fn level_stretch(left: Int, y: Int) -> Stretch {
+  Stretch {
+    marks: List.filled_by(marks_per_stretch, step => Mark {
+      at: Point { x: left + 50 + step * 100, y },
+      heading: Point { x: 100, y: 0 },
+    }),
+  }
+}
+
+// Stretch 1 runs from x = 1000 to 1600, and stretch 2 goes on to 2200.
+fn score(picture: [Shape]) -> List<Int> {
+  credited([level_stretch(1000, 1000), level_stretch(1600, 1000)], picture)
+}
+
+const along_both = line((1000, 1000), (2200, 1000))
+
+test "an edge counts for the stretches that it runs along, in either direction" {
+  expect score([]) == []
+  expect score([along_both]) == [1, 2]
+  expect score([line((2200, 1000), (1600, 1000))]) == [2]
+}
+
+test "an edge may be 8 pixels off the outline, and no more" {
+  side = each(-1, 1)
+  expect score([line((1000, 1000 + side * 80), (2200, 1000 + side * 80))]) == [1, 2]
+  expect score([line((1000, 1000 + side * 81), (2200, 1000 + side * 81))]) == []
+}
+
+test "hatching counts only if it runs the outline's way" {
+  (rise, expected) = each((47, 2), (-47, 2), (48, 0), (-48, 0), (5000, 0))
+  hatching = List.filled_by(12, step => {
+    line((950 + step * 100, 1000 - rise), (1150 + step * 100, 1000 + rise))
+  })
+
+  expect score(hatching).size == expected
+}
+
+test "a dot has no direction, and traces nothing" {
+  expect score(
+    List.filled_by(12, step => line((1050 + step * 100, 1000), (1050 + step * 100, 1000)))
+  ) == []
+}
+
+test "an edge stops counting where a nearer shape covers it" {
+  cover = block(:wood, 900, 500, 1600, 1500)
+  expect score([along_both, cover]) == [2]
+  expect score([cover, along_both]) == [1, 2]
+  expect score([along_both, block(:line, 900, 500, 1600, 1500)]) == [1, 2]
+}
+
+test "an edge shows through a gap in the shape that's in front of it" {
+  arch = polyline(:wood, [
+    (900, 1500), (900, 500), (2300, 500), (2300, 1500), (1600, 1500),
+    (1600, 700), (1000, 700), (1000, 1500), (900, 1500),
+  ])
+  expect score([along_both, arch]) == [1]
+}
+
+test "one mark of a stretch may be hidden, but not two" {
+  expect score([along_both, block(:wood, 1200, 500, 1300, 1500)]) == [1, 2]
+  expect score([along_both, block(:wood, 1200, 500, 1400, 1500)]) == [2]
+}
+
+test "an edge outside the picture can't be seen" {
+  expect credited([level_stretch(1000, 20)], [line((1000, 0), (1600, 0))]) == [1]
+  expect credited([level_stretch(1000, 20)], [line((1000, -1), (1600, -1))]) == []
+}
+
+test "a stretch is credited once, however many edges follow it" {
+  short = line((1000, 1010), (1600, 1010))
+  expect score([short, short, block(:wood, 1000, 1040, 1600, 2000), short]) == [1]
+}
+
+test "two objects can share a stretch, but one half drawn twice isn't enough" {
+  left = line((1000, 1000), (1260, 1000))
+  expect score([left, line((1340, 1000), (1560, 1000))]) == [1]
+  expect score([left, left]) == []
+}
