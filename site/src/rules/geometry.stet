@@ -5,6 +5,11 @@ pub const room_width = 9600
 pub const room_height = 6400
 pub const room_bounds = Bounds { left: 0, top: 0, right: room_width, bottom: room_height }
 
+// How far down the picture the wall meets the floor.
+pub const floor_line = 4400
+
+pub fn rounded(number: F64) -> Int { number.round().to_int_clamped() }
+
 pub data Point { x: Int, y: Int }
 
 pub fn Point.plus(self, other: Point) -> Point { Point { x: @x + other.x, y: @y + other.y } }
@@ -69,4 +74,36 @@ pub fn Bounds.middle(self) -> Point { Point { x: (@left + @right) / 2, y: (@top 
 // Whether the point is inside, or no more than `margin` outside.
 pub fn Bounds.has(self, point: Point, margin: Int = 0) -> Bool {
   @left - margin <= point.x <= @right + margin and @top - margin <= point.y <= @bottom + margin
+}
+
+pub fn length_of(stroke: [Point]) -> F64 {
+  var length = 0.0
+  for index in 1..stroke.size { length += stroke[index].minus(stroke[index - 1]).length() }
+  length
+}
+
+// A place on a stroke, and the way that the stroke runs there.
+pub data Mark { at: Point, heading: Point }
+
+// Cuts a stroke into `count` equal lengths, and marks the middle of each.
+pub fn marks_along(stroke: [Point], count: Size) -> List<Mark> {
+  spacing = length_of(stroke) / F64(count)
+
+  var marks = List<Mark>(), walked = 0.0
+  for index in 1..stroke.size {
+    edge = Edge { from: stroke[index - 1], to: stroke[index] }
+    length = edge.heading().length()
+    while marks.size < count {
+      ahead = (F64(marks.size) + 0.5) * spacing - walked
+      if ahead >= length { break }
+      marks.push(Mark {
+        at: edge.point_at(rounded(ahead), rounded(length)),
+        heading: edge.heading(),
+      })
+    }
+
+    walked += length
+  }
+
+  marks
 }

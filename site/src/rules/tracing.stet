@@ -1,5 +1,5 @@
 // The rule for what counts as tracing the elephant.
-import ./geometry { Edge, Point }
+import ./geometry { Edge, Mark }
 import ./shape { Shape, is_visible }
 
 // An edge may stray this far from the outline, which is 8 pixels of a full-sized picture.
@@ -12,41 +12,38 @@ const most_slope = 47
 pub const marks_per_stretch = 6
 pub const marks_needed = 5
 
-// A place on the outline, and the way that the outline runs there.
-pub data Mark { at: Point, heading: Point }
-
-pub data Stretch { marks: List<Mark> }
+pub data Stretch { marks: List<Mark> } where marks.size == marks_per_stretch
 
 // It doesn't matter which way along the outline the edge was drawn.
-pub fn Mark.is_parallel_to(self, edge: Edge) -> Bool {
+pub fn is_parallel(mark: Mark, edge: Edge) -> Bool {
   // An edge that crosses the outline more than it runs along it never counts.
   claim if result {
-    @heading.cross(edge.heading()).abs() < @heading.dot(edge.heading()).abs()
+    mark.heading.cross(edge.heading()).abs() < mark.heading.dot(edge.heading()).abs()
   }
 
-  along = @heading.dot(edge.heading()).abs()
-  across = @heading.cross(edge.heading()).abs()
+  along = mark.heading.dot(edge.heading()).abs()
+  across = mark.heading.cross(edge.heading()).abs()
   along > 0 and across * 100 <= along * most_slope
 }
 
 // Whether this edge of `picture[layer]` passes the mark in position and direction, in plain view.
-pub fn Mark.is_followed_by(self, edge: Edge, picture: [Shape], layer: Size) -> Bool {
-  if not @is_parallel_to(edge) { return false }
-  nearest = edge.nearest_to(@at)
-  nearest.is_within(reach, @at) and is_visible(picture, layer, nearest)
+pub fn follows(edge: Edge, mark: Mark, picture: [Shape], layer: Size) -> Bool {
+  if not is_parallel(mark, edge) { return false }
+  nearest = edge.nearest_to(mark.at)
+  nearest.is_within(reach, mark.at) and is_visible(picture, layer, nearest)
 }
 
-pub fn Mark.is_traced(self, picture: [Shape]) -> Bool {
+pub fn is_followed(mark: Mark, picture: [Shape]) -> Bool {
   claim result == any layer in 0..picture.size {
     any index in 0..picture[layer].edge_count() {
-      @is_followed_by(picture[layer].edge(index), picture, layer)
+      follows(picture[layer].edge(index), mark, picture, layer)
     }
   }
 
   for layer, shape in picture {
-    if not shape.bounds.has(@at, margin: reach) { continue }
+    if not shape.bounds.has(mark.at, margin: reach) { continue }
     for index in 0..shape.edge_count() {
-      if @is_followed_by(shape.edge(index), picture, layer) { return true }
+      if follows(shape.edge(index), mark, picture, layer) { return true }
     }
   }
 
@@ -54,7 +51,7 @@ pub fn Mark.is_traced(self, picture: [Shape]) -> Bool {
 }
 
 pub fn Stretch.is_traced(self, picture: [Shape]) -> Bool {
-  @marks.count(mark => mark.is_traced(picture)) >= marks_needed
+  @marks.count(mark => is_followed(mark, picture)) >= marks_needed
 }
 
 // The numbers of the stretches that are traced, in order. The first stretch is number 1.
@@ -81,8 +78,8 @@ pub fn credited(stretches: [Stretch], picture: [Shape]) -> List<Int> {
 
 // No credit comes from nothing, or from ink that's under a wash.
 pub proof fn needs_ink_in_view(mark: Mark, picture: [Shape]) {
-  claim if picture.is_empty() { not mark.is_traced(picture) }
-  claim if mark.is_traced(picture) {
+  claim if picture.is_empty() { not is_followed(mark, picture) }
+  claim if is_followed(mark, picture) {
     any layer in 0..picture.size {
       any index in 0..picture[layer].edge_count() {
         ink = picture[layer].edge(index).nearest_to(mark.at)
