@@ -18,6 +18,12 @@ pub fn Point.dot(self, other: Point) -> Int { @x * other.x + @y * other.y }
 pub fn Point.cross(self, other: Point) -> Int { @x * other.y - @y * other.x }
 pub fn Point.length(self) -> F64 { F64(@dot(self)).sqrt() }
 
+// A step of this length, square to the left of someone who's heading this way.
+pub fn Point.to_the_left(self, distance: F64) -> Point {
+  scale = distance / @length()
+  Point { x: rounded(F64(@y) * scale), y: rounded(F64(-@x) * scale) }
+}
+
 pub fn Point.is_within(self, distance: Int, other: Point) -> Bool {
   gap = @minus(other)
   gap.x.abs() <= distance and gap.y.abs() <= distance and gap.dot(gap) <= distance * distance

@@ -112,6 +112,19 @@ fn rectangle(x: F64, y: F64, width: F64, height: F64, radius: F64) -> List<Pixel
   points
 }
 
+// The outline of a tube that's `width` pixels across, and has the stroke along its middle.
+pub fn tube(stroke: [Point], width: F64) -> List<Point> {
+  var left = List<Point>(), right = List<Point>()
+  for index, point in stroke {
+    heading = stroke[min(index + 1, stroke.size - 1)].minus(stroke[max(index - 1, 0)])
+    offset = heading.to_the_left(width * units_per_pixel / 2.0)
+    left.push(point.plus(offset))
+    right.push(point.minus(offset))
+  }
+
+  left + right.reversed() + [left[0]]
+}
+
 // The SVG path that draws a stroke.
 pub fn svg_path(points: [Point]) -> Text {
   "M" + points.map(point => "{point.x} {point.y}").join("L")

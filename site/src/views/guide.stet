@@ -1,6 +1,6 @@
 // The faint elephant, which is drawn over the furniture while it's being arranged.
 import ../rules/elephant { Elephant, Part }
-import ../rules/geometry { Point, rounded }
+import ../rules/geometry { Edge, Point }
 import ../rules/pen
 import ../rules/tracing { Stretch }
 
@@ -25,11 +25,7 @@ pub view Guide(elephant: Elephant, credited: [Int]) {
 // goes, unless the legs or the back would crowd it there.
 fn label_place(stretch: Stretch, part: Part) -> Point {
   (first, last) = (stretch.marks[2], stretch.marks[3])
-  heading = last.at.minus(first.at)
   gap = if part is :belly | :ear { -label_gap } else { label_gap }
-  scale = gap / heading.length()
-  Point {
-    x: (first.at.x + last.at.x) / 2 + rounded(F64(heading.y) * scale),
-    y: (first.at.y + last.at.y) / 2 - rounded(F64(heading.x) * scale),
-  }
+  between = Edge { from: first.at, to: last.at }
+  between.point_at(1, 2).plus(between.heading().to_the_left(gap))
 }

@@ -1,8 +1,30 @@
 // The room and its furniture, as every screen shows them.
-import ../rules/geometry { floor_line, room_height, room_width }
+import ../rules/furniture { Kind }
+import ../rules/pen
+import ../rules/shape { Shape }
+import ../rules/geometry { Bounds, floor_line, room_height, room_width }
 
 // The wall and the floor are washes with no outline, since a line has to belong to an object.
 pub view Backdrop() {
   <rect class="wall" width={room_width} height={room_height}/>
   <rect class="floor" y={floor_line} width={room_width} height={room_height - floor_line}/>
+}
+
+pub view Shapes(shapes: [Shape]) {
+  for layer, shape in shapes key layer {
+    <path class="ink tone-{shape.tone.name}" d={pen.svg_path(shape.points)}/>
+  }
+}
+
+// A small picture of one kind of furniture.
+pub view Thumbnail(kind: Kind) {
+  live frame = Bounds.around(kind.drawing().flat_map(shape => shape.points))
+
+  <svg
+    class="thumbnail"
+    viewBox="{@frame.left} {@frame.top} {@frame.width()} {@frame.height()}"
+    aria-hidden="true"
+  >
+    <Shapes shapes={kind.drawing()}/>
+  </svg>
 }
