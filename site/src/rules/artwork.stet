@@ -1,7 +1,7 @@
 // Turns the text of drawings/furniture.txt into shapes. That file's first lines give its form.
-import ./geometry { Bounds, Point }
+import ./geometry { Point }
 import ./pen
-import ./shape { Shape, Tone }
+import ./shape { Shape, Tone, bounds_of }
 
 const furniture_drawings: Str = embed "../drawings/furniture.txt"
 
@@ -12,7 +12,7 @@ fn read_drawing(drawings: Str, name: Str) -> List<Shape> {
   (_, some(rest)) =
     drawings.cut_text("[{name}]\n") else panic("a piece of furniture has no drawing")
   shapes = rest.cut_text("\n\n").0.lines().flat_map(line => read_line(line))
-  middle = Bounds.around(shapes.flat_map(shape => shape.points)).middle()
+  middle = bounds_of(shapes).middle()
   shapes.map(shape => Shape(shape.tone, shape.points.map(point => point.minus(middle))))
 }
 

@@ -1,7 +1,8 @@
 // The kinds of furniture, and what a visitor would expect of each.
 import json { Json }
 import ./artwork
-import ./shape { Shape }
+import ./geometry { Bounds }
+import ./shape { Shape, bounds_of }
 
 // Where a thing belongs. What goes on a `surface` may stand on the floor or on other furniture.
 pub type Home = floor | surface | wall | ceiling | underfoot
@@ -49,6 +50,11 @@ const drawings = Kind.all.map(kind => artwork.drawing_of(kind.name))
 
 // The shapes of one at its usual size, upright, with its middle at the origin.
 pub fn Kind.drawing(self) -> read List<Shape> { drawings[Int(self)] }
+
+const frames = drawings.map(drawing => bounds_of(drawing))
+
+// The bounds of its drawing.
+pub fn Kind.frame(self) -> Bounds { frames[Int(self)] }
 
 // The label as it begins a sentence or names a button.
 pub fn Kind.title(self) -> Text { @label[..1].upper_ascii() + @label[1..] }

@@ -16,6 +16,10 @@ pub fn Shape.new(tone: Tone, take points: List<Point>) -> Shape {
   Shape { tone, points, bounds }
 }
 
+pub fn bounds_of(shapes: [Shape]) -> Bounds {
+  Bounds.around(shapes.flat_map(shape => shape.points))
+}
+
 pub fn Shape.edge_count(self) -> Int { max(@points.size - 1, 0) }
 
 pub fn Shape.edge(self, index: Int) -> Edge {

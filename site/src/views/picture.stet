@@ -2,7 +2,7 @@
 import ../rules/furniture { Kind }
 import ../rules/pen
 import ../rules/shape { Shape }
-import ../rules/geometry { Bounds, floor_line, room_height, room_width }
+import ../rules/geometry { floor_line, room_height, room_width }
 
 // The wall and the floor are washes with no outline, since a line has to belong to an object.
 pub view Backdrop() {
@@ -18,7 +18,7 @@ pub view Shapes(shapes: [Shape]) {
 
 // A small picture of one kind of furniture.
 pub view Thumbnail(kind: Kind) {
-  live frame = Bounds.around(kind.drawing().flat_map(shape => shape.points))
+  live frame = kind.frame()
 
   <svg
     class="thumbnail"

@@ -1,0 +1,95 @@
+// A room is its furniture, from the back to the front.
+import json { Json }
+import ./furniture { Kind }
+import ./geometry { Point }
+import ./placement { Placement }
+import ./shape { Shape }
+
+// This keeps a room quick to score, and its link short enough to send.
+pub const most_pieces = 60
+
+pub data Piece { key id: Int, kind: Kind, placement: Placement }
+
+pub fn Piece.shapes(self) -> List<Shape> {
+  @kind.drawing().map(shape => Shape(shape.tone, @placement.apply(shape.points)))
+}
+
+pub type Room { pub readonly pieces: List<Piece> = [], next_id: Int = 1 }
+  claim @pieces.size <= most_pieces
+  claim every piece in @pieces { piece.id < @next_id }
+  // allow(slow-guard): the first claim limits a room to a few dozen pieces.
+  claim every later in 0..@pieces.size {
+    every earlier in 0..later { @pieces[earlier].id != @pieces[later].id }
+  }
+
+pub Room is Json
+
+pub fn Room.new() -> Room { Room {} }
+
+pub fn Room.is_full(self) -> Bool { @pieces.size >= most_pieces }
+pub fn Room.layer_of(self, id: Int) -> Size? { @pieces.find_where(piece => piece.id == id) }
+pub fn Room.piece(self, id: Int) -> Piece? { @pieces[try @layer_of(id)] }
+
+// Everything that's drawn and scored. The elephant has no say in it.
+pub fn Room.picture(self) -> List<Shape> {
+  claim every shape in result {
+    any piece in @pieces { piece.shapes().has(shape) }
+  }
+
+  claim every piece in @pieces {
+    every shape in piece.shapes() { result.has(shape) }
+  }
+
+  @pieces.flat_map(piece => piece.shapes())
+}
+
+// Puts a piece in front of the rest, and gives its id. A full room is left as it was.
+pub fn Room.add(edit self, kind: Kind, placement: Placement) -> ignorable Int? {
+  claim (result is none) == (old @pieces.size == most_pieces)
+  claim match result {
+    some(id) => @pieces == old @pieces + [Piece { id, kind, placement }]
+    none => identical(self, old self)
+  }
+
+  if @is_full() { return none }
+  @pieces.push(Piece { id: @next_id, kind, placement })
+  @next_id += 1
+  @next_id - 1
+}
+
+pub fn Room.place(edit self, id: Int, placement: Placement) {
+  claim @pieces.size == old @pieces.size
+  claim every layer, piece in old @pieces {
+    @pieces[layer] == if piece.id == id { Piece { ..piece, placement } } else { piece }
+  }
+
+  @pieces[@layer_of(id) else return].placement = placement
+}
+
+pub fn Room.remove(edit self, id: Int) {
+  claim every piece in @pieces { piece.id != id }
+  claim every piece in old @pieces { piece.id == id or @pieces.has(piece) }
+
+  _ = @pieces.remove(@layer_of(id) else return)
+}
+
+// Moves a piece to this layer, where 0 is the back, or as near to it as there is.
+pub fn Room.restack(edit self, id: Int, layer: Int) {
+  claim is_permutation(@pieces, old @pieces)
+
+  piece = @pieces.remove(@layer_of(id) else return)
+  @pieces.insert(layer.clamp(0, @pieces.size), piece)
+}
+
+// A natural place for a new piece. Each one comes in a little to the side of the one before it.
+pub fn Room.free_spot(self, kind: Kind) -> Placement {
+  half_height = kind.frame().height() / 2
+  y = match kind.home {
+    :floor | :surface => 5400 - half_height
+    :underfoot => 5600
+    :wall => max(1700, 500 + half_height)
+    :ceiling => half_height
+  }
+
+  Placement { x: 0, y: 0 }.moved_to(Point { x: 1600 + @pieces.size * 3 % 8 * 900, y })
+}

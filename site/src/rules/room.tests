@@ -1,0 +1,34 @@
+import ./geometry { Bounds }
+import ./shape { bounds_of }
+
+const spot = Placement { x: 4000, y: 3000 }
+
+fn kinds(room: Room) -> List<Kind> { room.pieces.map(piece => piece.kind) }
+
+test "pieces are added in front, and can be restacked and removed" {
+  var room = Room()
+  for kind in [Kind.sofa, :cat, :vase] { room.add(kind, spot) }
+  room.restack(3, 0)
+  expect kinds(room) == [:vase, :sofa, :cat]
+  room.restack(3, 99)
+  room.restack(2, -1)
+  expect kinds(room) == [:cat, :sofa, :vase]
+  room.remove(1)
+  room.remove(1)
+  expect kinds(room) == [:cat, :vase]
+  expect room.add(:rug, spot) == 4
+}
+
+test "a room holds 60 pieces" {
+  var room = Room()
+  for _ in 0..60 { expect room.add(:cat, spot) is not none }
+  expect room.add(:cat, spot) is none
+}
+
+test "a piece's shapes are its drawing, where the piece stands" {
+  books = Piece { id: 1, kind: :books, placement: spot.sized(200) }
+  outline = bounds_of(books.shapes())
+
+  // The pile is drawn 80 pixels wide and 43 high.
+  expect outline == Bounds { left: 3200, top: 2570, right: 4800, bottom: 3430 }
+}
