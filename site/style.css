@@ -6,15 +6,47 @@
   --font-heading: "Iowan Old Style", "Palatino Linotype", Palatino, Georgia, "Liberation Serif", serif;
 
   /* The picture is ink on paper, in dark mode too. */
+  --paper: #faf4e6;
   --ink: #33291f;
   --guide: #5d6f94;
   --traced: #0f8a6a;
 }
 
+/* Each screen has a masthead, the picture on its easel, and a panel at the side. */
+
+.screen {
+  display: grid;
+  grid-template: auto minmax(0, 1fr) / minmax(0, 1fr) 21.5rem;
+  gap: 0.75rem 1.5rem;
+  height: 100dvh;
+  min-height: 34rem;
+  max-width: 110rem;
+  margin-inline: auto;
+  padding: 0.9rem 1.5rem 1rem;
+}
+
+.masthead { grid-column: 1 / -1; display: flex; flex-wrap: wrap; align-items: center; justify-content: space-between; gap: 0.5rem 1rem }
+.masthead h1 { margin: 0; font-size: 1.75rem; line-height: 1.15 }
+.masthead p { margin: 0; color: var(--muted-foreground) }
+.masthead .row { --gap: 0.35rem }
+
+/* The picture is as large as it can be while what's under it stays in the window. */
+.easel { display: grid; align-content: start; gap: 0.6rem; width: 100%; max-width: max(36rem, (100dvh - 13.5rem) * 1.5); margin-inline: auto }
+.frame { position: relative; overflow: hidden; border-radius: 0.6rem; box-shadow: 0 1px 3px #33291f33, 0 8px 24px #33291f1f }
+
+.panel { display: flex; flex-direction: column; gap: 0.9rem; min-height: 0 }
+.drawer { flex: 1; min-height: 0; overflow-y: auto; scrollbar-width: thin; padding: 2px }
+
+@media (max-width: 56rem) {
+  .screen { grid-template: none / minmax(0, 1fr); align-content: start; height: auto; padding: 0.75rem }
+  .masthead h1 { font-size: 1.45rem }
+  .drawer { overflow: visible }
+}
+
 /* The room. Lengths inside it are in tenths of a pixel. */
 
 .room { display: block; width: 100%; height: auto; user-select: none; -webkit-user-select: none }
-.wall { fill: #faf4e6 }
+.wall { fill: var(--paper) }
 .floor { fill: #f1e6cf }
 
 .ink { stroke: var(--ink); stroke-width: 19; stroke-linecap: round; stroke-linejoin: round; fill-rule: evenodd }

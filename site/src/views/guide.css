@@ -19,7 +19,7 @@
   text-anchor: middle;
   dominant-baseline: central;
   paint-order: stroke;
-  stroke: #faf4e6;
+  stroke: var(--paper);
   stroke-width: 30;
   stroke-linejoin: round;
 }

@@ -1,6 +1,7 @@
 // The room and its furniture, as every screen shows them.
 import ../rules/furniture { Kind }
 import ../rules/pen
+import ../rules/room { Piece }
 import ../rules/shape { Shape }
 import ../rules/geometry { floor_line, room_height, room_width }
 
@@ -27,4 +28,14 @@ pub view Thumbnail(kind: Kind) {
   >
     <Shapes shapes={kind.drawing()}/>
   </svg>
+}
+
+pub view Furniture(pieces: [Piece]) {
+  <g class="furniture">
+    for piece in pieces { <PieceDrawing piece={piece}/> }
+  </g>
+}
+
+view PieceDrawing(piece: Piece) {
+  <g class="piece" data-kind={piece.kind.name}><Shapes shapes={piece.shapes()}/></g>
 }

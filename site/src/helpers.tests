@@ -1,0 +1,40 @@
+// What the page tests share.
+import json
+import test_tabs { BrowserTab, css, open_blank_tab }
+import ./rules/furniture { Kind }
+import ./rules/placement { Placement }
+import ./rules/room { Room }
+
+pub const the_room = "The room"
+
+// The bookcase is 140 pixels wide and 308 high. Here its left side runs up the front of the trunk,
+// which is stretches 8 and 9, and its right side up the front leg, which is 33 to 35.
+pub const bookcase_by_front_leg = (Kind.bookcase, Placement { x: 3140, y: 3900 })
+
+pub fn room_of(pieces: [(Kind, Placement)]) -> Room {
+  var room = Room()
+  for (kind, placement) in pieces { room.add(kind, placement) }
+  room
+}
+
+// Opens the page as someone who left this room there.
+pub fn open_with(room: Room) -> BrowserTab {
+  tab = open_blank_tab()
+  tab.store(:local, "room", json.encode(room))
+  tab.visit("/")
+  tab
+}
+
+pub fn saved_room(tab: BrowserTab) -> Room {
+  text = tab.stored(:local, "room") else return Room()
+  json.try_decode<Room>(text) else panic("the saved room can't be read")
+}
+
+// The kinds that are drawn, from the back to the front.
+pub fn drawn_kinds(tab: BrowserTab) -> List<Text> {
+  List.filled_by(tab.count(css(".piece")), index => {
+    tab.attribute(css(".piece:nth-child({index + 1})"), "data-kind") else ""
+  })
+}
+
+pub fn traced_numbers(tab: BrowserTab) -> List<Text> { tab.texts(css(".stretch.traced text")) }

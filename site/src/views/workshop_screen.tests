@@ -1,0 +1,60 @@
+import test_tabs { css, open_tab }
+import ../helpers { bookcase_by_front_leg, drawn_kinds, open_with, room_of, traced_numbers }
+import ../rules/placement { Placement }
+
+with test_tabs
+
+test "the page opens on an empty room, with the elephant's stretches numbered from 1" {
+  tab = open_tab("/")
+  expect tab.texts(css(".stretch text")) == List.filled_by(43, index => "{index + 1}")
+  expect tab.texts(css("#traced")) == ["0 of 43"]
+  expect drawn_kinds(tab) == [] and traced_numbers(tab) == []
+}
+
+test "furniture is added in front, can be undone and redone, and outlasts a reload" {
+  tab = open_tab("/")
+  expect tab.is_disabled("Undo") and tab.is_disabled("Redo")
+  tab.click("Add sofa")
+  tab.click("Add cat")
+  tab.click("Undo")
+  expect drawn_kinds(tab) == ["sofa"]
+  tab.click("Redo")
+  tab.reload()
+  expect drawn_kinds(tab) == ["sofa", "cat"]
+}
+
+test "the guide and the score show the stretches that a piece traces, once each" {
+  copies = each(1, 3)
+  tab = open_with(room_of(List.filled(copies, bookcase_by_front_leg)))
+  expect traced_numbers(tab) == ["8", "9", "33", "34", "35"]
+  expect tab.texts(css("#traced")) == ["5 of 43"]
+  expect tab.count(css(".stretches .traced")) == 5
+  expect tab.count(css(".stretches .traced:nth-child(35)")) == 1
+}
+
+test "a full room says so, and takes no more" {
+  tab = open_with(room_of(List.filled(60, (:books, Placement { x: 500, y: 6000 }))))
+  tab.click("Add sofa")
+  expect tab.is_visible("The room is full at 60 pieces. Remove one first.")
+  expect tab.count(css(".piece")) == 60 and tab.is_disabled("Undo")
+}
+
+test "two tabs share the room, and Undo doesn't erase the other one's work" {
+  first = open_tab("/")
+  second = open_tab("/")
+  first.click("Add sofa")
+  second.click("Add cat")
+  expect drawn_kinds(first) == ["sofa", "cat"]
+  expect first.is_disabled("Undo")
+}
+
+test "a damaged save gives an empty room, and a full disk doesn't stop play" {
+  tab = open_tab("/")
+  tab.store(:local, "room", `{"pieces":[{"id":1,"kind":"piano"}]}`)
+  tab.reload()
+  expect drawn_kinds(tab) == []
+  tab.set_storage_full(true)
+  tab.click("Add sofa")
+  tab.click("Add cat")
+  expect drawn_kinds(tab) == ["sofa", "cat"]
+}
