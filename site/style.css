@@ -8,6 +8,7 @@
   /* The picture is ink on paper, in dark mode too. */
   --paper: #faf4e6;
   --ink: #33291f;
+  --accent-ink: #c2452a;
   --guide: #5d6f94;
   --traced: #0f8a6a;
 }

@@ -5,8 +5,6 @@ import ./rules/furniture { Kind }
 import ./rules/placement { Placement }
 import ./rules/room { Room }
 
-pub const the_room = "The room"
-
 // The bookcase is 140 pixels wide and 308 high. Here its left side runs up the front of the trunk,
 // which is stretches 8 and 9, and its right side up the front leg, which is 33 to 35.
 pub const bookcase_by_front_leg = (Kind.bookcase, Placement { x: 3140, y: 3900 })
@@ -38,3 +36,20 @@ pub fn drawn_kinds(tab: BrowserTab) -> List<Text> {
 }
 
 pub fn traced_numbers(tab: BrowserTab) -> List<Text> { tab.texts(css(".stretch.traced text")) }
+
+// The placement of the piece at this layer of the saved room.
+pub fn placed(tab: BrowserTab, layer: Int = 0) -> Placement {
+  saved_room(tab).pieces[layer].placement
+}
+
+pub fn press_at(tab: BrowserTab, x: F64, y: F64) {
+  tab.point_at(css(".room"), x, y)
+  tab.pointer_down()
+}
+
+pub fn move_to(tab: BrowserTab, x: F64, y: F64) { tab.point_at(css(".room"), x, y) }
+
+pub fn click_at(tab: BrowserTab, x: F64, y: F64) {
+  press_at(tab, x, y)
+  tab.pointer_up()
+}

@@ -18,6 +18,11 @@ pub fn Point.dot(self, other: Point) -> Int { @x * other.x + @y * other.y }
 pub fn Point.cross(self, other: Point) -> Int { @x * other.y - @y * other.x }
 pub fn Point.length(self) -> F64 { F64(@dot(self)).sqrt() }
 
+// How far clockwise this heading has to turn to become the other, from -180 to 180.
+pub fn Point.degrees_to(self, other: Point) -> F64 {
+  F64(@cross(other)).atan2(F64(@dot(other))).to_degrees()
+}
+
 // A step of this length, square to the left of someone who's heading this way.
 pub fn Point.to_the_left(self, distance: F64) -> Point {
   scale = distance / @length()

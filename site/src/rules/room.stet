@@ -81,7 +81,7 @@ pub fn Room.restack(edit self, id: Int, layer: Int) {
   @pieces.insert(layer.clamp(0, @pieces.size), piece)
 }
 
-// A natural place for a new piece. Each one comes in a little to the side of the one before it.
+// A natural place for a new piece. Each one comes in well to the side of the one before it.
 pub fn Room.free_spot(self, kind: Kind) -> Placement {
   half_height = kind.frame().height() / 2
   y = match kind.home {
@@ -91,5 +91,6 @@ pub fn Room.free_spot(self, kind: Kind) -> Placement {
     :ceiling => half_height
   }
 
-  Placement { x: 0, y: 0 }.moved_to(Point { x: 1600 + @pieces.size * 3 % 8 * 900, y })
+  x = max(1300 + @pieces.size * 3 % 8 * 900, 200 + kind.frame().width() / 2)
+  Placement { x: 0, y: 0 }.moved_to(Point { x, y })
 }

@@ -39,6 +39,15 @@ pub fn Shape.covers(self, point: Point) -> Bool {
   crossings % 2 == 1
 }
 
+pub fn Shape.passes_within(self, distance: Int, point: Point) -> Bool {
+  if not @bounds.has(point, margin: distance) { return false }
+  for index in 0..@edge_count() {
+    if @edge(index).nearest_to(point).is_within(distance, point) { return true }
+  }
+
+  false
+}
+
 // Whether ink at this point of `picture[layer]` can be seen.
 pub fn is_visible(picture: [Shape], layer: Size, point: Point) -> Bool {
   claim result

@@ -9,36 +9,62 @@ import ../rules/room { Room, most_pieces }
 import ../rules/tracing
 
 // After another tab has changed the room, Undo would erase that tab's work.
-live saved = storage.slot("room", Room(), on.outside_change: @history.clear())
+live saved = storage.slot("room", Room(), on.outside_change: forget_steps())
 pub var history = undo.History<Room>.new(200)
 
-pub live room = @saved.value
+// The room as it would be if the drag that's under way ended now. Anything else that changes the
+// room drops it.
+pub var draft: Room? = none
+var selected_id: Int? = none
+
+pub live room = @draft else @saved.value
+pub live selected = if @selected_id is some(id) { @room.piece(id) } else { none }
 pub live elephant = strolling
 live picture = @room.picture()
 pub live credited = tracing.credited(@elephant.stretches, @picture)
 
+pub fn select(id: Int?) { @selected_id = id }
+pub fn begin_draft() { @draft = @saved.value }
+pub fn drop_draft() { @draft = none }
+
+pub fn place_in_draft(id: Int, placement: Placement) {
+  if edit @draft is some(draft) { draft.place(id, placement) }
+}
+
+pub fn keep_draft() { keep(@draft else return) }
+
+fn forget_steps() {
+  drop_draft()
+  @history.clear()
+}
+
 // Saves the room, as one step that can be undone.
-pub fn keep(changed: Room) {
+pub fn keep(take changed: Room) {
+  drop_draft()
   if changed == @saved.value { return }
   @history.record(@saved.value)
   @saved.set(changed)
 }
 
 pub fn undo_step() {
+  drop_draft()
   var earlier = copy @saved.value
   if @history.undo(edit earlier) { @saved.set(earlier) }
 }
 
 pub fn redo_step() {
+  drop_draft()
   var later = copy @saved.value
   if @history.redo(edit later) { @saved.set(later) }
 }
 
 pub fn add(kind: Kind, placement: Placement) {
   var changed = copy @saved.value
-  if changed.add(kind, placement) is none {
+  id = changed.add(kind, placement) else {
     toasts.show("The room is full at {most_pieces} pieces. Remove one first.")
+    return
   }
 
+  select(id)
   keep(changed)
 }

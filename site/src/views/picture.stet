@@ -3,7 +3,7 @@ import ../rules/furniture { Kind }
 import ../rules/pen
 import ../rules/room { Piece }
 import ../rules/shape { Shape }
-import ../rules/geometry { floor_line, room_height, room_width }
+import ../rules/geometry { Point, floor_line, room_height, room_width, rounded }
 
 // The wall and the floor are washes with no outline, since a line has to belong to an object.
 pub view Backdrop() {
@@ -38,4 +38,13 @@ pub view Furniture(pieces: [Piece]) {
 
 view PieceDrawing(piece: Piece) {
   <g class="piece" data-kind={piece.kind.name}><Shapes shapes={piece.shapes()}/></g>
+}
+
+// A length on the screen, in the room's units. The event has to be from the room's own <svg>.
+pub fn in_room_units(pixels: F64, event: PointerEvent) -> Int {
+  rounded(pixels * F64(room_width) / max(event.width, 1.0))
+}
+
+pub fn point_of(event: PointerEvent) -> Point {
+  Point { x: in_room_units(event.x, event), y: in_room_units(event.y, event) }
 }
