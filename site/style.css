@@ -61,3 +61,6 @@
 
 .thumbnail { display: block; overflow: visible }
 .thumbnail .ink { stroke-width: 0.8px; vector-effect: non-scaling-stroke }
+
+.swatch { flex: none; padding: 0.25rem; border-radius: 0.4rem; background: var(--paper) }
+.swatch .thumbnail { width: 2.4rem; height: 2.4rem }

@@ -68,3 +68,40 @@ pub fn add(kind: Kind, placement: Placement) {
   select(id)
   keep(changed)
 }
+
+pub fn adjust(change: fn(Placement) -> Placement) {
+  piece = @selected else return
+  var changed = copy @saved.value
+  changed.place(piece.id, change(piece.placement))
+  keep(changed)
+}
+
+pub fn restack(id: Int, layer: Int) {
+  var changed = copy @saved.value
+  changed.restack(id, layer)
+  keep(changed)
+}
+
+pub fn duplicate() {
+  piece = @selected else return
+  add(piece.kind, piece.placement.moved_by(400, 0))
+}
+
+pub fn remove() {
+  var changed = copy @saved.value
+  changed.remove(@selected?.id else return)
+  keep(changed)
+}
+
+// Goes from the front of the room to the back, and then round again.
+pub fn select_next() {
+  if @room.pieces.is_empty() { return }
+  layer = @room.layer_of(@selected?.id else 0) else 0
+  select(@room.pieces[(layer - 1).floor_mod(@room.pieces.size)].id)
+}
+
+// Puts back a piece that's being dragged, or else leaves nothing selected.
+pub fn let_go() {
+  if @draft is none { select(none) }
+  drop_draft()
+}

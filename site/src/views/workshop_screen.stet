@@ -1,40 +1,54 @@
 // The screen on which an elephant is hidden.
 import icons { Icon }
-import ../state/workshop
+import widgets/shortcuts
+import ../state/commands
+import ./help { Help }
 import ./scores { TracedScore }
 import ./shelf { Shelf }
 import ./stage { Stage }
+import ./toolbar { CommandButton, Toolbar }
 
 pub view WorkshopScreen() {
-  <div class="screen">
-    <header class="masthead">
-      <hgroup>
-        <h1>"The Elephant in the Room"</h1>
-        <p>"Trace it with the edges of the furniture, and see if a friend notices."</p>
-      </hgroup>
-      <div class="row">
-        <button
-          class="ghost icon"
-          aria-label="Undo"
-          disabled={not workshop.history.can_undo()}
-          on.click={workshop.undo_step()}
-        >
-          <Icon name={icons.undo_2}/>
-        </button>
-        <button
-          class="ghost icon"
-          aria-label="Redo"
-          disabled={not workshop.history.can_redo()}
-          on.click={workshop.redo_step()}
-        >
-          <Icon name={icons.redo_2}/>
-        </button>
-      </div>
-    </header>
-    <main class="easel"><Stage/></main>
+  var listener = shortcuts.Listener()
+
+  <div
+    class="screen"
+    on.keydown={
+      if @listener.press(event, commands.usable) is some(command) { commands.run(command) }
+    }
+  >
+    <Masthead/>
+    <main class="easel">
+      <Stage/>
+      <Toolbar/>
+    </main>
     <aside class="panel">
       <TracedScore/>
       <div class="drawer"><Shelf/></div>
     </aside>
   </div>
+}
+
+view Masthead() {
+  var shows_help = false
+
+  <header class="masthead">
+    <hgroup>
+      <h1>"The Elephant in the Room"</h1>
+      <p>"Trace it with the edges of the furniture, and see if a friend notices."</p>
+    </hgroup>
+    <div class="row">
+      <CommandButton command={:undo} icon={icons.undo_2}/>
+      <CommandButton command={:redo} icon={icons.redo_2}/>
+      <button
+        class="ghost icon"
+        aria-label="How to play"
+        data-tip="How to play"
+        on.click={@shows_help = true}
+      >
+        <Icon name={icons.circle_question_mark}/>
+      </button>
+    </div>
+  </header>
+  if @shows_help { <Help on.close={@shows_help = false}/> }
 }

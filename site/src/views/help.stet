@@ -1,0 +1,20 @@
+import widgets/dialog
+import widgets/shortcuts
+import ../state/commands
+
+pub view Help(on.close) {
+  <dialog.Dialog class="help" aria-label="How to play" on.close={on.close()}>
+    <h2 tabindex="-1" autofocus>"How to play"</h2>
+    <ol>
+      <li>
+        <strong>"Trace the elephant. "</strong>
+        "A numbered stretch turns green when edges of the furniture run along it, close by and in "
+        "the same direction. An edge that's hidden behind something doesn't count, and no stretch "
+        "counts twice."
+      </li>
+    </ol>
+    <h3>"Keys"</h3>
+    <shortcuts.Sheet commands={commands.listed}/>
+    <footer><button on.click={on.close()}>"Close"</button></footer>
+  </dialog.Dialog>
+}

@@ -1,0 +1,16 @@
+.toolbar {
+  display: flex;
+  flex-wrap: wrap;
+  align-items: center;
+  justify-content: space-between;
+  gap: 0.3rem 0.75rem;
+  min-height: 4.25rem;
+  padding: 0.5rem 0.75rem;
+  outline: none;
+}
+
+.toolbar > p { flex: 1; margin: 0; text-align: center; color: var(--muted-foreground) }
+.subject { display: flex; flex: 1 1 14rem; align-items: center; gap: 0.7rem }
+h2 { margin: 0; font-size: 1.1rem; line-height: 1.2 }
+small { display: block; color: var(--muted-foreground) }
+.tools { display: flex; flex-wrap: wrap; align-items: center }
