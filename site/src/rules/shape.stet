@@ -26,6 +26,8 @@ pub fn Shape.edge(self, index: Int) -> Edge {
   Edge { from: @points[index], to: @points[index + 1] }
 }
 
+pub fn Shape.edges(self) -> List<Edge> { List.filled_by(@edge_count(), index => @edge(index)) }
+
 // A point is inside if a ray from it crosses the outline an odd number of times, which is how the
 // page fills the shape too.
 pub fn Shape.covers(self, point: Point) -> Bool {

@@ -1,5 +1,5 @@
 // The rule for what counts as tracing the elephant.
-import ./geometry { Edge, Mark }
+import ./geometry { Edge, Mark, Point }
 import ./shape { Shape, is_visible }
 
 // An edge may stray this far from the outline, which is 8 pixels of a full-sized picture.
@@ -13,6 +13,10 @@ pub const marks_per_stretch = 6
 pub const marks_needed = 5
 
 pub data Stretch { marks: List<Mark> } where marks.size == marks_per_stretch
+
+pub fn Stretch.passes(self, point: Point) -> Bool {
+  @marks.any(mark => mark.at.is_within(reach, point))
+}
 
 // It doesn't matter which way along the outline the edge was drawn.
 pub fn is_parallel(mark: Mark, edge: Edge) -> Bool {

@@ -1,4 +1,3 @@
-import ./geometry { Point }
 import ./shape { Shape, Tone }
 
 fn polyline(tone: Tone, corners: [(Int, Int)]) -> Shape {

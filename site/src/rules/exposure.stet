@@ -1,0 +1,40 @@
+// Estimates how much of a piece's ink shows, and how much of that lies on the elephant.
+import ./elephant { Elephant }
+import ./furniture { Kind }
+import ./geometry { Point, length_of, marks_along, room_bounds, rounded }
+import ./room { Piece }
+import ./shape { Shape }
+
+// Counts of points that are spread evenly over the piece's lines.
+pub data Exposure { total: Int, showing: Int, on_outline: Int }
+
+const samples_per_piece = 60.0
+const samples = Kind.all.map(kind => sample_ink(kind.drawing()))
+
+// It leaves out the ink that the drawing hides by itself.
+fn sample_ink(drawing: [Shape]) -> List<Point> {
+  spacing = drawing.sum(shape => length_of(shape.points)) / samples_per_piece
+
+  var points = List<Point>()
+  for layer, shape in drawing {
+    for mark in marks_along(shape.points, rounded(length_of(shape.points) / spacing)) {
+      if not drawing[layer + 1..].any(nearer => nearer.covers(mark.at)) { points.push(mark.at) }
+    }
+  }
+
+  points
+}
+
+// `in_front` has the shapes of each piece that's nearer than this one.
+pub fn of(piece: Piece, in_front: [List<Shape>], elephant: Elephant) -> Exposure {
+  ink = piece.placement.apply(samples[Int(piece.kind)])
+  showing = ink.filter(point => {
+    room_bounds.has(point) and not in_front.any(shapes => shapes.any(shape => shape.covers(point)))
+  })
+
+  Exposure {
+    total: ink.size,
+    showing: showing.size,
+    on_outline: showing.count(point => elephant.stretches.any(stretch => stretch.passes(point))),
+  }
+}

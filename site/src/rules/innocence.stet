@@ -1,0 +1,110 @@
+// How innocent the furniture looks. A piece starts at 100, and loses points for each thing about it
+// that would make a visitor look twice.
+import ./elephant { Elephant }
+import ./exposure { Exposure }
+import ./footing
+import ./furniture { Home }
+import ./room { Piece, Room }
+
+pub type Percent = Int where 0 <= it <= 100
+
+const smallest_usual_size = 70
+const largest_usual_size = 135
+const most_alike = 3
+
+// The numbers say how far past the usual a piece is, in degrees or in points of its size.
+pub type Doubt = misplaced(Home) | tilted(Size) | tiny(Size) | huge(Size) | buried | bare | repeated
+
+pub fn Doubt.cost(self) -> Int {
+  claim result > 0
+
+  match self {
+    :misplaced(_) => 40
+    :tilted(degrees) => min(10 + degrees, 50)
+    :tiny(points) | :huge(points) => min(5 + points, 35)
+    :buried | :bare => 25
+    :repeated => 20
+  }
+}
+
+// It completes a sentence that begins "It's".
+pub fn Doubt.remark(self) -> Str {
+  match self {
+    :misplaced(:floor) => "floating above the floor"
+    :misplaced(:surface) => "standing on thin air"
+    :misplaced(:wall) => "sliding off the wall"
+    :misplaced(:ceiling) => "hanging from nothing"
+    :misplaced(:underfoot) => "climbing the wall"
+    :tilted(_) => "at a funny angle"
+    :tiny(_) => "oddly small"
+    :huge(_) => "oddly large"
+    :buried => "almost out of sight"
+    :bare => "more elephant than furniture"
+    :repeated => "one too many of its kind"
+  }
+}
+
+pub data Verdict { piece: Piece, doubts: List<Doubt> }
+
+pub fn Verdict.innocence(self) -> Percent {
+  claim (result == 100) == @doubts.is_empty()
+
+  max(100 - @doubts.sum(doubt => doubt.cost()), 0)
+}
+
+// The average, rounded down, so that one doubt keeps a room from 100. An empty room has no score.
+pub fn overall(verdicts: [Verdict]) -> Percent? {
+  claim (result is none) == verdicts.is_empty()
+  claim if result == 100 {
+    every verdict in verdicts { verdict.doubts.is_empty() }
+  }
+
+  if verdicts.is_empty() { return none }
+  verdicts.sum(verdict => verdict.innocence()) / verdicts.size
+}
+
+pub table impression(innocence: Percent) -> Str {
+  95..=100 => "Nothing to see here."
+  85..=94  => "Guests notice nothing."
+  70..=84  => "An eyebrow is raised."
+  50..=69  => "People are whispering."
+  else     => "Everyone is staring."
+}
+
+// A verdict on each piece, from the back of the room to the front.
+pub fn judge(room: Room, elephant: Elephant) -> List<Verdict> {
+  drawn = room.pieces.map(piece => piece.shapes())
+  ledges = footing.ledges(room.pieces, drawn)
+  List.filled_by(room.pieces.size, layer => {
+    piece = room.pieces[layer]
+    var doubts = List<Doubt>()
+    if not footing.is_at_home(piece.kind.home, drawn[layer], ledges) {
+      doubts.push(:misplaced(piece.kind.home))
+    }
+
+    doubts.append(doubts_about_stance(piece))
+    doubts.append(doubts_about_exposure(exposure.of(piece, drawn[layer + 1..], elephant)))
+    if room.pieces[..layer].count(other => other.kind == piece.kind) >= most_alike {
+      doubts.push(:repeated)
+    }
+
+    Verdict { piece, doubts }
+  })
+}
+
+fn doubts_about_stance(piece: Piece) -> List<Doubt> {
+  (turn, size) = (piece.placement.turn.abs(), piece.placement.size)
+
+  var doubts = List<Doubt>()
+  if turn > piece.kind.lean { doubts.push(:tilted(turn - piece.kind.lean)) }
+  if size < smallest_usual_size { doubts.push(:tiny(smallest_usual_size - size)) }
+  if size > largest_usual_size { doubts.push(:huge(size - largest_usual_size)) }
+  doubts
+}
+
+// A piece's other lines are what distract from the elephant, so enough of them have to show.
+fn doubts_about_exposure(ink: Exposure) -> List<Doubt> {
+  if ink.showing * 4 < ink.total { return [:buried] }
+  if ink.on_outline * 2 > ink.showing { return [:bare] }
+  []
+}

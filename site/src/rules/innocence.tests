@@ -1,0 +1,73 @@
+import ./elephant { strolling }
+import ./furniture { Kind }
+import ./placement { Placement }
+
+fn verdicts(pieces: [(Kind, Placement)]) -> List<Verdict> {
+  var room = Room()
+  for (kind, placement) in pieces { room.add(kind, placement) }
+  judge(room, strolling)
+}
+
+fn doubts(pieces: [(Kind, Placement)]) -> List<List<Doubt>> {
+  verdicts(pieces).map(verdict => verdict.doubts)
+}
+
+fn at(x: Int, y: Int) -> Placement { Placement { x, y } }
+
+// The dresser is 189 pixels high, so this one stands at y = 5000 and has its top at 3110.
+const dresser = (Kind.drawers, at(8600, 4055))
+
+test "a piece from the shelf arrives innocent" {
+  kind = each(Kind.all)
+  expect doubts([(kind, Room().free_spot(kind))]) == [[]]
+}
+
+test "each kind has a place where it belongs" {
+  expect doubts([(:drawers, at(8600, 3455))]) == [[]]
+  expect doubts([(:drawers, at(8600, 3450))]) == [[:misplaced(:floor)]]
+  expect doubts([(:clock, at(8600, 4500))]) == [[:misplaced(:wall)]]
+  expect doubts([(:pendant, at(8600, 1200))]) == [[:misplaced(:ceiling)]]
+  expect doubts([(:rug, at(8600, 4500))]) == [[:misplaced(:underfoot)]]
+}
+
+test "a small thing needs something level under it" {
+  // The pile is 43 pixels high.
+  expect doubts([dresser, (:books, at(8600, 2895))]) == [[], []]
+  expect doubts([dresser, (:books, at(8600, 2700))]) == [[], [:misplaced(:surface)]]
+  expect doubts([dresser, (:books, at(7500, 2895))]) == [[], [:misplaced(:surface)]]
+  expect doubts([(:curtain, at(8600, 2000)), (:books, at(8600, 300))])
+    == [[], [:misplaced(:surface)]]
+}
+
+test "two piles of books don't hold each other up" {
+  expect doubts([(:books, at(8600, 900)), (:books, at(8900, 900))])
+    .all(it => it.has(:misplaced(:surface)))
+}
+
+test "a tilt or an odd size costs more the further it goes" {
+  clock = at(8600, 1500)
+  scores = [
+    clock.turned_by(-10),
+    clock.turned_by(-11),
+    clock.turned_by(30),
+    clock.turned_by(180),
+    clock.sized(70),
+    clock.sized(60),
+    clock.sized(135),
+    clock.sized(140),
+    clock.sized(200).turned_by(90),
+  ].map(placement => verdicts([(:clock, placement)])[0].innocence())
+  expect scores == [100, 89, 70, 50, 100, 85, 100, 90, 15]
+}
+
+test "a piece is doubted if it's hidden, or shows little but elephant" {
+  expect doubts([(:teapot, at(8600, 4400)), dresser]) == [[:buried], []]
+  expect doubts([dresser, (:teapot, at(8600, 4400))]) == [[], []]
+  expect doubts([(:arc_lamp, at(6130, 3520))]) == [[:bare]]
+}
+
+test "the fourth of a kind is one too many" {
+  cats = List.filled_by(5, index => (Kind.cat, at(1000 + index * 1200, 5900)))
+  expect doubts(cats) == [[], [], [], [:repeated], [:repeated]]
+  expect overall(verdicts(cats)) == 92
+}
