@@ -28,7 +28,7 @@ pub fn Doubt.cost(self) -> Int {
 }
 
 // It completes a sentence that begins "It's".
-pub fn Doubt.remark(self) -> Str {
+fn Doubt.remark(self) -> Str {
   match self {
     :misplaced(:floor) => "floating above the floor"
     :misplaced(:surface) => "standing on thin air"
@@ -50,6 +50,11 @@ pub fn Verdict.innocence(self) -> Percent {
   claim (result == 100) == @doubts.is_empty()
 
   max(100 - @doubts.sum(doubt => doubt.cost()), 0)
+}
+
+pub fn Verdict.summary(self) -> Text {
+  if @doubts.is_empty() { return "It looks right at home." }
+  "It's {@doubts.map(doubt => doubt.remark()).join(", and ")}."
 }
 
 // The average, rounded down, so that one doubt keeps a room from 100. An empty room has no score.

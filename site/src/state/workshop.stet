@@ -4,6 +4,7 @@ import extra/undo
 import widgets/toasts
 import ../rules/elephant { strolling }
 import ../rules/furniture { Kind }
+import ../rules/innocence { judge, overall }
 import ../rules/placement { Placement }
 import ../rules/room { Room, most_pieces }
 import ../rules/tracing
@@ -22,6 +23,8 @@ pub live selected = if @selected_id is some(id) { @room.piece(id) } else { none 
 pub live elephant = strolling
 live picture = @room.picture()
 pub live credited = tracing.credited(@elephant.stretches, @picture)
+pub live verdicts = judge(@room, @elephant)
+pub live innocence = overall(@verdicts)
 
 pub fn select(id: Int?) { @selected_id = id }
 pub fn begin_draft() { @draft = @saved.value }

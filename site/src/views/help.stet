@@ -12,6 +12,12 @@ pub view Help(on.close) {
         "the same direction. An edge that's hidden behind something doesn't count, and no stretch "
         "counts twice."
       </li>
+      <li>
+        <strong>"Keep it innocent. "</strong>
+        "Furniture draws attention if it floats, leans, is an odd size, is buried or comes in "
+        "crowds. So does a piece that shows few lines but the elephant's. Extra furniture that "
+        "traces nothing makes a good distraction."
+      </li>
     </ol>
     <h3>"Keys"</h3>
     <shortcuts.Sheet commands={commands.listed}/>

@@ -1,8 +1,12 @@
 .score { display: grid; gap: 0.35rem }
-header { display: flex; align-items: baseline; justify-content: space-between }
+header { display: flex; align-items: baseline; gap: 0.5rem }
+small { color: var(--muted-foreground) }
 h2 { margin: 0; font-size: 1.15rem }
-strong { font-variant-numeric: tabular-nums }
+strong { margin-inline-start: auto; white-space: nowrap; font-variant-numeric: tabular-nums }
 
 .stretches { display: flex; gap: 1px; height: 0.7rem }
 .stretches span { flex: 1; border-radius: 2px; background: var(--border); transition: background 0.2s }
 .stretches .traced { background: var(--traced) }
+
+.gauge { height: 0.7rem; overflow: hidden; border-radius: 2px; background: var(--border) }
+.gauge div { height: 100%; background: #d9a032; transition: width 0.2s }

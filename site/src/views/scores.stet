@@ -1,4 +1,5 @@
-// How much of the elephant is traced.
+// How much of the elephant is traced, and how innocent the furniture looks.
+import ../rules/innocence
 import ../state/workshop
 
 pub view TracedScore() {
@@ -11,6 +12,23 @@ pub view TracedScore() {
     </header>
     <div class="stretches" aria-hidden="true">
       for number in 1..=@total { <span class.traced={workshop.credited.has(number)}></span> }
+    </div>
+  </section>
+}
+
+pub view InnocenceScore() {
+  <section class="score" aria-label="Innocence">
+    <header>
+      <h2>"Innocence"</h2>
+      if workshop.innocence is some(percent) {
+        <small id="impression">{innocence.impression(percent)}</small>
+        <strong id="innocence">"{percent}%"</strong>
+      } else {
+        <small id="impression">"No furniture to suspect yet."</small>
+      }
+    </header>
+    <div class="gauge" aria-hidden="true">
+      <div style.width="{workshop.innocence else 0}%"></div>
     </div>
   </section>
 }

@@ -12,5 +12,6 @@
 .toolbar > p { flex: 1; margin: 0; text-align: center; color: var(--muted-foreground) }
 .subject { display: flex; flex: 1 1 14rem; align-items: center; gap: 0.7rem }
 h2 { margin: 0; font-size: 1.1rem; line-height: 1.2 }
-small { display: block; color: var(--muted-foreground) }
+.name { display: flex; flex-wrap: wrap; align-items: baseline; gap: 0 0.5rem }
+small { color: var(--muted-foreground) }
 .tools { display: flex; flex-wrap: wrap; align-items: center }

@@ -2,6 +2,7 @@
 import icons { Icon }
 import ../state/commands { Command }
 import ../state/workshop
+import ./inventory { Remarks }
 import ./picture { Thumbnail }
 
 pub view Toolbar() {
@@ -10,8 +11,15 @@ pub view Toolbar() {
       <div class="subject">
         <div class="swatch"><Thumbnail kind={piece.kind}/></div>
         <div>
-          <h2>{piece.kind.title()}</h2>
-          <small id="stance">"{piece.placement.size}% size, turned {piece.placement.turn}°"</small>
+          <div class="name">
+            <h2>{piece.kind.title()}</h2>
+            <small id="stance">
+              "{piece.placement.size}% size, turned {piece.placement.turn}°"
+            </small>
+          </div>
+          if workshop.verdicts.first_where(it => it.piece.id == piece.id) is some(verdict) {
+            <Remarks verdict={verdict}/>
+          }
         </div>
       </div>
       <div class="tools">

@@ -1,9 +1,12 @@
 // The screen on which an elephant is hidden.
 import icons { Icon }
 import widgets/shortcuts
+import widgets/tabs
 import ../state/commands
+import ../state/workshop
 import ./help { Help }
-import ./scores { TracedScore }
+import ./inventory { Inventory }
+import ./scores { InnocenceScore, TracedScore }
 import ./shelf { Shelf }
 import ./stage { Stage }
 import ./toolbar { CommandButton, Toolbar }
@@ -24,9 +27,37 @@ pub view WorkshopScreen() {
     </main>
     <aside class="panel">
       <TracedScore/>
-      <div class="drawer"><Shelf/></div>
+      <InnocenceScore/>
+      <Drawers/>
     </aside>
   </div>
+}
+
+type Drawer = shelf | inventory
+
+view Drawers() {
+  var open = Drawer.shelf
+
+  <tabs.Tabs
+    id="drawers"
+    aria-label="Furniture lists"
+    items={Drawer.all}
+    selected={@open}
+    on.select={@open = value}
+  >
+    view label(drawer) {
+      match drawer {
+        :shelf => "Furniture"
+        :inventory => "In the room ({workshop.room.pieces.size})"
+      }
+    }
+  </tabs.Tabs>
+  <tabs.Panel id="drawers" class="drawer">
+    match @open {
+      :shelf => <Shelf/>
+      :inventory => <Inventory/>
+    }
+  </tabs.Panel>
 }
 
 view Masthead() {
