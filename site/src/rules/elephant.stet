@@ -1,6 +1,7 @@
 // The elephant's outline, cut into numbered stretches.
 import ./geometry { Point, length_of, marks_along, rounded }
 import ./pen
+import ./room { Room }
 import ./tracing { Stretch, marks_per_stretch }
 
 pub table Part | label: Str {
@@ -27,6 +28,13 @@ pub data Elephant {
   ear: List<Point>,
   eye: Point,
 }
+
+// The numbers of the stretches that this room traces.
+pub fn Elephant.credited(self, room: Room) -> List<Int> {
+  tracing.credited(@stretches, room.picture())
+}
+
+pub fn Elephant.score(self, room: Room) -> Int { @credited(room).size }
 
 // A drawing has a line for each part, and goes once round the body. Each stroke is a smooth run.
 fn from_drawing(drawing: Str) -> Elephant {

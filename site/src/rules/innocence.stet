@@ -97,7 +97,7 @@ pub fn judge(room: Room, elephant: Elephant) -> List<Verdict> {
   })
 }
 
-fn doubts_about_stance(piece: Piece) -> List<Doubt> {
+pub fn doubts_about_stance(piece: Piece) -> List<Doubt> {
   (turn, size) = (piece.placement.turn.abs(), piece.placement.size)
 
   var doubts = List<Doubt>()

@@ -5,6 +5,7 @@ import ./workshop
 
 pub table Command | label: Str              | keys: Str     | needs_piece: Bool {
   next_piece      | "Select the next piece" | "n"           | false
+  snap            | "Snap"                  | "s"           | true
   left            | "Nudge left"            | "left"        | true
   right           | "Nudge right"           | "right"       | true
   up              | "Nudge up"              | "up"          | true
@@ -55,6 +56,7 @@ pub fn can_run(command: Command) -> Bool {
 pub fn run(command: Command) {
   match command {
     :next_piece => workshop.select_next()
+    :snap => workshop.snap()
     :left => workshop.adjust(it => it.moved_by(-nudge, 0))
     :right => workshop.adjust(it => it.moved_by(nudge, 0))
     :up => workshop.adjust(it => it.moved_by(0, -nudge))

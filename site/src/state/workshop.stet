@@ -3,11 +3,11 @@ import storage
 import extra/undo
 import widgets/toasts
 import ../rules/elephant { strolling }
+import ../rules/fitting
 import ../rules/furniture { Kind }
 import ../rules/innocence { judge, overall }
 import ../rules/placement { Placement }
 import ../rules/room { Room, most_pieces }
-import ../rules/tracing
 
 // After another tab has changed the room, Undo would erase that tab's work.
 live saved = storage.slot("room", Room(), on.outside_change: forget_steps())
@@ -21,8 +21,7 @@ var selected_id: Int? = none
 pub live room = @draft else @saved.value
 pub live selected = if @selected_id is some(id) { @room.piece(id) } else { none }
 pub live elephant = strolling
-live picture = @room.picture()
-pub live credited = tracing.credited(@elephant.stretches, @picture)
+pub live credited = @elephant.credited(@room)
 pub live verdicts = judge(@room, @elephant)
 pub live innocence = overall(@verdicts)
 
@@ -77,6 +76,15 @@ pub fn adjust(change: fn(Placement) -> Placement) {
   var changed = copy @saved.value
   changed.place(piece.id, change(piece.placement))
   keep(changed)
+}
+
+pub fn snap() {
+  match fitting.snap(@room, @selected?.id else return, @elephant) {
+    some(snapped) => keep(snapped)
+    none => toasts.show(
+      "There's no better fit nearby. Bring an edge close to a stretch that isn't green."
+    )
+  }
 }
 
 pub fn restack(id: Int, layer: Int) {

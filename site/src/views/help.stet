@@ -10,7 +10,7 @@ pub view Help(on.close) {
         <strong>"Trace the elephant. "</strong>
         "A numbered stretch turns green when edges of the furniture run along it, close by and in "
         "the same direction. An edge that's hidden behind something doesn't count, and no stretch "
-        "counts twice."
+        "counts twice. Get an edge close, and Snap will do the fine work."
       </li>
       <li>
         <strong>"Keep it innocent. "</strong>

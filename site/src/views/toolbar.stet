@@ -23,6 +23,14 @@ pub view Toolbar() {
         </div>
       </div>
       <div class="tools">
+        <button
+          data-tip="Ease it onto the nearest outline"
+          data-tip-keys="S"
+          on.click={commands.run(:snap)}
+        >
+          <Icon name={icons.magnet}/>
+          "Snap"
+        </button>
         <CommandButton command={:turn_left} icon={icons.rotate_ccw}/>
         <CommandButton command={:turn_right} icon={icons.rotate_cw}/>
         <CommandButton command={:smaller} icon={icons.minimize_2}/>

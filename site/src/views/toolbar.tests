@@ -53,6 +53,17 @@ test "a piece in front hides a traced edge, until it's sent to the back" {
   expect drawn_kinds(tab) == ["bookcase", "rug"] and not traced_numbers(tab).has("34")
 }
 
+test "Snap traces what a piece was close to, or says why it can't" {
+  tab = open_with(room_of([(:arc_lamp, Placement { x: 6280, y: 3380 }), (:cat, spot)]))
+  expect traced_numbers(tab) == ["16"]
+  tab.press("n")
+  tab.click("Snap")
+  expect tab.has_text(css(".toasts"), "There's no better fit nearby.") and tab.is_disabled("Undo")
+  tab.press("n")
+  tab.click("Snap")
+  expect ["16", "17", "18", "19", "20"].all(number => traced_numbers(tab).has(number))
+}
+
 test "a duplicate is selected, and removing twice removes only that one" {
   tab = open_with_selected_cat()
   tab.click("Duplicate")

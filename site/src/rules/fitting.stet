@@ -1,0 +1,115 @@
+// Snap, which eases a piece onto the nearby outline. A search proposes a place by a soft measure of
+// fit, and the real rule then decides whether to take it.
+import ./elephant { Elephant }
+import ./geometry { Mark }
+import ./innocence
+import ./placement { Placement }
+import ./room { Piece, Room }
+import ./shape { Shape, bounds_of, is_visible }
+import ./tracing
+
+// An edge is drawn to a mark from this far away.
+const pull = 200
+
+// Snap goes no further than this, so that the piece stays where the player meant it.
+const farthest_move = 300
+const farthest_turn = 12
+const farthest_resize = 15
+
+// How much fit one point of innocence is worth. A mark that's followed exactly gives 1.
+const innocence_weight = 0.25
+
+// The room with that piece snapped, or none if it can't do better where it is.
+pub fn snap(room: Room, id: Int, elephant: Elephant) -> Room? {
+  claim if result is some(snapped) { elephant.score(snapped) >= elephant.score(room) }
+
+  layer = try room.layer_of(id)
+  piece = room.pieces[layer]
+  var others = copy room
+  others.remove(id)
+  in_front = room.pieces[layer + 1..].flat_map(nearer => nearer.shapes())
+  wanted =
+    open_marks(others, elephant).filter(mark => not in_front.any(shape => shape.covers(mark.at)))
+
+  if piece.shapes().all(shape => not wanted.any(mark => shape.passes_within(pull, mark.at))) {
+    return none
+  }
+
+  var snapped = copy room
+  snapped.place(id, settle(piece, wanted).placement)
+  if snapped == room or elephant.score(snapped) < elephant.score(room) { return none }
+  snapped
+}
+
+// The marks of the stretches that aren't traced yet.
+pub fn open_marks(room: Room, elephant: Elephant) -> List<Mark> {
+  picture = room.picture()
+  elephant.stretches
+    .filter(stretch => not stretch.is_traced(picture))
+    .flat_map(stretch => stretch.marks)
+}
+
+// Climbs to the best fit nearby, in smaller and smaller steps.
+pub fn settle(start: Piece, wanted: [Mark]) -> Piece {
+  var best = copy start, best_merit = merit(start, wanted)
+  for stride in [8, 4, 2, 1] {
+    loop {
+      from = best.placement
+      for placement in neighbors(from, stride) {
+        if not is_near(placement, start.placement) { continue }
+        tried = Piece { ..start, placement }
+        tried_merit = merit(tried, wanted)
+        if tried_merit > best_merit + 0.01 { (best, best_merit) = (tried, tried_merit) }
+      }
+
+      if best.placement == from { break }
+    }
+  }
+
+  best
+}
+
+fn neighbors(from: Placement, stride: Int) -> List<Placement> {
+  [-stride, stride].flat_map(step => [
+    from.moved_by(step * 10, 0),
+    from.moved_by(0, step * 10),
+    from.turned_by(step),
+    from.sized(from.size + step),
+  ])
+}
+
+fn is_near(placement: Placement, start: Placement) -> Bool {
+  placement.middle().is_within(farthest_move, start.middle())
+    and placement.turned_by(-start.turn).turn.abs() <= farthest_turn
+    and (placement.size - start.size).abs() <= farthest_resize
+}
+
+// How well a piece follows the marks, less what it would lose by leaning or by an odd size.
+pub fn merit(piece: Piece, wanted: [Mark]) -> F64 {
+  shapes = piece.shapes()
+  bounds = bounds_of(shapes)
+  fit = wanted.sum(mark => if bounds.has(mark.at, margin: pull) {
+    closeness(mark, shapes)
+  } else {
+    0.0
+  })
+
+  fit - innocence_weight * F64(innocence.doubts_about_stance(piece).sum(doubt => doubt.cost()))
+}
+
+// It's 1 if an edge runs right through the mark, and falls away to 0 at the limit of the pull.
+fn closeness(mark: Mark, shapes: [Shape]) -> F64 {
+  var gap = F64(pull)
+  for layer, shape in shapes {
+    if not shape.bounds.has(mark.at, margin: pull) { continue }
+    for index in 0..shape.edge_count() {
+      edge = shape.edge(index)
+      if not tracing.is_parallel(mark, edge) { continue }
+      nearest = edge.nearest_to(mark.at)
+      distance = nearest.minus(mark.at).length()
+      if distance < gap and is_visible(shapes, layer, nearest) { gap = distance }
+    }
+  }
+
+  (1.0 - gap / F64(pull)).powi(2)
+}
