@@ -5,6 +5,7 @@ import ./workshop
 
 pub table Command | label: Str              | keys: Str     | needs_piece: Bool {
   next_piece      | "Select the next piece" | "n"           | false
+  hint            | "Suggest a piece"       | "h"           | false
   snap            | "Snap"                  | "s"           | true
   left            | "Nudge left"            | "left"        | true
   right           | "Nudge right"           | "right"       | true
@@ -47,6 +48,7 @@ const size_step = 5
 
 pub fn can_run(command: Command) -> Bool {
   match command {
+    :hint => workshop.credited.size < workshop.elephant.stretches.size
     :undo => workshop.history.can_undo()
     :redo => workshop.history.can_redo()
     else => not command.needs_piece or workshop.selected is not none
@@ -56,6 +58,7 @@ pub fn can_run(command: Command) -> Bool {
 pub fn run(command: Command) {
   match command {
     :next_piece => workshop.select_next()
+    :hint => workshop.add_hint()
     :snap => workshop.snap()
     :left => workshop.adjust(it => it.moved_by(-nudge, 0))
     :right => workshop.adjust(it => it.moved_by(nudge, 0))

@@ -5,6 +5,7 @@ import widgets/toasts
 import ../rules/elephant { strolling }
 import ../rules/fitting
 import ../rules/furniture { Kind }
+import ../rules/hint
 import ../rules/innocence { judge, overall }
 import ../rules/placement { Placement }
 import ../rules/room { Room, most_pieces }
@@ -62,13 +63,24 @@ pub fn redo_step() {
 
 pub fn add(kind: Kind, placement: Placement) {
   var changed = copy @saved.value
-  id = changed.add(kind, placement) else {
-    toasts.show("The room is full at {most_pieces} pieces. Remove one first.")
+  id = changed.add(kind, placement) else return say_full()
+  select(id)
+  keep(changed)
+}
+
+pub fn add_hint() {
+  if @room.is_full() { return say_full() }
+  found = hint.find(@saved.value, @elephant, Random.below(1_000_000)) else {
+    toasts.show("Nothing turned up that time. Try again, or move what's in the way.")
     return
   }
 
-  select(id)
-  keep(changed)
+  select(found.id)
+  keep(found.room)
+}
+
+fn say_full() {
+  toasts.show("The room is full at {most_pieces} pieces. Remove one first.")
 }
 
 pub fn adjust(change: fn(Placement) -> Placement) {

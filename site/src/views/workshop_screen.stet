@@ -69,6 +69,7 @@ view Masthead() {
       <p>"Trace it with the edges of the furniture, and see if a friend notices."</p>
     </hgroup>
     <div class="row">
+      <CommandButton command={:hint} icon={icons.lightbulb}/>
       <CommandButton command={:undo} icon={icons.undo_2}/>
       <CommandButton command={:redo} icon={icons.redo_2}/>
       <button

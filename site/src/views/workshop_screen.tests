@@ -32,9 +32,18 @@ test "the guide and the score show the stretches that a piece traces, once each"
   expect tab.count(css(".stretches .traced:nth-child(35)")) == 1
 }
 
+test "a suggested piece traces more, is selected, and can be undone" {
+  tab = open_with(room_of([bookcase_by_front_leg]))
+  tab.click("Suggest a piece")
+  expect traced_numbers(tab).size > 5 and drawn_kinds(tab).size == 2
+  expect tab.count(css(".selection")) == 1
+  tab.click("Undo")
+  expect drawn_kinds(tab) == ["bookcase"]
+}
+
 test "a full room says so, and takes no more" {
   tab = open_with(room_of(List.filled(60, (:books, Placement { x: 500, y: 6000 }))))
-  tab.click("Add sofa")
+  tab.click(each("Add sofa", "Suggest a piece"))
   expect tab.is_visible("The room is full at 60 pieces. Remove one first.")
   expect tab.count(css(".piece")) == 60 and tab.is_disabled("Undo")
 }

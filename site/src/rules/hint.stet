@@ -1,0 +1,88 @@
+// Finds one more piece that would trace some of what's left. It lays many pieces against the
+// outline at random, settles the most promising, and lets the real rule choose among those.
+import random { Rng }
+import ./elephant { Elephant }
+import ./exposure
+import ./fitting
+import ./footing
+import ./furniture { Kind }
+import ./geometry { Mark, Point, rounded }
+import ./innocence
+import ./placement { Placement }
+import ./room { Piece, Room }
+
+const tries = 1500
+const finalists = 6
+
+// A line that's within this many degrees of the outline is worth trying.
+const loose_angle = 12
+
+// What it costs a candidate to be out of place, against 1 for each mark that it follows.
+const misplaced_cost = 7.0
+
+// The room with a piece added, and that piece's id.
+pub data Hint { room: Room, id: Int }
+
+pub fn find(room: Room, elephant: Elephant, seed: Int) -> Hint? {
+  claim if result is some(hint) { elephant.score(hint.room) > elephant.score(room) }
+
+  wanted = fitting.open_marks(room, elephant)
+  if wanted.is_empty() { return none }
+
+  var hints = List<Hint>()
+  for candidate in shortlist(room, wanted, seed) {
+    hints.append(at_several_depths(room, fitting.settle(candidate, wanted)))
+  }
+
+  best = try hints.max_by(hint => worth(hint, elephant))
+  if elephant.score(best.room) <= elephant.score(room) { return none }
+  best
+}
+
+fn shortlist(room: Room, wanted: [Mark], seed: Int) -> List<Piece> {
+  ledges = footing.ledges(room.pieces, room.pieces.map(piece => piece.shapes()))
+
+  var rng = random.new(seed), rated = List<(F64, Piece)>()
+  for _ in 0..tries {
+    piece = lay_against(wanted[rng.below(wanted.size)], edit rng) else continue
+    is_at_home = footing.is_at_home(piece.kind.home, piece.shapes(), ledges)
+    rated.push(
+      (fitting.merit(piece, wanted) - (if is_at_home { 0.0 } else { misplaced_cost }), piece)
+    )
+  }
+
+  rated.sort_with((a, b) => a.0 > b.0)
+  rated[..min(finalists, rated.size)].map(((_, piece)) => piece)
+}
+
+// Takes some spot on some piece's ink, and puts it on the mark. That's none if the piece would have
+// to lean too far for its line to run the right way.
+fn lay_against(mark: Mark, edit rng: Rng) -> Piece? {
+  kind = Kind.all[rng.below(Kind.all.size)]
+  ink = try rng.choice(exposure.samples_of(kind))
+  is_flipped = rng.chance(0.5)
+  heading = if is_flipped { Point { ..ink.heading, x: -ink.heading.x } } else { ink.heading }
+
+  // A line has no front or back, so a quarter turn is the most that it can need.
+  needed = (rounded(heading.degrees_to(mark.heading)) + 90).floor_mod(180) - 90
+  if needed.abs() > kind.lean + loose_angle { return none }
+
+  turn = if needed.abs() <= loose_angle { 0 } else { needed.clamp(-kind.lean, kind.lean) }
+  stance = Placement { x: 0, y: 0, turn, size: rng.between(75, 130), is_flipped }
+  Piece { id: 0, kind, placement: stance.moved_to(mark.at.minus(stance.apply([ink.at])[0])) }
+}
+
+// In front a piece may hide what others trace, and at the back it may be hidden itself.
+fn at_several_depths(room: Room, piece: Piece) -> List<Hint> {
+  [3, 2, 1, 0].filter_map(thirds => {
+    var furnished = copy room
+    id = try furnished.add(piece.kind, piece.placement)
+    furnished.restack(id, room.pieces.size * thirds / 3)
+    Hint { room: furnished, id }
+  })
+}
+
+// Tracing comes first, and innocence breaks a tie.
+fn worth(hint: Hint, elephant: Elephant) -> (Int, Int) {
+  (elephant.score(hint.room), innocence.overall(innocence.judge(hint.room, elephant)) else 0)
+}
