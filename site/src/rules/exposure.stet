@@ -1,7 +1,7 @@
 // Estimates how much of a piece's ink shows, and how much of that lies on the elephant.
 import ./elephant { Elephant }
 import ./furniture { Kind }
-import ./geometry { Mark, length_of, marks_along, room_bounds, rounded }
+import ./geometry { Mark, Point, length_of, marks_along, room_bounds, rounded }
 import ./room { Piece }
 import ./shape { Shape }
 
@@ -12,6 +12,10 @@ const samples_per_piece = 60.0
 const samples = Kind.all.map(kind => sample_ink(kind.drawing()))
 
 pub fn samples_of(kind: Kind) -> read List<Mark> { samples[Int(kind)] }
+
+pub fn ink_of(piece: Piece) -> List<Point> {
+  piece.placement.apply(samples_of(piece.kind).map(mark => mark.at))
+}
 
 // It leaves out the ink that the drawing hides by itself.
 fn sample_ink(drawing: [Shape]) -> List<Mark> {
@@ -29,7 +33,7 @@ fn sample_ink(drawing: [Shape]) -> List<Mark> {
 
 // `in_front` has the shapes of each piece that's nearer than this one.
 pub fn of(piece: Piece, in_front: [List<Shape>], elephant: Elephant) -> Exposure {
-  ink = piece.placement.apply(samples_of(piece.kind).map(mark => mark.at))
+  ink = ink_of(piece)
   showing = ink.filter(point => {
     room_bounds.has(point) and not in_front.any(shapes => shapes.any(shape => shape.covers(point)))
   })

@@ -4,10 +4,10 @@ import random { Rng }
 import ./elephant { Elephant }
 import ./exposure
 import ./fitting
-import ./footing
 import ./furniture { Kind }
 import ./geometry { Mark, Point, rounded }
 import ./innocence
+import ./layout { Layout }
 import ./placement { Placement }
 import ./room { Piece, Room }
 
@@ -19,6 +19,9 @@ const loose_angle = 12
 
 // What it costs a candidate to be out of place, against 1 for each mark that it follows.
 const misplaced_cost = 7.0
+
+// How many points of a piece's innocence one more stretch is worth.
+const stretch_worth = 15
 
 // The room with a piece added, and that piece's id.
 pub data Hint { room: Room, id: Int }
@@ -34,18 +37,18 @@ pub fn find(room: Room, elephant: Elephant, seed: Int) -> Hint? {
     hints.append(at_several_depths(room, fitting.settle(candidate, wanted)))
   }
 
-  best = try hints.max_by(hint => worth(hint, elephant))
-  if elephant.score(best.room) <= elephant.score(room) { return none }
-  best
+  before = elephant.score(room)
+  hints.retain(hint => elephant.score(hint.room) > before)
+  hints.max_by(hint => worth(hint, elephant))
 }
 
 fn shortlist(room: Room, wanted: [Mark], seed: Int) -> List<Piece> {
-  ledges = footing.ledges(room.pieces, room.pieces.map(piece => piece.shapes()))
+  layout = Layout(room)
 
   var rng = random.new(seed), rated = List<(F64, Piece)>()
   for _ in 0..tries {
     piece = lay_against(wanted[rng.below(wanted.size)], edit rng) else continue
-    is_at_home = footing.is_at_home(piece.kind.home, piece.shapes(), ledges)
+    is_at_home = layout.is_at_home(piece.kind.home, piece.shapes())
     rated.push(
       (fitting.merit(piece, wanted) - (if is_at_home { 0.0 } else { misplaced_cost }), piece)
     )
@@ -82,7 +85,7 @@ fn at_several_depths(room: Room, piece: Piece) -> List<Hint> {
   })
 }
 
-// Tracing comes first, and innocence breaks a tie.
-fn worth(hint: Hint, elephant: Elephant) -> (Int, Int) {
-  (elephant.score(hint.room), innocence.overall(innocence.judge(hint.room, elephant)) else 0)
+fn worth(hint: Hint, elephant: Elephant) -> Int {
+  elephant.score(hint.room) * stretch_worth
+    + innocence.judge(hint.room, elephant).sum(verdict => verdict.innocence())
 }

@@ -2,8 +2,9 @@
 // that would make a visitor look twice.
 import ./elephant { Elephant }
 import ./exposure { Exposure }
-import ./footing
-import ./furniture { Home }
+import ./furniture { Home, Kind }
+import ./geometry { room_height, room_width }
+import ./layout { Layout }
 import ./room { Piece, Room }
 
 pub type Percent = Int where 0 <= it <= 100
@@ -11,15 +12,24 @@ pub type Percent = Int where 0 <= it <= 100
 const smallest_usual_size = 70
 const largest_usual_size = 135
 const most_alike = 3
+pub const bare_corner_cost = 5
 
 // The numbers say how far past the usual a piece is, in degrees or in points of its size.
-pub type Doubt = misplaced(Home) | tilted(Size) | tiny(Size) | huge(Size) | buried | bare | repeated
+pub type Doubt =
+  | misplaced(Home)
+  | cutting_through(Kind)
+  | tilted(Size)
+  | tiny(Size)
+  | huge(Size)
+  | buried
+  | bare
+  | repeated
 
 pub fn Doubt.cost(self) -> Int {
   claim result > 0
 
   match self {
-    :misplaced(_) => 40
+    :misplaced(_) | :cutting_through(_) => 40
     :tilted(degrees) => min(10 + degrees, 50)
     :tiny(points) | :huge(points) => min(5 + points, 35)
     :buried | :bare => 25
@@ -28,13 +38,14 @@ pub fn Doubt.cost(self) -> Int {
 }
 
 // It completes a sentence that begins "It's".
-fn Doubt.remark(self) -> Str {
+fn Doubt.remark(self) -> Text {
   match self {
     :misplaced(:floor) => "floating above the floor"
     :misplaced(:surface) => "standing on thin air"
     :misplaced(:wall) => "sliding off the wall"
     :misplaced(:ceiling) => "hanging from nothing"
     :misplaced(:underfoot) => "climbing the wall"
+    :cutting_through(kind) => "cutting through the {kind.label}"
     :tilted(_) => "at a funny angle"
     :tiny(_) => "oddly small"
     :huge(_) => "oddly large"
@@ -57,7 +68,19 @@ pub fn Verdict.summary(self) -> Text {
   "It's {@doubts.map(doubt => doubt.remark()).join(", and ")}."
 }
 
-// The average, rounded down, so that one doubt keeps a room from 100. An empty room has no score.
+// A huddle of furniture in an empty room shows where to look. A corner is a third of the room each
+// way, and it's bare until the middle of some piece is in it.
+pub fn bare_corners(verdicts: [Verdict]) -> Size {
+  thirds = verdicts.map(verdict => {
+    middle = verdict.piece.placement.middle()
+    (min(middle.x * 3 / room_width, 2), min(middle.y * 3 / room_height, 2))
+  })
+
+  [(0, 0), (2, 0), (0, 2), (2, 2)].count(corner => not thirds.has(corner))
+}
+
+// The pieces' average, less a little for each bare corner. It's rounded down, so that one doubt
+// keeps a room from 100. An empty room has no score.
 pub fn overall(verdicts: [Verdict]) -> Percent? {
   claim (result is none) == verdicts.is_empty()
   claim if result == 100 {
@@ -65,7 +88,8 @@ pub fn overall(verdicts: [Verdict]) -> Percent? {
   }
 
   if verdicts.is_empty() { return none }
-  verdicts.sum(verdict => verdict.innocence()) / verdicts.size
+  average = verdicts.sum(verdict => verdict.innocence()) / verdicts.size
+  max(average - bare_corner_cost * bare_corners(verdicts), 0)
 }
 
 pub table impression(innocence: Percent) -> Str {
@@ -78,23 +102,27 @@ pub table impression(innocence: Percent) -> Str {
 
 // A verdict on each piece, from the back of the room to the front.
 pub fn judge(room: Room, elephant: Elephant) -> List<Verdict> {
-  drawn = room.pieces.map(piece => piece.shapes())
-  ledges = footing.ledges(room.pieces, drawn)
+  layout = Layout(room)
   List.filled_by(room.pieces.size, layer => {
     piece = room.pieces[layer]
-    var doubts = List<Doubt>()
-    if not footing.is_at_home(piece.kind.home, drawn[layer], ledges) {
-      doubts.push(:misplaced(piece.kind.home))
-    }
-
-    doubts.append(doubts_about_stance(piece))
-    doubts.append(doubts_about_exposure(exposure.of(piece, drawn[layer + 1..], elephant)))
-    if room.pieces[..layer].count(other => other.kind == piece.kind) >= most_alike {
-      doubts.push(:repeated)
-    }
-
+    doubts = doubts_about_company(layout, layer)
+      + doubts_about_stance(piece)
+      + doubts_about_exposure(exposure.of(piece, layout.drawn[layer + 1..], elephant))
     Verdict { piece, doubts }
   })
+}
+
+fn doubts_about_company(layout: Layout, layer: Size) -> List<Doubt> {
+  kind = layout.pieces[layer].kind
+
+  var doubts = List<Doubt>()
+  if not layout.is_at_home(kind.home, layout.drawn[layer]) { doubts.push(:misplaced(kind.home)) }
+  if layout.cut_through_by(layer) is some(other) { doubts.push(:cutting_through(other)) }
+  if layout.pieces[..layer].count(other => other.kind == kind) >= most_alike {
+    doubts.push(:repeated)
+  }
+
+  doubts
 }
 
 pub fn doubts_about_stance(piece: Piece) -> List<Doubt> {
@@ -109,7 +137,7 @@ pub fn doubts_about_stance(piece: Piece) -> List<Doubt> {
 
 // A piece's other lines are what distract from the elephant, so enough of them have to show.
 fn doubts_about_exposure(ink: Exposure) -> List<Doubt> {
-  if ink.showing * 4 < ink.total { return [:buried] }
+  if ink.showing * 3 < ink.total { return [:buried] }
   if ink.on_outline * 2 > ink.showing { return [:bare] }
   []
 }

@@ -62,12 +62,41 @@ test "a tilt or an odd size costs more the further it goes" {
 
 test "a piece is doubted if it's hidden, or shows little but elephant" {
   expect doubts([(:teapot, at(8600, 4400)), dresser]) == [[:buried], []]
-  expect doubts([dresser, (:teapot, at(8600, 4400))]) == [[], []]
+  expect doubts([dresser, (:teapot, at(8600, 4800))]) == [[], []]
   expect doubts([(:arc_lamp, at(6130, 3520))]) == [[:bare]]
 }
 
 test "the fourth of a kind is one too many" {
   cats = List.filled_by(5, index => (Kind.cat, at(1000 + index * 1200, 5900)))
   expect doubts(cats) == [[], [], [], [:repeated], [:repeated]]
-  expect overall(verdicts(cats)) == 92
+
+  // The cats average 92, and only the bottom left corner has any.
+  expect overall(verdicts(cats)) == 77
+}
+
+test "a piece can't be in front of one that stands nearer" {
+  nearer = (Kind.drawers, at(8000, 4500))
+  clock = (Kind.clock, at(8600, 3200))
+  expect doubts([clock, dresser]) == [[], []]
+  expect doubts([dresser, clock]) == [[], [:cutting_through(:drawers)]]
+  expect doubts([dresser, nearer]) == [[], []]
+  expect doubts([nearer, dresser]) == [[], [:cutting_through(:drawers)]]
+  expect doubts([(:drawers, at(1000, 4500)), dresser]) == [[], []]
+  expect doubts([(:sofa, at(7000, 5000)), (:rug, at(7000, 5800))])[1] == [:cutting_through(:sofa)]
+}
+
+test "a cushion on a seat isn't cutting through it" {
+  expect doubts([(:armchair, at(1000, 5150)), (:cushion, at(1000, 5050))]) == [[], []]
+}
+
+test "a room is wholly innocent only once its corners are furnished" {
+  corners = [
+    (Kind.clock, at(3100, 900)),
+    (Kind.clock, at(6400, 900)),
+    (Kind.cat, at(900, 5900)),
+    (Kind.cat, at(9000, 5900)),
+  ]
+  expect overall(verdicts(corners)) == 100
+  expect overall(verdicts(corners[1..])) == 95
+  expect overall(verdicts([(:clock, at(3200, 900))])) == 80
 }

@@ -14,9 +14,10 @@ pub view Help(on.close) {
       </li>
       <li>
         <strong>"Keep it innocent. "</strong>
-        "Furniture draws attention if it floats, leans, is an odd size, is buried or comes in "
-        "crowds. So does a piece that shows few lines but the elephant's. Extra furniture that "
-        "traces nothing makes a good distraction."
+        "Furniture draws attention if it floats, leans, cuts through its neighbor, is an odd "
+        "size, is buried or comes in "
+        "crowds. So does a piece that shows few lines but the elephant's. Furnish the corners too, "
+        "so that nobody knows where to look."
       </li>
     </ol>
     <h3>"Keys"</h3>

@@ -26,8 +26,11 @@ test "each piece is listed with its doubts, and the room gets their average" {
     "It's oddly small.",
     "It's floating above the floor, and at a funny angle.",
   ]
-  expect tab.texts(css("#impression, #innocence")) == ["An eyebrow is raised.", "75%"]
-  expect (tab.attribute(css(".gauge div"), "style") else "").contains("75%")
+
+  // The average is 75, and nothing is in the bottom right corner.
+  expect tab.texts(css("#impression, #innocence")) == ["An eyebrow is raised.", "70%"]
+  expect tab.texts(css("#corners")) == ["It loses 5 points for 1 bare corner."]
+  expect (tab.attribute(css(".gauge div"), "style") else "").contains("70%")
 }
 
 test "a piece can be chosen from the list, and mending it raises the score" {
@@ -38,7 +41,7 @@ test "a piece can be chosen from the list, and mending it raises the score" {
   tab.click("Larger")
   tab.click("Larger")
   expect tab.texts(css(".toolbar .remarks")) == ["It looks right at home."]
-  expect tab.texts(css("#innocence")) == ["80%"]
+  expect tab.texts(css("#innocence")) == ["75%"]
 }
 
 test "the list restacks by the keys, which don't nudge the selected piece meanwhile" {

@@ -17,6 +17,8 @@ pub view TracedScore() {
 }
 
 pub view InnocenceScore() {
+  live bare_corners = innocence.bare_corners(workshop.verdicts)
+
   <section class="score" aria-label="Innocence">
     <header>
       <h2>"Innocence"</h2>
@@ -30,5 +32,10 @@ pub view InnocenceScore() {
     <div class="gauge" aria-hidden="true">
       <div style.width="{workshop.innocence else 0}%"></div>
     </div>
+    <small id="corners">
+      if workshop.innocence is not none and @bare_corners > 0 {
+        "It loses {@bare_corners * innocence.bare_corner_cost} points for {@bare_corners.with_noun("bare corner", "bare corners")}."
+      }
+    </small>
   </section>
 }

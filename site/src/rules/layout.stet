@@ -1,0 +1,102 @@
+// Reads a flat picture as a room: what stands on what, and which piece is nearer.
+import ./exposure
+import ./furniture { Home, Kind }
+import ./geometry { Bounds, Mark, Point, floor_line }
+import ./room { Piece, Room }
+import ./shape { Shape, bounds_of }
+import ./tracing
+
+// A gap of up to this much still looks like touching.
+const slack = 120
+
+// A curtain may hang a little way down over the floor.
+const hem = 500
+
+// A piece that things can stand on, and how far down the room it reaches.
+data Ledge { shapes: List<Shape>, bottom: Int }
+
+pub type Layout {
+  pub readonly pieces: List<Piece>,
+  // The shapes of each piece.
+  pub readonly drawn: List<List<Shape>>,
+  ledges: List<Ledge> = [],
+  // How far forward each piece is, where the picture settles that.
+  nearness: List<Int?> = [],
+}
+
+pub fn Layout.new(room: Room) -> Layout {
+  var layout = Layout { pieces: room.pieces, drawn: room.pieces.map(piece => piece.shapes()) }
+  for layer, piece in room.pieces {
+    shapes = layout.drawn[layer]
+    if can_bear_things(piece.kind) {
+      layout.ledges.push(Ledge { shapes, bottom: bounds_of(shapes).bottom })
+    }
+  }
+
+  for layer, piece in room.pieces {
+    layout.nearness.push(layout.nearness_of(piece.kind.home, layout.drawn[layer]))
+  }
+
+  layout
+}
+
+fn can_bear_things(kind: Kind) -> Bool {
+  kind is :sofa | :armchair | :wicker_chair | :rocking_chair | :pouffe | :tea_table | :side_table
+    | :drawers | :bookcase | :shelf | :window | :books
+}
+
+// Whether a thing with these shapes is where it belongs.
+pub fn Layout.is_at_home(self, home: Home, shapes: [Shape]) -> Bool {
+  bounds = bounds_of(shapes)
+  match home {
+    :floor => bounds.bottom >= floor_line
+    :surface => bounds.bottom >= floor_line or @has_ledge_under(shapes)
+    :wall => bounds.bottom <= floor_line + hem
+    :ceiling => bounds.top <= slack
+    :underfoot => bounds.top >= floor_line - slack
+  }
+}
+
+// The kind of a piece that this one is drawn over, although that one stands nearer.
+pub fn Layout.cut_through_by(self, layer: Size) -> Kind? {
+  own = try @nearness[layer]
+  ink = exposure.ink_of(@pieces[layer])
+  for behind in 0..layer {
+    other = @nearness[behind] else continue
+    if other <= own + slack { continue }
+    overlap = ink.count(point => @drawn[behind].any(shape => shape.covers(point)))
+    if overlap * 10 > ink.size { return @pieces[behind].kind }
+  }
+
+  none
+}
+
+// The wall is behind a rug, and a rug is under whatever stands on the floor. There, the piece that
+// reaches lower is nearer. Anything that's off the floor could be at any depth.
+fn Layout.nearness_of(self, home: Home, shapes: [Shape]) -> Int? {
+  bottom = bounds_of(shapes).bottom
+  match home {
+    :wall => 0
+    :underfoot => floor_line / 2
+    :floor if bottom >= floor_line => bottom
+    :surface if bottom >= floor_line and not @has_ledge_under(shapes) => bottom
+    else => none
+  }
+}
+
+fn Layout.has_ledge_under(self, shapes: [Shape]) -> Bool {
+  bottom = bounds_of(shapes).bottom
+  sole = shapes.flat_map(shape => shape.points.filter(point => point.y >= bottom - 20))
+  foot = Point { x: Bounds.around(sole).middle().x, y: bottom }
+  @ledges.any(ledge => ledge.bears(foot))
+}
+
+// It needs a level edge at the foot. It also has to reach lower, or a pile would bear itself.
+fn Ledge.bears(self, foot: Point) -> Bool {
+  level = Mark { at: foot, heading: Point { x: 1, y: 0 } }
+  @bottom > foot.y and @shapes.any(shape => {
+    shape.bounds.has(foot, margin: slack) and shape.edges().any(edge => {
+      tracing.is_parallel(level, edge) and edge.nearest_to(foot).is_within(slack, foot)
+    })
+  })
+}
