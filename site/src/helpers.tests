@@ -7,7 +7,7 @@ import ./rules/room { Room }
 
 // The bookcase is 140 pixels wide and 308 high. Here its left side runs up the front of the trunk,
 // which is stretches 8 and 9, and its right side up the front leg, which is 33 to 35.
-pub const bookcase_by_front_leg = (Kind.bookcase, Placement { x: 3140, y: 3900 })
+pub const bookcase_by_front_leg = (Kind.bookcase, Placement { x: 3200, y: 3900 })
 
 pub fn room_of(pieces: [(Kind, Placement)]) -> Room {
   var room = Room()

@@ -2,11 +2,11 @@
 import ./geometry { Edge, Mark, Point }
 import ./shape { Shape, is_visible }
 
-// An edge may stray this far from the outline, which is 8 pixels of a full-sized picture.
-pub const reach = 80
+// An edge may stray this far from the outline, which is 6 pixels of a full-sized picture.
+pub const reach = 60
 
-// An edge may lean this far from the outline, as a slope in percent. It's about 25 degrees.
-const most_slope = 47
+// An edge may lean this far from the outline, as a slope in percent. It's about 20 degrees.
+const most_slope = 36
 
 // A stretch is checked at several marks. One may be missed, so that a lamp's pole can cross it.
 pub const marks_per_stretch = 6
@@ -87,8 +87,8 @@ pub proof fn needs_ink_in_view(mark: Mark, picture: [Shape]) {
     any layer in 0..picture.size {
       any index in 0..picture[layer].edge_count() {
         ink = picture[layer].edge(index).nearest_to(mark.at)
-        (ink.x - mark.at.x).abs() <= 80
-          and (ink.y - mark.at.y).abs() <= 80
+        (ink.x - mark.at.x).abs() <= 60
+          and (ink.y - mark.at.y).abs() <= 60
           and every nearer in layer + 1..picture.size { not picture[nearer].covers(ink) }
       }
     }

@@ -33,14 +33,14 @@ test "an edge counts for the stretches that it runs along, in either direction" 
   expect score([line((2200, 1000), (1600, 1000))]) == [2]
 }
 
-test "an edge may be 8 pixels off the outline, and no more" {
+test "an edge may be 6 pixels off the outline, and no more" {
   side = each(-1, 1)
-  expect score([line((1000, 1000 + side * 80), (2200, 1000 + side * 80))]) == [1, 2]
-  expect score([line((1000, 1000 + side * 81), (2200, 1000 + side * 81))]) == []
+  expect score([line((1000, 1000 + side * 60), (2200, 1000 + side * 60))]) == [1, 2]
+  expect score([line((1000, 1000 + side * 61), (2200, 1000 + side * 61))]) == []
 }
 
 test "hatching counts only if it runs the outline's way" {
-  (rise, expected) = each((47, 2), (-47, 2), (48, 0), (-48, 0), (5000, 0))
+  (rise, expected) = each((36, 2), (-36, 2), (37, 0), (-37, 0), (5000, 0))
   hatching = List.filled_by(12, step => {
     line((950 + step * 100, 1000 - rise), (1150 + step * 100, 1000 + rise))
   })

@@ -25,7 +25,7 @@ test "the score follows a drag, which is saved as one step when it ends" {
   expect placed(tab) == bookcase_by_front_leg.1
 
   tab.pointer_up()
-  expect is_about(placed(tab), 1140, 2400)
+  expect is_about(placed(tab), 1200, 2400)
   tab.click("Undo")
   expect placed(tab) == bookcase_by_front_leg.1 and tab.is_disabled("Undo")
 }
@@ -74,7 +74,7 @@ test "an interrupted touch puts the piece back, and the next one works" {
   tab.finger_down(css(".room"), 3000.0, 3000.0)
   tab.finger_move(css(".room"), 1000.0, 1500.0)
   tab.finger_up()
-  expect is_about(placed(tab), 1140, 2400)
+  expect is_about(placed(tab), 1200, 2400)
 }
 
 test "a second finger doesn't disturb a drag" {

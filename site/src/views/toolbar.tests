@@ -55,7 +55,7 @@ test "a piece in front hides a traced edge, until it's sent to the back" {
 
 test "Snap traces what a piece was close to, or says why it can't" {
   tab = open_with(room_of([(:arc_lamp, Placement { x: 6280, y: 3380 }), (:cat, spot)]))
-  expect traced_numbers(tab) == ["16"]
+  expect traced_numbers(tab) == []
   tab.press("n")
   tab.click("Snap")
   expect tab.has_text(css(".toasts"), "There's no better fit nearby.") and tab.is_disabled("Undo")
