@@ -64,3 +64,6 @@
 
 .swatch { flex: none; padding: 0.25rem; border-radius: 0.4rem; background: var(--paper) }
 .swatch .thumbnail { width: 2.4rem; height: 2.4rem }
+
+.silhouette { fill: var(--guide); pointer-events: none }
+.silhouette path { opacity: 0.42 }

@@ -1,7 +1,24 @@
+import ./geometry { room_bounds }
+
 test "each run is cut into equal stretches, in the order that they're drawn" {
-  elephant = from_drawing("back M 0 0 H 120\nbelly M 120 0 V 12\ntail M 0 50 H 60\neye M 5 6")
+  elephant =
+    from_drawing("back M 0 0 H 120\nbelly M 120 0 V 12\ntail M 0 50 H 60\neye M 5 6", false)
   expect elephant.parts == [:back, :back, :belly, :tail]
   expect elephant.stretches[1].marks.map(mark => mark.at.x) == [650, 750, 850, 950, 1050, 1150]
   expect pen.svg_path(elephant.body) == "M0 0L1200 0L1200 0L1200 120"
   expect elephant.eye == Point { x: 50, y: 60 }
+}
+
+test "every elephant is whole, and inside the room" {
+  pose = Pose { stance: each(Stance.all), is_mirrored: each(false, true) }
+  elephant = in_pose(pose)
+  expect Part.all.all(part => elephant.parts.has(part))
+  expect elephant.body.first() == elephant.body.last()
+  expect elephant.labels.size == elephant.stretches.size
+  expect elephant.body.all(point => room_bounds.has(point, margin: -500))
+}
+
+test "a mirrored elephant is the same distance from the other wall" {
+  expect in_pose(Pose {}).eye == Point { x: 3120, y: 2400 }
+  expect in_pose(Pose { is_mirrored: true }).eye == Point { x: 6480, y: 2400 }
 }

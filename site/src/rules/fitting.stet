@@ -1,6 +1,6 @@
 // Snap, which eases a piece onto the nearby outline. A search proposes a place by a soft measure of
 // fit, and the real rule then decides whether to take it.
-import ./elephant { Elephant }
+import ./elephant
 import ./geometry { Mark }
 import ./innocence
 import ./placement { Placement }
@@ -20,7 +20,7 @@ const farthest_resize = 15
 const innocence_weight = 0.25
 
 // The room with that piece snapped, or none if it can't do better where it is.
-pub fn snap(room: Room, id: Int, elephant: Elephant) -> Room? {
+pub fn snap(room: Room, id: Int) -> Room? {
   claim if result is some(snapped) { elephant.score(snapped) >= elephant.score(room) }
 
   layer = try room.layer_of(id)
@@ -28,8 +28,7 @@ pub fn snap(room: Room, id: Int, elephant: Elephant) -> Room? {
   var others = copy room
   others.remove(id)
   in_front = room.pieces[layer + 1..].flat_map(nearer => nearer.shapes())
-  wanted =
-    open_marks(others, elephant).filter(mark => not in_front.any(shape => shape.covers(mark.at)))
+  wanted = open_marks(others).filter(mark => not in_front.any(shape => shape.covers(mark.at)))
 
   if piece.shapes().all(shape => not wanted.any(mark => shape.passes_within(pull, mark.at))) {
     return none
@@ -42,9 +41,9 @@ pub fn snap(room: Room, id: Int, elephant: Elephant) -> Room? {
 }
 
 // The marks of the stretches that aren't traced yet.
-pub fn open_marks(room: Room, elephant: Elephant) -> List<Mark> {
+pub fn open_marks(room: Room) -> List<Mark> {
   picture = room.picture()
-  elephant.stretches
+  elephant.in_pose(room.pose).stretches
     .filter(stretch => not stretch.is_traced(picture))
     .flat_map(stretch => stretch.marks)
 }

@@ -1,4 +1,3 @@
-import ./elephant { strolling }
 import ./furniture { Kind }
 
 fn room_with(kind: Kind, placement: Placement) -> Room {
@@ -9,22 +8,22 @@ fn room_with(kind: Kind, placement: Placement) -> Room {
 
 test "a piece that's nearly on the outline is eased onto it, and stays upright" {
   rough = room_with(:arc_lamp, Placement { x: 6260, y: 3400, turn: 6 })
-  snapped = snap(rough, 1, strolling) else panic("it didn't snap")
-  expect strolling.score(rough) <= 2
-  expect strolling.credited(snapped) == [16, 17, 18, 19, 20, 21, 22]
+  snapped = snap(rough, 1) else panic("it didn't snap")
+  expect elephant.score(rough) <= 2
+  expect elephant.credited(snapped) == [16, 17, 18, 19, 20, 21, 22]
   expect snapped.pieces[0].placement.turn.abs() <= Kind.arc_lamp.lean
 }
 
 test "a piece that's far from the elephant is left alone" {
-  expect snap(room_with(:clock, Placement { x: 8800, y: 800 }), 1, strolling) is none
-  expect snap(room_with(:clock, Placement { x: 8800, y: 800, turn: 15 }), 1, strolling) is none
-  expect snap(Room(), 1, strolling) is none
+  expect snap(room_with(:clock, Placement { x: 8800, y: 800 }), 1) is none
+  expect snap(room_with(:clock, Placement { x: 8800, y: 800, turn: 15 }), 1) is none
+  expect snap(Room(), 1) is none
 }
 
 test "a piece isn't drawn to stretches that another one traces" {
   var room = room_with(:arc_lamp, Placement { x: 6130, y: 3520 })
   room.add(:books, Placement { x: 6200, y: 1500 })
-  expect snap(room, 2, strolling) is none
+  expect snap(room, 2) is none
   room.remove(1)
-  expect snap(room, 2, strolling) is not none
+  expect snap(room, 2) is not none
 }

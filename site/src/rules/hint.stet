@@ -1,7 +1,7 @@
 // Finds one more piece that would trace some of what's left. It lays many pieces against the
 // outline at random, settles the most promising, and lets the real rule choose among those.
 import random { Rng }
-import ./elephant { Elephant }
+import ./elephant
 import ./exposure
 import ./fitting
 import ./furniture { Kind }
@@ -26,10 +26,10 @@ const stretch_worth = 15
 // The room with a piece added, and that piece's id.
 pub data Hint { room: Room, id: Int }
 
-pub fn find(room: Room, elephant: Elephant, seed: Int) -> Hint? {
+pub fn find(room: Room, seed: Int) -> Hint? {
   claim if result is some(hint) { elephant.score(hint.room) > elephant.score(room) }
 
-  wanted = fitting.open_marks(room, elephant)
+  wanted = fitting.open_marks(room)
   if wanted.is_empty() { return none }
 
   var hints = List<Hint>()
@@ -39,7 +39,7 @@ pub fn find(room: Room, elephant: Elephant, seed: Int) -> Hint? {
 
   before = elephant.score(room)
   hints.retain(hint => elephant.score(hint.room) > before)
-  hints.max_by(hint => worth(hint, elephant))
+  hints.max_by(hint => worth(hint))
 }
 
 fn shortlist(room: Room, wanted: [Mark], seed: Int) -> List<Piece> {
@@ -85,7 +85,7 @@ fn at_several_depths(room: Room, piece: Piece) -> List<Hint> {
   })
 }
 
-fn worth(hint: Hint, elephant: Elephant) -> Int {
+fn worth(hint: Hint) -> Int {
   elephant.score(hint.room) * stretch_worth
-    + innocence.judge(hint.room, elephant).sum(verdict => verdict.innocence())
+    + innocence.judge(hint.room).sum(verdict => verdict.innocence())
 }

@@ -1,19 +1,20 @@
-import ./elephant { strolling }
+import ./pose { Pose, Stance }
 
-test "hints alone trace nine tenths of the elephant" {
+test "hints alone trace nine tenths of every elephant" {
   set_time_limit(120s)
-  var room = Room()
+  pose = Pose { stance: each(Stance.all) }
+  var room = Room(pose)
   for seed in 0..30 {
-    if find(room, strolling, seed) is some(hint) { room = hint.room }
+    if find(room, seed) is some(hint) { room = hint.room }
   }
 
-  expect strolling.score(room) >= 39
+  expect elephant.score(room) * 10 >= elephant.in_pose(pose).stretches.size * 9
 }
 
 test "a hint adds one piece, and leaves the others as they were" {
   var room = Room()
   room.add(:arc_lamp, Placement { x: 6110, y: 3520 })
-  hint = find(room, strolling, 1) else panic("there was no hint")
+  hint = find(room, 1) else panic("there was no hint")
   expect hint.room.pieces.filter(piece => piece.id != hint.id) == room.pieces
   expect hint.room.pieces.size == 2
 }

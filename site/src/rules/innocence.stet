@@ -1,6 +1,6 @@
 // How innocent the furniture looks. A piece starts at 100, and loses points for each thing about it
 // that would make a visitor look twice.
-import ./elephant { Elephant }
+import ./elephant
 import ./exposure { Exposure }
 import ./furniture { Home, Kind }
 import ./geometry { room_height, room_width }
@@ -101,13 +101,15 @@ pub table impression(innocence: Percent) -> Str {
 }
 
 // A verdict on each piece, from the back of the room to the front.
-pub fn judge(room: Room, elephant: Elephant) -> List<Verdict> {
+pub fn judge(room: Room) -> List<Verdict> {
   layout = Layout(room)
   List.filled_by(room.pieces.size, layer => {
     piece = room.pieces[layer]
     doubts = doubts_about_company(layout, layer)
       + doubts_about_stance(piece)
-      + doubts_about_exposure(exposure.of(piece, layout.drawn[layer + 1..], elephant))
+      + doubts_about_exposure(
+        exposure.of(piece, layout.drawn[layer + 1..], elephant.in_pose(room.pose))
+      )
     Verdict { piece, doubts }
   })
 }

@@ -1,11 +1,10 @@
-import ./elephant { strolling }
 import ./furniture { Kind }
 import ./placement { Placement }
 
 fn verdicts(pieces: [(Kind, Placement)]) -> List<Verdict> {
   var room = Room()
   for (kind, placement) in pieces { room.add(kind, placement) }
-  judge(room, strolling)
+  judge(room)
 }
 
 fn doubts(pieces: [(Kind, Placement)]) -> List<List<Doubt>> {

@@ -1,8 +1,9 @@
-// A room is its furniture, from the back to the front.
+// A room is its furniture, from the back to the front, and the elephant that it hides.
 import json { Json }
 import ./furniture { Kind }
 import ./geometry { Point }
 import ./placement { Placement }
+import ./pose { Pose }
 import ./shape { Shape }
 
 // This keeps a room quick to score, and its link short enough to send.
@@ -14,7 +15,11 @@ pub fn Piece.shapes(self) -> List<Shape> {
   @kind.drawing().map(shape => Shape(shape.tone, @placement.apply(shape.points)))
 }
 
-pub type Room { pub readonly pieces: List<Piece> = [], next_id: Int = 1 }
+pub type Room {
+  pub readonly pose: Pose = Pose {},
+  pub readonly pieces: List<Piece> = [],
+  next_id: Int = 1,
+}
   claim @pieces.size <= most_pieces
   claim every piece in @pieces { piece.id < @next_id }
   // allow(slow-guard): the first claim limits a room to a few dozen pieces.
@@ -24,7 +29,7 @@ pub type Room { pub readonly pieces: List<Piece> = [], next_id: Int = 1 }
 
 pub Room is Json
 
-pub fn Room.new() -> Room { Room {} }
+pub fn Room.new(pose: Pose = Pose {}) -> Room { Room { pose } }
 
 pub fn Room.is_full(self) -> Bool { @pieces.size >= most_pieces }
 pub fn Room.layer_of(self, id: Int) -> Size? { @pieces.find_where(piece => piece.id == id) }

@@ -2,13 +2,14 @@
 import storage
 import extra/undo
 import widgets/toasts
-import ../rules/elephant { strolling }
+import ../rules/elephant { in_pose }
 import ../rules/fitting
 import ../rules/furniture { Kind }
 import ../rules/hint
 import ../rules/innocence { judge, overall }
 import ../rules/placement { Placement }
 import ../rules/room { Room, most_pieces }
+import ../rules/tracing
 
 // After another tab has changed the room, Undo would erase that tab's work.
 live saved = storage.slot("room", Room(), on.outside_change: forget_steps())
@@ -21,9 +22,9 @@ var selected_id: Int? = none
 
 pub live room = @draft else @saved.value
 pub live selected = if @selected_id is some(id) { @room.piece(id) } else { none }
-pub live elephant = strolling
-pub live credited = @elephant.credited(@room)
-pub live verdicts = judge(@room, @elephant)
+pub live elephant = in_pose(@room.pose)
+pub live credited = tracing.credited(@elephant.stretches, @room.picture())
+pub live verdicts = judge(@room)
 pub live innocence = overall(@verdicts)
 
 pub fn select(id: Int?) { @selected_id = id }
@@ -61,6 +62,11 @@ pub fn redo_step() {
   if @history.redo(edit later) { @saved.set(later) }
 }
 
+pub fn start_over(room: Room) {
+  select(none)
+  keep(room)
+}
+
 pub fn add(kind: Kind, placement: Placement) {
   var changed = copy @saved.value
   id = changed.add(kind, placement) else return say_full()
@@ -70,7 +76,7 @@ pub fn add(kind: Kind, placement: Placement) {
 
 pub fn add_hint() {
   if @room.is_full() { return say_full() }
-  found = hint.find(@saved.value, @elephant, Random.below(1_000_000)) else {
+  found = hint.find(@saved.value, Random.below(1_000_000)) else {
     toasts.show("Nothing turned up that time. Try again, or move what's in the way.")
     return
   }
@@ -91,7 +97,7 @@ pub fn adjust(change: fn(Placement) -> Placement) {
 }
 
 pub fn snap() {
-  match fitting.snap(@room, @selected?.id else return, @elephant) {
+  match fitting.snap(@room, @selected?.id else return) {
     some(snapped) => keep(snapped)
     none => toasts.show(
       "There's no better fit nearby. Bring an edge close to a stretch that isn't green."

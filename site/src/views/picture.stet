@@ -1,4 +1,5 @@
 // The room and its furniture, as every screen shows them.
+import ../rules/elephant { Elephant }
 import ../rules/furniture { Kind }
 import ../rules/pen
 import ../rules/room { Piece }
@@ -47,4 +48,14 @@ pub fn in_room_units(pixels: F64, event: PointerEvent) -> Int {
 
 pub fn point_of(event: PointerEvent) -> Point {
   Point { x: in_room_units(event.x, event), y: in_room_units(event.y, event) }
+}
+
+// The elephant as a wash, with no outline of its own.
+pub view Silhouette(elephant: Elephant) {
+  <g class="silhouette">
+    <path d={pen.svg_path(elephant.body)}/>
+    <path d={pen.svg_path(elephant.ear)}/>
+    <path d={pen.svg_path(pen.tube(elephant.tail, 9.0))}/>
+    <circle cx={elephant.eye.x} cy={elephant.eye.y} r="70"/>
+  </g>
 }

@@ -6,6 +6,7 @@ import ../state/commands
 import ../state/workshop
 import ./help { Help }
 import ./inventory { Inventory }
+import ./new_room { NewRoom }
 import ./scores { InnocenceScore, TracedScore }
 import ./shelf { Shelf }
 import ./stage { Stage }
@@ -62,6 +63,7 @@ view Drawers() {
 
 view Masthead() {
   var shows_help = false
+  var shows_new_room = false
 
   <header class="masthead">
     <hgroup>
@@ -80,7 +82,9 @@ view Masthead() {
       >
         <Icon name={icons.circle_question_mark}/>
       </button>
+      <button on.click={@shows_new_room = true}>"New room"</button>
     </div>
   </header>
+  if @shows_new_room { <NewRoom on.close={@shows_new_room = false}/> }
   if @shows_help { <Help on.close={@shows_help = false}/> }
 }

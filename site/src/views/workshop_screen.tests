@@ -41,6 +41,20 @@ test "a suggested piece traces more, is selected, and can be undone" {
   expect drawn_kinds(tab) == ["bookcase"]
 }
 
+test "a new room has the chosen elephant and no furniture, and Undo brings the old one back" {
+  tab = open_with(room_of([bookcase_by_front_leg]))
+  tab.click("New room")
+  tab.click("Cancel")
+  expect drawn_kinds(tab) == ["bookcase"]
+
+  tab.click("New room")
+  tab.click("Face the other way")
+  tab.click("Sitting")
+  expect drawn_kinds(tab) == [] and tab.attribute(css(".guide-eye"), "cx") == "6260"
+  tab.click("Undo")
+  expect drawn_kinds(tab) == ["bookcase"] and tab.attribute(css(".guide-eye"), "cx") == "3120"
+}
+
 test "a full room says so, and takes no more" {
   tab = open_with(room_of(List.filled(60, (:books, Placement { x: 500, y: 6000 }))))
   tab.click(each("Add sofa", "Suggest a piece"))
