@@ -18,6 +18,7 @@ pub const bare_corner_cost = 5
 pub type Doubt =
   | misplaced(Home)
   | cutting_through(Kind)
+  | heaped
   | tilted(Size)
   | tiny(Size)
   | huge(Size)
@@ -32,7 +33,7 @@ pub fn Doubt.cost(self) -> Int {
     :misplaced(_) | :cutting_through(_) => 40
     :tilted(degrees) => min(10 + degrees, 50)
     :tiny(points) | :huge(points) => min(5 + points, 35)
-    :buried | :bare => 25
+    :heaped | :buried | :bare => 25
     :repeated => 20
   }
 }
@@ -46,6 +47,7 @@ fn Doubt.remark(self) -> Text {
     :misplaced(:ceiling) => "hanging from nothing"
     :misplaced(:underfoot) => "climbing the wall"
     :cutting_through(kind) => "cutting through the {kind.label}"
+    :heaped => "part of a heap"
     :tilted(_) => "at a funny angle"
     :tiny(_) => "oddly small"
     :huge(_) => "oddly large"
@@ -120,6 +122,7 @@ fn doubts_about_company(layout: Layout, layer: Size) -> List<Doubt> {
   var doubts = List<Doubt>()
   if not layout.is_at_home(kind.home, layout.drawn[layer]) { doubts.push(:misplaced(kind.home)) }
   if layout.cut_through_by(layer) is some(other) { doubts.push(:cutting_through(other)) }
+  if layout.is_in_heap(layer) { doubts.push(:heaped) }
   if layout.pieces[..layer].count(other => other.kind == kind) >= most_alike {
     doubts.push(:repeated)
   }

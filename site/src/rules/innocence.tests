@@ -84,6 +84,13 @@ test "a piece can't be in front of one that stands nearer" {
   expect doubts([(:sofa, at(7000, 5000)), (:rug, at(7000, 5800))])[1] == [:cutting_through(:sofa)]
 }
 
+test "furniture may overlap, but three deep is a heap" {
+  chair = (Kind.armchair, at(8200, 4400))
+  expect doubts([dresser, chair]).all(it => not it.has(:heaped))
+  expect doubts([(:rug, at(8000, 5000)), dresser, chair]).all(it => not it.has(:heaped))
+  expect doubts([dresser, chair, (:cushion, at(8300, 4300))])[2] == [:heaped]
+}
+
 test "a cushion on a seat isn't cutting through it" {
   expect doubts([(:armchair, at(1000, 5150)), (:cushion, at(1000, 5050))]) == [[], []]
 }

@@ -17,19 +17,21 @@ data Ledge { shapes: List<Shape>, bottom: Int }
 
 pub type Layout {
   pub readonly pieces: List<Piece>,
-  // The shapes of each piece.
+  // The shapes of each piece, and their bounds.
   pub readonly drawn: List<List<Shape>>,
+  bounds: List<Bounds>,
   ledges: List<Ledge> = [],
   // How far forward each piece is, where the picture settles that.
   nearness: List<Int?> = [],
 }
 
 pub fn Layout.new(room: Room) -> Layout {
-  var layout = Layout { pieces: room.pieces, drawn: room.pieces.map(piece => piece.shapes()) }
+  drawn = room.pieces.map(piece => piece.shapes())
+  var layout = Layout { pieces: room.pieces, bounds: drawn.map(shapes => bounds_of(shapes)), drawn }
   for layer, piece in room.pieces {
     shapes = layout.drawn[layer]
     if can_bear_things(piece.kind) {
-      layout.ledges.push(Ledge { shapes, bottom: bounds_of(shapes).bottom })
+      layout.ledges.push(Ledge { shapes, bottom: layout.bounds[layer].bottom })
     }
   }
 
@@ -64,11 +66,32 @@ pub fn Layout.cut_through_by(self, layer: Size) -> Kind? {
   for behind in 0..layer {
     other = @nearness[behind] else continue
     if other <= own + slack { continue }
-    overlap = ink.count(point => @drawn[behind].any(shape => shape.covers(point)))
+    overlap = ink.count(point => @covers(behind, point))
     if overlap * 10 > ink.size { return @pieces[behind].kind }
   }
 
   none
+}
+
+// Whether a third of the piece's ink is where two other pieces are too. Rugs don't count, since
+// everything stands on those.
+pub fn Layout.is_in_heap(self, layer: Size) -> Bool {
+  ink = exposure.ink_of(@pieces[layer])
+
+  var depths = List.filled(ink.size, 0)
+  for other, piece in @pieces {
+    if other == layer or piece.kind.home == :underfoot { continue }
+    for index, point in ink {
+      if @covers(other, point) { depths[index] += 1 }
+    }
+  }
+
+  depths.count(depth => depth >= 2) * 3 > ink.size
+}
+
+// Whether the piece at this layer has a wash at the point.
+fn Layout.covers(self, layer: Size, point: Point) -> Bool {
+  @bounds[layer].has(point) and @drawn[layer].any(shape => shape.covers(point))
 }
 
 // The wall is behind a rug, and a rug is under whatever stands on the floor. There, the piece that

@@ -15,7 +15,7 @@ pub view Help(on.close) {
       <li>
         <strong>"Keep it innocent. "</strong>
         "Furniture draws attention if it floats, leans, cuts through its neighbor, is an odd "
-        "size, is buried or comes in "
+        "size, is buried or heaped up, or comes in "
         "crowds. So does a piece that shows few lines but the elephant's. Furnish the corners too, "
         "so that nobody knows where to look."
       </li>

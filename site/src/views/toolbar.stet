@@ -35,7 +35,7 @@ pub view Toolbar() {
         <CommandButton command={:turn_right} icon={icons.rotate_cw}/>
         <CommandButton command={:smaller} icon={icons.minimize_2}/>
         <CommandButton command={:larger} icon={icons.maximize_2}/>
-        <CommandButton command={:flip} icon={icons.flip_horizontal_2}/>
+        <CommandButton command={:flip} icon={icons.arrow_left_right}/>
         <CommandButton command={:to_back} icon={icons.send_to_back}/>
         <CommandButton command={:to_front} icon={icons.bring_to_front}/>
         <CommandButton command={:duplicate} icon={icons.copy_icon}/>
