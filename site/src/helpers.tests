@@ -9,11 +9,7 @@ import ./rules/room { Room }
 // which is stretches 8 and 9, and its right side up the front leg, which is 33 to 35.
 pub const bookcase_by_front_leg = (Kind.bookcase, Placement { x: 3200, y: 3900 })
 
-pub fn room_of(pieces: [(Kind, Placement)]) -> Room {
-  var room = Room()
-  for (kind, placement) in pieces { room.add(kind, placement) }
-  room
-}
+pub fn room_of(pieces: [(Kind, Placement)]) -> Room { Room.furnished(pieces) }
 
 // Opens the page as someone who left this room there.
 pub fn open_with(room: Room) -> BrowserTab {

@@ -1,11 +1,7 @@
 import ./furniture { Kind }
 import ./placement { Placement }
 
-fn verdicts(pieces: [(Kind, Placement)]) -> List<Verdict> {
-  var room = Room()
-  for (kind, placement) in pieces { room.add(kind, placement) }
-  judge(room)
-}
+fn verdicts(pieces: [(Kind, Placement)]) -> List<Verdict> { judge(Room.furnished(pieces)) }
 
 fn doubts(pieces: [(Kind, Placement)]) -> List<List<Doubt>> {
   verdicts(pieces).map(verdict => verdict.doubts)

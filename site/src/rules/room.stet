@@ -31,6 +31,12 @@ pub Room is Json
 
 pub fn Room.new(pose: Pose = Pose {}) -> Room { Room { pose } }
 
+pub fn Room.furnished(pieces: [(Kind, Placement)]) -> Room {
+  var room = Room()
+  for (kind, placement) in pieces { room.add(kind, placement) }
+  room
+}
+
 pub fn Room.is_full(self) -> Bool { @pieces.size >= most_pieces }
 pub fn Room.layer_of(self, id: Int) -> Size? { @pieces.find_where(piece => piece.id == id) }
 pub fn Room.piece(self, id: Int) -> Piece? { @pieces[try @layer_of(id)] }
