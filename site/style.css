@@ -28,6 +28,7 @@
 
 .masthead { grid-column: 1 / -1; display: flex; flex-wrap: wrap; align-items: center; justify-content: space-between; gap: 0.5rem 1rem }
 .masthead h1 { margin: 0; font-size: 1.75rem; line-height: 1.15 }
+.masthead h1:focus { outline: none }
 .masthead p { margin: 0; color: var(--muted-foreground) }
 .masthead .row { --gap: 0.35rem }
 

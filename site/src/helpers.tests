@@ -2,6 +2,7 @@
 import json
 import test_tabs { BrowserTab, css, open_blank_tab }
 import ./rules/furniture { Kind }
+import ./rules/pen
 import ./rules/placement { Placement }
 import ./rules/room { Room }
 
@@ -48,4 +49,16 @@ pub fn move_to(tab: BrowserTab, x: F64, y: F64) { tab.point_at(css(".room"), x, 
 pub fn click_at(tab: BrowserTab, x: F64, y: F64) {
   press_at(tab, x, y)
   tab.pointer_up()
+}
+
+// The picture has the room's own lines, in order, and otherwise only the wall and the floor.
+pub fn expect_only_furniture(tab: BrowserTab, room: Room) {
+  expect tab.count(css(".room > *")) == 3 and tab.count(css(".room > rect")) == 2
+  expect tab.count(css(".furniture *")) == room.pieces.size + room.picture().size
+  for layer, piece in room.pieces {
+    for index, shape in piece.shapes() {
+      drawn = css(".piece:nth-child({layer + 1}) > .tone-{shape.tone.name}:nth-child({index + 1})")
+      expect tab.attribute(drawn, "d") == pen.svg_path(shape.points)
+    }
+  }
 }

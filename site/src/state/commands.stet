@@ -6,6 +6,7 @@ import ./workshop
 pub table Command | label: Str              | keys: Str     | needs_piece: Bool {
   next_piece      | "Select the next piece" | "n"           | false
   hint            | "Suggest a piece"       | "h"           | false
+  guide           | "Show the guide"        | "g"           | false
   snap            | "Snap"                  | "s"           | true
   left            | "Nudge left"            | "left"        | true
   right           | "Nudge right"           | "right"       | true
@@ -59,6 +60,7 @@ pub fn run(command: Command) {
   match command {
     :next_piece => workshop.select_next()
     :hint => workshop.add_hint()
+    :guide => workshop.toggle_guide()
     :snap => workshop.snap()
     :left => workshop.adjust(it => it.moved_by(-nudge, 0))
     :right => workshop.adjust(it => it.moved_by(nudge, 0))

@@ -8,6 +8,7 @@ import ../rules/furniture { Kind }
 import ../rules/hint
 import ../rules/innocence { judge, overall }
 import ../rules/placement { Placement }
+import ../rules/puzzle { Puzzle, stretches_needed }
 import ../rules/room { Room, most_pieces }
 import ../rules/tracing
 
@@ -19,11 +20,16 @@ pub var history = undo.History<Room>.new(200)
 // room drops it.
 pub var draft: Room? = none
 var selected_id: Int? = none
+pub var shows_guide = true
+
+// The picture as it was when the player finished it, for as long as they're looking at it.
+pub var finished: Puzzle? = none
 
 pub live room = @draft else @saved.value
 pub live selected = if @selected_id is some(id) { @room.piece(id) } else { none }
 pub live elephant = in_pose(@room.pose)
 pub live credited = tracing.credited(@elephant.stretches, @room.picture())
+pub live still_to_trace = max(stretches_needed(@elephant.stretches.size) - @credited.size, 0)
 pub live verdicts = judge(@room)
 pub live innocence = overall(@verdicts)
 
@@ -64,8 +70,19 @@ pub fn redo_step() {
 
 pub fn start_over(room: Room) {
   select(none)
+  @shows_guide = true
+  reopen()
   keep(room)
 }
+
+pub fn toggle_guide() { @shows_guide = not @shows_guide }
+
+pub fn finish() {
+  select(none)
+  @finished = Puzzle.of(@saved.value)
+}
+
+pub fn reopen() { @finished = none }
 
 pub fn add(kind: Kind, placement: Placement) {
   var changed = copy @saved.value

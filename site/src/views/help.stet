@@ -19,6 +19,11 @@ pub view Help(on.close) {
         "crowds. So does a piece that shows few lines but the elephant's. Furnish the corners too, "
         "so that nobody knows where to look."
       </li>
+      <li>
+        <strong>"Say nothing. "</strong>
+        "With nine tenths traced you can finish. The guide disappears, and you get a link that "
+        "challenges a friend to find the animal."
+      </li>
     </ol>
     <h3>"Keys"</h3>
     <shortcuts.Sheet commands={commands.listed}/>

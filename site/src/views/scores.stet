@@ -13,6 +13,13 @@ pub view TracedScore() {
     <div class="stretches" aria-hidden="true">
       for number in 1..=@total { <span class.traced={workshop.credited.has(number)}></span> }
     </div>
+    <small id="to-go" role="status">
+      if workshop.still_to_trace > 0 {
+        "Trace {workshop.still_to_trace} more to finish."
+      } else {
+        "That's an elephant. Finish whenever you like."
+      }
+    </small>
   </section>
 }
 

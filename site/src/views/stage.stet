@@ -77,7 +77,9 @@ pub view Stage() {
     >
       <Backdrop/>
       <Furniture pieces={workshop.room.pieces}/>
-      <Guide elephant={workshop.elephant} credited={workshop.credited}/>
+      if workshop.shows_guide {
+        <Guide elephant={workshop.elephant} credited={workshop.credited}/>
+      }
       if workshop.selected is some(piece) { <Selection piece={piece}/> }
     </svg>
   </div>

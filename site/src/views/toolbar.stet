@@ -51,7 +51,7 @@ pub view Toolbar() {
   </section>
 }
 
-pub view CommandButton(command: Command, icon: icons.Drawing) {
+pub view CommandButton(command: Command, icon: icons.Drawing, ...button) {
   <button
     class="ghost icon"
     aria-label={command.label}
@@ -59,6 +59,7 @@ pub view CommandButton(command: Command, icon: icons.Drawing) {
     data-tip-keys={if command.needs_piece { command.keys.upper_ascii() }}
     disabled={not commands.can_run(command)}
     on.click={commands.run(command)}
+    ...
   >
     <Icon name={icon}/>
   </button>

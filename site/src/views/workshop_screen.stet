@@ -72,6 +72,11 @@ view Masthead() {
     </hgroup>
     <div class="row">
       <CommandButton command={:hint} icon={icons.lightbulb}/>
+      <CommandButton
+        command={:guide}
+        icon={if workshop.shows_guide { icons.eye } else { icons.eye_off }}
+        aria-pressed={workshop.shows_guide}
+      />
       <CommandButton command={:undo} icon={icons.undo_2}/>
       <CommandButton command={:redo} icon={icons.redo_2}/>
       <button
@@ -83,6 +88,14 @@ view Masthead() {
         <Icon name={icons.circle_question_mark}/>
       </button>
       <button on.click={@shows_new_room = true}>"New room"</button>
+      <button
+        class="primary"
+        disabled={workshop.still_to_trace > 0}
+        aria-describedby="to-go"
+        on.click={workshop.finish()}
+      >
+        "Finish"
+      </button>
     </div>
   </header>
   if @shows_new_room { <NewRoom on.close={@shows_new_room = false}/> }

@@ -1,0 +1,67 @@
+import test_tabs { css, open_tab }
+import ../helpers { bookcase_by_front_leg, expect_only_furniture, open_with, room_of }
+import ../rules/example { parlor }
+import ../rules/link
+import ../rules/pen
+
+with test_tabs
+
+test "a room can't be finished until nine tenths are traced" {
+  tab = open_with(room_of([bookcase_by_front_leg]))
+  expect tab.is_disabled("Finish")
+  expect tab.texts(css("#to-go")) == ["Trace 34 more to finish."]
+}
+
+test "39 stretches of 43 are enough, and 38 aren't" {
+  // Piece 8 is the shelf, which traces three stretches of the back, and 19 is the hind foot.
+  var room = copy parlor
+  room.remove(8)
+  enough = open_with(room)
+  expect enough.texts(css("#traced, #to-go"))
+    == ["39 of 43", "That's an elephant. Finish whenever you like."]
+  expect enough.is_enabled("Finish")
+
+  room.remove(19)
+  short = open_with(room)
+  expect short.texts(css("#traced, #to-go")) == ["38 of 43", "Trace 1 more to finish."]
+  expect short.is_disabled("Finish")
+}
+
+test "the finished picture has every line of the furniture, and no other" {
+  tab = open_with(parlor)
+  tab.click("Finish")
+  expect_only_furniture(tab, parlor)
+  expect tab.texts(css(".results dd")) == ["42 of 43", "99%", "26"]
+  tab.click("Keep arranging")
+  expect tab.count(css(".guide")) == 1
+}
+
+test "the link that's copied is the one that's shown, and holds the room" {
+  tab = open_with(parlor)
+  tab.click("Finish")
+  tab.click("Copy the link")
+  expect tab.copied() == tab.value("Link")
+  (page, code) = tab.value("Link").cut_text("/#hunt=")
+  expect page.starts_with("http") and link.decode(code else "") == parlor
+}
+
+test "the download has the furniture's lines in order, and no other" {
+  tab = open_with(parlor)
+  tab.click("Finish")
+  tab.click("Download it to print")
+  lines = tab.downloads()[0].text().lines().map(line => Text(line))
+  expect lines.size == parlor.picture().size + 6
+  for layer, shape in parlor.picture() {
+    expect lines[4 + layer].ends_with(" d=\"{pen.svg_path(shape.points)}\"/>")
+    expect lines[4 + layer].contains("none") == (shape.tone == :line)
+  }
+}
+
+test "the guide can be hidden for a look at any time" {
+  tab = open_tab("/")
+  tab.click("Show the guide")
+  expect tab.count(css(".guide")) == 0
+    and tab.attribute("Show the guide", "aria-pressed") == "false"
+  tab.press("g")
+  expect tab.count(css(".guide")) == 1
+}
