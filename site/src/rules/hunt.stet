@@ -1,0 +1,86 @@
+// A friend's search for the elephant. They're asked for one part at a time, so that a lucky tap
+// somewhere on its body doesn't end the game.
+import ./elephant { Part }
+import ./geometry { Point }
+import ./puzzle { Puzzle }
+import ./shape { Shape }
+
+// A guess this near a part's outline finds it. It's wide enough to take in the middle of the trunk.
+const near_enough = 350
+const warm_distance = 1100
+
+const most_squints = 3
+
+pub type Answer = found | warm | wrong_part | cold
+
+// A part to look for, and the marks of those of its stretches that the furniture traces.
+data Target { part: Part, marks: List<Point> }
+
+pub type Hunt {
+  targets: List<Target>,
+  body: Shape,
+  ear: Shape,
+  pub readonly found: Size = 0,
+  pub readonly misses: Int = 0,
+  pub readonly squints: Int = 0,
+  pub readonly has_given_up: Bool = false,
+}
+  claim @found <= @targets.size
+  // Nobody is asked for a part that the picture doesn't show.
+  claim every target in @targets { not target.marks.is_empty() }
+
+pub fn Hunt.new(puzzle: Puzzle) -> Hunt {
+  animal = elephant.in_pose(puzzle.room.pose)
+  credited = elephant.credited(puzzle.room)
+  targets = [Part.trunk, Part.ear, Part.tail].map(part => Target {
+    part,
+    marks: credited
+      .filter(number => animal.parts[number - 1] == part)
+      .flat_map(number => animal.stretches[number - 1].marks.map(mark => mark.at)),
+  })
+
+  Hunt {
+    targets: targets.filter(target => not target.marks.is_empty()),
+    body: Shape(:paper, animal.body),
+    ear: Shape(:paper, animal.ear + animal.ear[..1]),
+  }
+}
+
+pub fn Hunt.parts(self) -> List<Part> { @targets.map(target => target.part) }
+
+pub fn Hunt.is_over(self) -> Bool { @has_given_up or @found == @targets.size }
+
+// The part that's being asked for.
+pub fn Hunt.sought(self) -> Part? {
+  if @is_over() { none } else { @targets[@found].part }
+}
+
+// It's none once the hunt is over.
+pub fn Hunt.guess(edit self, point: Point) -> Answer? {
+  claim (result is none) == old @is_over()
+  claim @found == old @found + (if result == Answer.found { 1 } else { 0 })
+  claim @misses == old @misses + (if result is none or result == Answer.found { 0 } else { 1 })
+
+  if @is_over() { return none }
+  answer = @answer(@targets[@found], point)
+  if answer == :found { @found += 1 } else { @misses += 1 }
+  answer
+}
+
+fn Hunt.answer(self, target: Target, point: Point) -> Answer {
+  if target.marks.any(mark => mark.is_within(near_enough, point)) { return :found }
+  if target.part == :ear and @ear.covers(point) { return :found }
+  if target.marks.any(mark => mark.is_within(warm_distance, point)) { return :warm }
+  if @body.covers(point) { :wrong_part } else { :cold }
+}
+
+pub fn Hunt.can_squint(self) -> Bool { not @is_over() and @squints < most_squints }
+
+// Each squint fades the lines that aren't the elephant's a little more.
+pub fn Hunt.squint(edit self) {
+  if @can_squint() { @squints += 1 }
+}
+
+pub fn Hunt.give_up(edit self) {
+  if not @is_over() { @has_given_up = true }
+}

@@ -1,0 +1,26 @@
+import ./example { parlor }
+import ./geometry { Point, marks_along }
+import ./pen
+
+test "every traced stretch has telltale ink, and all of it lies on the furniture's own lines" {
+  picture = parlor.picture()
+  telltales = all_in(parlor)
+  expect telltales.size == 42
+  for telltale in telltales {
+    expect not telltale.dashes.is_empty()
+    for dash in telltale.dashes {
+      // Cutting an edge rounds to a tenth of a pixel.
+      expect picture.any(
+        shape => shape.passes_within(2, dash.from) and shape.passes_within(2, dash.to)
+      )
+    }
+  }
+}
+
+test "ink that's covered, or that goes on past the stretch, is left out" {
+  marks = marks_along([Point { x: 1000, y: 1000 }, Point { x: 1600, y: 1000 }], 6)
+  line = Shape(:line, [Point { x: 0, y: 1000 }, Point { x: 3000, y: 1000 }])
+  cover = Shape(:wood, pen.strokes("R 150 50 100 100 0")[0])
+  dashes = dashes_along(marks, [line, cover])
+  expect dashes.first()?.from.x == 960 and dashes.last()?.to.x == 1500
+}
