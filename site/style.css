@@ -26,6 +26,8 @@
   padding: 0.9rem 1.5rem 1rem;
 }
 
+.screen.solo { grid-template-columns: minmax(0, 1fr); max-width: max(39rem, (100dvh - 11.5rem) * 1.5 + 3rem) }
+
 .masthead { grid-column: 1 / -1; display: flex; flex-wrap: wrap; align-items: center; justify-content: space-between; gap: 0.5rem 1rem }
 .masthead h1 { margin: 0; font-size: 1.75rem; line-height: 1.15 }
 .masthead h1:focus { outline: none }
@@ -33,7 +35,7 @@
 .masthead .row { --gap: 0.35rem }
 
 /* The picture is as large as it can be while what's under it stays in the window. */
-.easel { display: grid; align-content: start; gap: 0.6rem; width: 100%; max-width: max(36rem, (100dvh - 13.5rem) * 1.5); margin-inline: auto }
+.easel { display: grid; align-content: start; gap: 0.6rem; width: 100%; max-width: max(36rem, (100dvh - 11.5rem) * 1.5); margin-inline: auto }
 .frame { position: relative; overflow: hidden; border-radius: 0.6rem; box-shadow: 0 1px 3px #33291f33, 0 8px 24px #33291f1f }
 
 .panel { display: flex; flex-direction: column; gap: 0.9rem; min-height: 0 }

@@ -1,15 +1,28 @@
+// Chooses the screen. A link to a hunt keeps its room after the #, so any plain host can serve it.
+import router
+import site
+import widgets/dialog
 import widgets/toasts
 import widgets/tooltips
 import ./state/workshop
 import ./views/finished_screen { FinishedScreen }
+import ./views/hunt_screen { HuntScreen }
 import ./views/workshop_screen { WorkshopScreen }
 
+const config = site.Config { base: "./" }
+
 view Page() {
-  if workshop.finished is some(puzzle) {
+  live fragment = router.fragment()
+
+  if @fragment.strip_prefix("hunt=") is some(code) {
+    <HuntScreen key={code} code={code}/>
+  } else if workshop.finished is some(puzzle) {
     <FinishedScreen puzzle={puzzle}/>
   } else {
     <WorkshopScreen/>
   }
+
+  <dialog.ConfirmDialog/>
   <toasts.ToastList/>
   <tooltips.Tooltips/>
 }

@@ -1,5 +1,7 @@
 import widgets/dialog
 import widgets/shortcuts
+import ../rules/example
+import ../rules/link
 import ../state/commands
 
 pub view Help(on.close) {
@@ -25,8 +27,13 @@ pub view Help(on.close) {
         "challenges a friend to find the animal."
       </li>
     </ol>
+    <p>"To see how it turns out, " <ExampleLink/> "."</p>
     <h3>"Keys"</h3>
     <shortcuts.Sheet commands={commands.listed}/>
     <footer><button on.click={on.close()}>"Close"</button></footer>
   </dialog.Dialog>
+}
+
+pub view ExampleLink() {
+  <a href="#hunt={link.encode(example.parlor)}">"hunt in a finished room"</a>
 }

@@ -2,6 +2,7 @@
 import icons { Icon }
 import ../state/commands { Command }
 import ../state/workshop
+import ./help { ExampleLink }
 import ./inventory { Remarks }
 import ./picture { Thumbnail }
 
@@ -42,7 +43,11 @@ pub view Toolbar() {
         <CommandButton command={:remove} icon={icons.trash_2}/>
       </div>
     } else if workshop.room.pieces.is_empty() {
-      <p>"Choose a piece of furniture, and lay one of its edges along the faint elephant."</p>
+      <p>
+        "Choose a piece of furniture, and lay one of its edges along the faint elephant."
+        <br/>
+        "To see what you're aiming for, " <ExampleLink/> "."
+      </p>
     } else {
       <p>
         "Drag a piece to move it, or select one to turn it, size it or send it behind the rest."

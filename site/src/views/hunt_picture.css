@@ -1,0 +1,30 @@
+.room { cursor: crosshair; touch-action: manipulation; outline: none }
+.room.over { cursor: default }
+.frame:has(.room:focus-visible) { outline: 2px solid var(--ring); outline-offset: 2px }
+
+.room :global(.furniture) { transition: opacity 0.9s }
+.squint-1 :global(.furniture) { opacity: 0.7 }
+.squint-2 :global(.furniture) { opacity: 0.48 }
+.squint-3 :global(.furniture) { opacity: 0.28 }
+.room.over :global(.furniture) { opacity: 0.55 }
+.room :global(.silhouette) { animation: appear 1.4s 0.9s both }
+
+.telltales path { fill: none; stroke: var(--ink); stroke-width: 19; stroke-linecap: round }
+
+/* The color runs round the elephant, one stretch after another. */
+.telltales .found {
+  stroke: var(--accent-ink);
+  stroke-width: 42;
+  animation: appear 0.35s calc(var(--order) * 25ms) both;
+}
+
+.miss { fill: var(--guide); animation: vanish 2.5s both }
+.lens { display: none; fill: var(--accent-ink); opacity: 0.35 }
+.room:focus-visible .lens { display: inline }
+
+@keyframes appear { from { opacity: 0 } }
+@keyframes vanish { from { opacity: 0.6 } to { opacity: 0 } }
+
+@media (prefers-reduced-motion: reduce) {
+  .telltales .found, .room :global(.silhouette) { animation: none }
+}

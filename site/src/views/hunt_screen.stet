@@ -1,0 +1,138 @@
+// The screen that a friend's link opens.
+import icons { Icon }
+import router
+import widgets/dialog
+import ../rules/geometry { Point }
+import ../rules/hunt { Answer, Hunt }
+import ../rules/link
+import ../rules/puzzle { Puzzle }
+import ../rules/room { Room }
+import ../state/workshop
+import ./hunt_picture { HuntPicture }
+
+pub view HuntScreen(code: Str) {
+  live puzzle = if link.decode(code) is some(room) { Puzzle.of(room) } else { none }
+
+  if @puzzle is some(puzzle) { <Search puzzle={puzzle}/> } else { <BrokenLink/> }
+}
+
+view BrokenLink() {
+  <main class="flow narrow">
+    <h1>"There's no elephant in this link"</h1>
+    <p>"It may have been cut short on its way to you. Ask your friend to send it again."</p>
+    <p><WorkshopLink/></p>
+  </main>
+}
+
+view WorkshopLink(is_primary: Bool = true) {
+  <a class="button" class.primary={is_primary} href="#" on.click={workshop.reopen()}>
+    "Hide one yourself"
+  </a>
+}
+
+data Guess { at: Point, answer: Answer }
+
+view Search(puzzle: Puzzle) {
+  var hunt = Hunt(puzzle)
+  var last_guess: Guess? = none
+
+  fn guess(at: Point) {
+    @last_guess = Guess { at, answer: @hunt.guess(at) else return }
+  }
+
+  <div class="screen solo">
+    <header class="masthead">
+      <hgroup>
+        <h1 tabindex="-1" autofocus>"There's an elephant in this room"</h1>
+        <p>"It's made of nothing but the edges of the furniture. Nobody is mentioning it."</p>
+      </hgroup>
+      if not @hunt.is_over() { <WorkshopLink is_primary={false}/> }
+    </header>
+    <main class="easel">
+      <HuntPicture
+        room={puzzle.room}
+        hunt={@hunt}
+        last_miss={if @last_guess?.answer == Answer.found { none } else { @last_guess?.at }}
+        on.guess={guess(value)}
+      />
+      <section class="card bar" aria-label="The hunt" tabindex="-1">
+        <div class="words" role="status">
+          <h2 id="question">{headline(@hunt)}</h2>
+          <p id="feedback">{feedback(@hunt, @last_guess?.answer)}</p>
+        </div>
+        if @hunt.is_over() {
+          <div class="row">
+            <button on.click={take_apart(puzzle.room)}>"Take this room apart"</button>
+            <WorkshopLink/>
+          </div>
+        } else {
+          <Checklist hunt={@hunt}/>
+          <div class="row">
+            <button
+              data-tip="Fade the other lines a little"
+              disabled={not @hunt.can_squint()}
+              on.click={@hunt.squint()}
+            >
+              <Icon name={icons.glasses}/>
+              "Squint"
+            </button>
+            <button class="ghost" on.click={@hunt.give_up()}>"Give up"</button>
+          </div>
+        }
+      </section>
+    </main>
+  </div>
+}
+
+view Checklist(hunt: Hunt) {
+  <ol class="checklist">
+    for index, part in hunt.parts() key index {
+      <li
+        class="badge"
+        class.success={index < hunt.found}
+        aria-current={if index == hunt.found { "step" }}
+      >
+        if index < hunt.found { <Icon name={icons.check} aria-label="Found"/> }
+        {part.label}
+      </li>
+    }
+  </ol>
+}
+
+fn headline(hunt: Hunt) -> Text {
+  if hunt.sought() is some(part) { return "Where is its {part.label}?" }
+  if hunt.has_given_up { "It was here all along." } else { "You found the elephant!" }
+}
+
+fn feedback(hunt: Hunt, answer: Answer?) -> Text {
+  part = hunt.sought() else return tally(hunt)
+  match answer {
+    none => "Click or tap it in the picture."
+    some(:found) => "Yes, that's its {hunt.parts()[hunt.found - 1].label}."
+    some(:warm) => "Warm! That's close. {misses(hunt)} so far."
+    some(:wrong_part) => "That's elephant, but not its {part.label}. {misses(hunt)} so far."
+    some(:cold) => "Cold. Try somewhere else. {misses(hunt)} so far."
+  }
+}
+
+fn misses(hunt: Hunt) -> Text { hunt.misses.with_noun("miss", "misses") }
+
+fn tally(hunt: Hunt) -> Text {
+  "You spotted {hunt.found} of {hunt.parts().size} parts, with {misses(hunt)} and {hunt.squints.with_noun("squint", "squints")}."
+}
+
+// Opens the room in the workshop, in place of the player's own.
+action take_apart(room: Room) {
+  skip if running
+
+  would_lose_work = not workshop.room.pieces.is_empty() and workshop.room != room
+  if would_lose_work {
+    detail = "You have a room of your own in the workshop. Undo can bring it back until you leave the page."
+    if not await dialog.confirm("Replace your room?", detail: detail, accept: "Replace it") {
+      return
+    }
+  }
+
+  workshop.start_over(room)
+  router.push("#")
+}

@@ -1,0 +1,117 @@
+import test_tabs { BrowserTab, css, open_tab }
+import ../helpers {
+  bookcase_by_front_leg, click_at, drawn_kinds, expect_only_furniture, open_with, room_of,
+  saved_room,
+}
+import ../rules/example { parlor }
+
+with test_tabs
+
+fn open_hunt() -> BrowserTab { open_tab("/#hunt={link.encode(parlor)}", browser: "friend") }
+
+fn words(tab: BrowserTab) -> List<Text> { tab.texts(css("#question, #feedback")) }
+
+test "a friend's link opens on the same picture, with nothing that gives it away" {
+  maker = open_with(parlor)
+  maker.click("Finish")
+  friend = open_tab("/#{maker.value("Link").cut('#').1 else ""}", browser: "friend")
+  expect_only_furniture(friend, parlor)
+  expect words(friend) == ["Where is its trunk?", "Click or tap it in the picture."]
+  expect saved_room(friend) == Room()
+}
+
+test "a friend misses, finds each part, and is shown the elephant" {
+  tab = open_hunt()
+  click_at(tab, 500.0, 500.0)
+  expect words(tab) == ["Where is its trunk?", "Cold. Try somewhere else. 1 miss so far."]
+  click_at(tab, 6000.0, 3000.0)
+  expect words(tab)[1] == "That's elephant, but not its trunk. 2 misses so far."
+  click_at(tab, 1900.0, 2800.0)
+  expect words(tab)[1] == "Warm! That's close. 3 misses so far."
+  expect tab.count(css(".miss")) == 1 and tab.count(css(".telltales path")) == 0
+
+  click_at(tab, 2680.0, 3700.0)
+  expect words(tab) == ["Where is its ear?", "Yes, that's its trunk."]
+  expect tab.texts(css(".checklist .success")) == ["trunk"]
+  expect tab.count(css(".telltales path")) == 9 and tab.count(css(".found[data-part=trunk]")) == 9
+  expect tab.count(css(".miss, .silhouette")) == 0
+
+  click_at(tab, 4200.0, 2700.0)
+  click_at(tab, 7400.0, 3600.0)
+  click_at(tab, 500.0, 500.0)
+  expect words(tab)
+    == ["You found the elephant!", "You spotted 3 of 3 parts, with 3 misses and 0 squints."]
+  expect tab.count(css(".telltales .found")) == 42 and tab.count(css(".silhouette")) == 1
+}
+
+test "a double click is one guess" {
+  tab = open_hunt()
+  tab.point_at(css(".room"), 2680.0, 3700.0)
+  tab.double_click(css(".room"))
+  expect words(tab) == ["Where is its ear?", "Yes, that's its trunk."]
+}
+
+test "the keys move a lens and guess with it" {
+  tab = open_hunt()
+  tab.focus(css(".room"))
+  for _ in 0..10 { tab.press("left") }
+  tab.press("down")
+  expect (tab.attribute(css(".lens"), "cx"), tab.attribute(css(".lens"), "cy"))
+    == (some("2800"), some("3400"))
+  tab.press("enter")
+  expect words(tab)[0] == "Where is its ear?"
+}
+
+test "squinting fades the other lines three times, and giving up shows the answer" {
+  tab = open_hunt()
+  for _ in 0..3 { tab.click("Squint") }
+  expect tab.is_disabled("Squint") and tab.count(css(".squint-3")) == 1
+  expect tab.count(css(".telltales path")) == 42 and tab.count(css(".found")) == 0
+  tab.click("Give up")
+  expect words(tab)
+    == ["It was here all along.", "You spotted 0 of 3 parts, with 0 misses and 3 squints."]
+  expect tab.count(css(".silhouette")) == 1
+}
+
+test "a link that's damaged, or has too little elephant in it, says so" {
+  code = each("", "x!", link.encode(parlor)[..100], link.encode(room_of([bookcase_by_front_leg])))
+  tab = open_tab("/#hunt={code}")
+  expect tab.is_visible("There's no elephant in this link")
+  tab.click("Hide one yourself")
+  expect tab.count(css(".guide")) == 1
+}
+
+test "a hunt on the same screen starts afresh each time, and Back leaves it" {
+  tab = open_with(parlor)
+  tab.click("Finish")
+  tab.click("Hunt on this screen")
+  tab.click("Give up")
+  tab.back()
+  tab.click("Hunt on this screen")
+  expect words(tab)[0] == "Where is its trunk?"
+  tab.click("Hide one yourself")
+  expect tab.count(css(".guide")) == 1
+}
+
+test "a newcomer can hunt in the example, and then take it apart" {
+  tab = open_tab("/")
+  tab.click("hunt in a finished room")
+  tab.click("Give up")
+  tab.click("Take this room apart")
+  expect tab.texts(css("#traced")) == ["42 of 43"] and saved_room(tab) == parlor
+}
+
+test "taking a room apart asks before it replaces the player's own" {
+  tab = open_with(room_of([bookcase_by_front_leg]))
+  tab.visit("/#hunt={link.encode(parlor)}")
+  tab.click("Give up")
+  tab.click("Take this room apart")
+  tab.click("Cancel")
+  expect saved_room(tab).pieces.size == 1
+
+  tab.click("Take this room apart")
+  tab.click("Replace it")
+  expect drawn_kinds(tab).size == 26
+  tab.click("Undo")
+  expect drawn_kinds(tab) == ["bookcase"]
+}
