@@ -41,6 +41,12 @@ pub fn place_in_draft(id: Int, placement: Placement) {
   if edit @draft is some(draft) { draft.place(id, placement) }
 }
 
+pub fn add_to_draft(kind: Kind, placement: Placement) {
+  select(none)
+  begin_draft()
+  if edit @draft is some(draft) { draft.add(kind, placement) }
+}
+
 pub fn keep_draft() { keep(@draft else return) }
 
 fn forget_steps() {

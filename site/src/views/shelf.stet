@@ -1,19 +1,93 @@
-// The furniture that there is to choose from.
+// The furniture that there is to choose from. A piece is clicked, or dragged into the room.
+import page
+import extra/sortable/dragging
 import ../rules/furniture { Kind }
+import ../rules/geometry { Point, room_bounds, room_width, rounded }
+import ../rules/placement { Placement }
 import ../state/workshop
 import ./picture { Thumbnail }
 
 pub view Shelf() {
-  <div class="shelf">
+  var carried: Kind? = none
+
+  // A drag that ends back on its own button is followed by a click, which mustn't add the piece.
+  var was_dragged = false
+
+  live drag = dragging.drag<Kind>(
+    on.lift: lift(value),
+    on.follow: show_in_room(),
+    on.drop: put_down(),
+    on.cancel: put_back(),
+  )
+
+  task call_off_by_escape {
+    run while @carried is not none
+
+    await Window.wait_for_key("Escape")
+    @drag.stop()
+    put_back()
+  }
+
+  fn lift(kind: Kind) {
+    @carried = kind
+    @was_dragged = true
+  }
+
+  fn show_in_room() {
+    match placement_under(@drag.pointer) {
+      some(placement) => workshop.add_to_draft(@carried else return, placement)
+      none => workshop.drop_draft()
+    }
+  }
+
+  fn put_down() {
+    if @carried is some(kind) and placement_under(@drag.pointer) is some(placement) {
+      workshop.add(kind, placement)
+    }
+
+    put_back()
+  }
+
+  fn put_back() {
+    @carried = none
+    workshop.drop_draft()
+  }
+
+  <div class="shelf" on.touchmove={if @drag.is_lifted { event.prevent_default() }}>
     for kind in Kind.all {
       <button
         class="plain"
         aria-label="Add {kind.label}"
-        on.click={workshop.add(kind, workshop.room.free_spot(kind))}
+        on.pointerdown={
+          @was_dragged = false
+          @drag.begin(kind, event.handle)
+        }
+        on.click={
+          is_by_key = event.click_count == 0
+          if is_by_key or not @was_dragged { workshop.add(kind, workshop.room.free_spot(kind)) }
+        }
       >
         <Thumbnail kind={kind}/>
         <span>{kind.title()}</span>
       </button>
     }
   </div>
+  if @carried is some(kind) and workshop.draft is none {
+    <div class="carried swatch" style.left="{@drag.pointer.x}px" style.top="{@drag.pointer.y}px">
+      <Thumbnail kind={kind}/>
+    </div>
+  }
+}
+
+// It's none unless the pointer is over the room.
+fn placement_under(pointer: dragging.Point) -> Placement? {
+  room = try page.rect("#room")
+  scale = F64(room_width) / max(room.width, 1.0)
+  point = Point {
+    x: rounded((pointer.x - room.x) * scale),
+    y: rounded((pointer.y - room.y) * scale),
+  }
+
+  if not room_bounds.has(point) { return none }
+  Placement { x: point.x, y: point.y }
 }

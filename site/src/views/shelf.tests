@@ -1,0 +1,40 @@
+import test_tabs { BrowserTab, css, open_tab }
+import ../helpers { drawn_kinds, move_to, placed, saved_room, traced_numbers }
+import ../rules/geometry { Point }
+
+with test_tabs
+
+fn carry_arc_lamp_into_room() -> BrowserTab {
+  tab = open_tab("/")
+  tab.hover("Add arc lamp")
+  tab.pointer_down()
+  move_to(tab, 9000.0, 3000.0)
+  move_to(tab, 6110.0, 3520.0)
+  tab
+}
+
+test "a piece that's dragged in is scored on the way, and lands where it's let go" {
+  tab = carry_arc_lamp_into_room()
+  expect traced_numbers(tab).has("18") and saved_room(tab).pieces.is_empty()
+  tab.pointer_up()
+  expect drawn_kinds(tab) == ["arc_lamp"] and tab.texts(css(".toolbar h2")) == ["Arc lamp"]
+  expect placed(tab).middle().is_within(16, Point { x: 6110, y: 3520 })
+}
+
+test "a piece that's taken back to the shelf isn't added" {
+  tab = carry_arc_lamp_into_room()
+  tab.point_at("Add arc lamp", 20.0, 20.0)
+  expect tab.count(css(".carried")) == 1
+  tab.pointer_up()
+  expect drawn_kinds(tab) == [] and tab.count(css(".carried")) == 0 and tab.is_disabled("Undo")
+  tab.press_in("Add cat", "enter")
+  tab.click("Add sofa")
+  expect drawn_kinds(tab) == ["cat", "sofa"]
+}
+
+test "Escape calls off a drag from the shelf" {
+  tab = carry_arc_lamp_into_room()
+  tab.press("escape")
+  tab.pointer_up()
+  expect drawn_kinds(tab) == [] and tab.is_disabled("Undo")
+}
