@@ -29,6 +29,7 @@
 .screen.solo { grid-template-columns: minmax(0, 1fr); max-width: max(39rem, (100dvh - 11.5rem) * 1.5 + 3rem) }
 
 .masthead { grid-column: 1 / -1; display: flex; flex-wrap: wrap; align-items: center; justify-content: space-between; gap: 0.5rem 1rem }
+h2 { font-family: var(--font-heading) }
 .masthead h1 { margin: 0; font-size: 1.75rem; line-height: 1.15 }
 .masthead h1:focus { outline: none }
 .masthead p { margin: 0; color: var(--muted-foreground) }
@@ -44,14 +45,20 @@
 @media (max-width: 56rem) {
   .screen { grid-template: none / minmax(0, 1fr); align-content: start; height: auto; padding: 0.75rem }
   .masthead h1 { font-size: 1.45rem }
-  .drawer { overflow: visible }
+
+  /* The furniture comes straight after the room, so that both are in view at once. */
+  .panel { gap: 0.6rem }
+  .panel > .score { order: 1 }
+  .drawer { flex: none; max-height: 16rem }
 }
 
 /* The room. Lengths inside it are in tenths of a pixel. */
 
 .room { display: block; width: 100%; height: auto; user-select: none; -webkit-user-select: none }
 .wall { fill: var(--paper) }
-.floor { fill: #f1e6cf }
+.sprig { fill: #f0e5cc }
+.floor-far { stop-color: #e8d8b8 }
+.floor-near { stop-color: #f5ecd8 }
 
 .ink { stroke: var(--ink); stroke-width: 19; stroke-linecap: round; stroke-linejoin: round; fill-rule: evenodd }
 .tone-line { fill: none }

@@ -54,7 +54,7 @@ pub fn click_at(tab: BrowserTab, x: F64, y: F64) {
 // The picture has the room's own lines, in order, and otherwise only the wall and the floor.
 // The lens of a hunt is a wash, which shows only for the keyboard.
 pub fn expect_only_furniture(tab: BrowserTab, room: Room) {
-  expect tab.count(css(".room > :not(.lens)")) == 3 and tab.count(css(".room > rect")) == 2
+  expect tab.count(css(".room > :not(defs, .lens)")) == 3 and tab.count(css(".room > rect")) == 2
   expect tab.count(css(".furniture *")) == room.pieces.size + room.picture().size
   for layer, piece in room.pieces {
     for index, shape in piece.shapes() {

@@ -26,3 +26,7 @@
 
 .stretch.traced path { stroke: var(--traced); opacity: 0.6 }
 .stretch.traced text { fill: var(--traced) }
+
+@media (max-width: 36rem) {
+  .stretch text { font-size: 190px }
+}

@@ -2,11 +2,11 @@
 .room.over { cursor: default }
 .frame:has(.room:focus-visible) { outline: 2px solid var(--ring); outline-offset: 2px }
 
-.room :global(.furniture) { transition: opacity 0.9s }
-.squint-1 :global(.furniture) { opacity: 0.7 }
-.squint-2 :global(.furniture) { opacity: 0.48 }
-.squint-3 :global(.furniture) { opacity: 0.28 }
-.room.over :global(.furniture) { opacity: 0.55 }
+.room :global(.furniture) { transition: stroke-opacity 0.9s }
+.squint-1 :global(.furniture) { stroke-opacity: 0.68 }
+.squint-2 :global(.furniture) { stroke-opacity: 0.44 }
+.squint-3 :global(.furniture) { stroke-opacity: 0.22 }
+.room.over :global(.furniture) { stroke-opacity: 0.45 }
 .room :global(.silhouette) { animation: appear 1.4s 0.9s both }
 
 .telltales path { fill: none; stroke: var(--ink); stroke-width: 19; stroke-linecap: round }
@@ -16,7 +16,10 @@
   stroke: var(--accent-ink);
   stroke-width: 42;
   animation: appear 0.35s calc(var(--order) * 25ms) both;
+  transition: stroke 1.4s 0.9s;
 }
+
+.over .telltales .found { stroke: #27365c }
 
 .miss { fill: var(--guide); animation: vanish 2.5s both }
 .lens { display: none; fill: var(--accent-ink); opacity: 0.35 }

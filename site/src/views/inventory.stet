@@ -10,7 +10,7 @@ pub view Inventory() {
   if @front_first.is_empty() {
     <p class="empty">"There's nothing in the room yet, except the obvious."</p>
   } else {
-    <p class="hint">"Pieces higher up the list stand in front. Drag one to restack it."</p>
+    <p class="hint">"Higher pieces stand in front. Drag to restack them."</p>
     <Sortable
       class="inventory"
       items={@front_first}

@@ -12,7 +12,7 @@ const odd_room = room_of([
 
 test "an empty room has no score for innocence, and nothing to list" {
   tab = open_tab("/")
-  expect tab.texts(css("#impression, #innocence")) == ["No furniture to suspect yet."]
+  expect tab.texts(css("#impression, #innocence, #corners")) == ["No furniture to suspect yet."]
   tab.click("In the room (0)")
   expect tab.is_visible("There's nothing in the room yet, except the obvious.")
 }

@@ -8,8 +8,21 @@ import ../rules/geometry { Point, floor_line, room_height, room_width, rounded }
 
 // The wall and the floor are washes with no outline, since a line has to belong to an object.
 pub view Backdrop() {
-  <rect class="wall" width={room_width} height={room_height}/>
-  <rect class="floor" y={floor_line} width={room_width} height={room_height - floor_line}/>
+  <defs>
+    <pattern id="wallpaper" width="480" height="480" patternUnits="userSpaceOnUse">
+      <rect class="wall" width="480" height="480"/>
+      for (x, y) in [(120, 120), (360, 360)] key x {
+        <ellipse class="sprig" cx={x} cy={y} rx="14" ry="38"/>
+        <ellipse class="sprig" cx={x} cy={y} rx="38" ry="14"/>
+      }
+    </pattern>
+    <linearGradient id="boards" x2="0" y2="1">
+      <stop class="floor-far"/>
+      <stop class="floor-near" offset="1"/>
+    </linearGradient>
+  </defs>
+  <rect fill="url(#wallpaper)" width={room_width} height={room_height}/>
+  <rect fill="url(#boards)" y={floor_line} width={room_width} height={room_height - floor_line}/>
 }
 
 pub view Shapes(shapes: [Shape]) {

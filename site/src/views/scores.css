@@ -1,7 +1,6 @@
 .score { display: grid; gap: 0.35rem }
 header { display: flex; align-items: baseline; gap: 0.5rem }
-/* A note keeps its line while it's empty, so that the shelf doesn't shift under the pointer. */
-small { min-height: 1lh; color: var(--muted-foreground) }
+small { color: var(--muted-foreground) }
 h2 { margin: 0; font-size: 1.15rem }
 strong { margin-inline-start: auto; white-space: nowrap; font-variant-numeric: tabular-nums }
 

@@ -24,25 +24,24 @@ pub view TracedScore() {
 }
 
 pub view InnocenceScore() {
-  live bare_corners = innocence.bare_corners(workshop.verdicts)
-
   <section class="score" aria-label="Innocence">
     <header>
       <h2>"Innocence"</h2>
       if workshop.innocence is some(percent) {
         <small id="impression">{innocence.impression(percent)}</small>
         <strong id="innocence">"{percent}%"</strong>
-      } else {
-        <small id="impression">"No furniture to suspect yet."</small>
       }
     </header>
     <div class="gauge" aria-hidden="true">
       <div style.width="{workshop.innocence else 0}%"></div>
     </div>
-    <small id="corners">
-      if workshop.innocence is not none and @bare_corners > 0 {
-        "It loses {@bare_corners * innocence.bare_corner_cost} points for {@bare_corners.with_noun("bare corner", "bare corners")}."
-      }
-    </small>
+    <small id="corners">{about_corners(workshop.verdicts)}</small>
   </section>
+}
+
+fn about_corners(verdicts: [innocence.Verdict]) -> Text {
+  if verdicts.is_empty() { return "No furniture to suspect yet." }
+  bare = innocence.bare_corners(verdicts)
+  if bare == 0 { return "Every corner has something to look at." }
+  "It loses {bare * innocence.bare_corner_cost} points for {bare.with_noun("bare corner", "bare corners")}."
 }

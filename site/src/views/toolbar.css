@@ -16,3 +16,10 @@ h2 { margin: 0; font-size: 1.1rem; line-height: 1.2 }
 small { color: var(--muted-foreground) }
 .tools > :first-child { margin-inline-end: 0.4rem }
 .tools { display: flex; flex-wrap: wrap; align-items: center }
+
+@media (max-width: 36rem) {
+  .toolbar { min-height: 6.6rem; padding-inline: 0.5rem }
+  .tools { flex: 1 1 100%; flex-wrap: nowrap }
+  .tools > :first-child { margin: 0; padding-inline: 0.5rem }
+  .tools :global(.icon) { flex: 1; width: auto; min-width: 0; padding-inline: 0 }
+}

@@ -71,7 +71,15 @@ view Masthead() {
       <p>"Trace it with the edges of the furniture, and see if a friend notices."</p>
     </hgroup>
     <div class="row">
-      <CommandButton command={:hint} icon={icons.lightbulb}/>
+      <button
+        class="ghost"
+        aria-label="Suggest a piece"
+        disabled={not commands.can_run(:hint)}
+        on.click={commands.run(:hint)}
+      >
+        <Icon name={icons.lightbulb}/>
+        <span class="wide-only">"Suggest a piece"</span>
+      </button>
       <CommandButton
         command={:guide}
         icon={if workshop.shows_guide { icons.eye } else { icons.eye_off }}
