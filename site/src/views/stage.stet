@@ -62,6 +62,9 @@ fn cancel() {
 }
 
 pub view Stage() {
+  // If the player left this screen in the middle of a drag, its end was never heard.
+  task forget_old_drag { cancel() }
+
   <div class="frame">
     <svg
       id="room"

@@ -98,3 +98,20 @@ test "a drag gives way to a change from another tab" {
   tab.pointer_up()
   expect tab.count(css(".piece")) == 2 and placed(tab) == clock_spot
 }
+
+test "a drag that's cut off by leaving the screen is forgotten" {
+  tab = open_with(room_of([bookcase_by_front_leg]))
+  tab.visit("/#hunt=")
+  tab.click("Hide one yourself")
+  tab.finger_down(css(".room"), 3000.0, 3000.0)
+  tab.finger_move(css(".room"), 1000.0, 1500.0)
+  tab.back()
+  tab.finger_up()
+  tab.forward()
+  expect traced_numbers(tab).size == 5
+
+  tab.finger_down(css(".room"), 3000.0, 3000.0, finger: 2)
+  tab.finger_move(css(".room"), 2000.0, 3000.0, finger: 2)
+  tab.finger_up(finger: 2)
+  expect is_about(placed(tab), 2200, 3900)
+}
