@@ -1,0 +1,59 @@
+// The proofs about tracing take the geometry on trust, so these compare it with plainer versions.
+import ./geometry { Mark }
+import ./tracing
+
+type Coordinate = Int where 0 <= it <= 300
+data Spot { x: Coordinate, y: Coordinate }
+
+fn Spot.point(self) -> Point { Point { x: @x, y: @y } }
+
+// Which side of the line from a to b the spot is on: above 0, below 0, or 0 if it's on the line.
+fn side(a: Spot, b: Spot, spot: Spot) -> Int {
+  (b.x - a.x) * (spot.y - a.y) - (b.y - a.y) * (spot.x - a.x)
+}
+
+test "a triangle covers what's on the same side of all its edges" (
+  a: Spot,
+  b: Spot,
+  c: Spot,
+  spot: Spot,
+) {
+  sides = [side(a, b, spot), side(b, c, spot), side(c, a, spot)]
+  if sides.has(0) { return }
+  corners = [a, b, c, a].map(corner => corner.point())
+  expect Shape(:wood, corners).covers(spot.point())
+    == (sides.all(it => it > 0) or sides.all(it => it < 0))
+  expect not Shape(:line, corners).covers(spot.point())
+}
+
+test "the nearest point is as near as a walk along the edge gets" (
+  from: Spot,
+  to: Spot,
+  spot: Spot,
+) {
+  var shortest = F64.max_value()
+  for step in 0..=1000 {
+    x = F64(from.x) + F64((to.x - from.x) * step) / 1000.0
+    y = F64(from.y) + F64((to.y - from.y) * step) / 1000.0
+    shortest = min(shortest, (x - F64(spot.x)).hypot(y - F64(spot.y)))
+  }
+
+  // The point is rounded by less than 1 each way, and the walk's steps are under a half.
+  nearest = Edge { from: from.point(), to: to.point() }.nearest_to(spot.point())
+  expect F64(nearest.x - spot.x).hypot(F64(nearest.y - spot.y)).is_near(shortest, 1.7)
+}
+
+test "directions agree up to 19 degrees apart, and not from 20, whichever way they point" {
+  for outline in 0..360 by 7 {
+    mark = Mark { at: Point { x: 0, y: 0 }, heading: toward(outline) }
+    for apart in 0..360 {
+      edge = Edge { from: mark.at, to: toward(outline + apart) }
+      expect tracing.is_parallel(mark, edge) == (min(apart % 180, 180 - apart % 180) <= 19)
+    }
+  }
+}
+
+fn toward(degrees: Int) -> Point {
+  angle = F64(degrees).to_radians()
+  Point { x: geometry.rounded(angle.cos() * 5000.0), y: geometry.rounded(angle.sin() * 5000.0) }
+}
