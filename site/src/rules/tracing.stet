@@ -1,5 +1,5 @@
 // The rule for what counts as tracing the elephant.
-import ./geometry { Edge, Mark, Point }
+import ./geometry { Edge, Mark, Point, room_bounds }
 import ./shape { Shape, is_visible }
 
 // An edge may stray this far from the outline, which is 6 pixels of a full-sized picture.
@@ -55,6 +55,8 @@ pub fn is_followed(mark: Mark, picture: [Shape]) -> Bool {
 }
 
 pub fn Stretch.is_traced(self, picture: [Shape]) -> Bool {
+  claim result == (@marks.count(mark => not is_followed(mark, picture)) <= 1)
+
   @marks.count(mark => is_followed(mark, picture)) >= marks_needed
 }
 
@@ -80,15 +82,19 @@ pub fn credited(stretches: [Stretch], picture: [Shape]) -> List<Int> {
   numbers
 }
 
-// No credit comes from nothing, or from ink that's under a wash.
-pub proof fn needs_ink_in_view(mark: Mark, picture: [Shape]) {
-  claim if picture.is_empty() { not is_followed(mark, picture) }
+// No credit comes from nothing, or from ink that's far off, runs another way or is out of sight.
+pub proof fn only_agreeing_ink_counts(mark: Mark, picture: [Shape]) {
   claim if is_followed(mark, picture) {
     any layer in 0..picture.size {
       any index in 0..picture[layer].edge_count() {
-        ink = picture[layer].edge(index).nearest_to(mark.at)
-        (ink.x - mark.at.x).abs() <= 60
-          and (ink.y - mark.at.y).abs() <= 60
+        edge = picture[layer].edge(index)
+        ink = edge.nearest_to(mark.at)
+        gap = ink.minus(mark.at)
+        gap.dot(gap) <= 60 * 60
+          and mark.heading.dot(edge.heading()) != 0
+          and mark.heading.cross(edge.heading()).abs() * 100
+            <= mark.heading.dot(edge.heading()).abs() * 36
+          and room_bounds.has(ink)
           and every nearer in layer + 1..picture.size { not picture[nearer].covers(ink) }
       }
     }
