@@ -1,6 +1,7 @@
 // What the buttons and the keys do in the workshop. One table feeds both, and the help sheet too.
 import widgets/shortcuts
 import ../rules/room { most_pieces }
+import ./editing
 import ./workshop
 
 pub table Command | label: Str              | keys: Str     | needs_piece: Bool {
@@ -59,26 +60,26 @@ pub fn can_run(command: Command) -> Bool {
 pub fn run(command: Command) {
   match command {
     :next_piece => workshop.select_next()
-    :hint => workshop.add_hint()
+    :hint => editing.add_hint()
     :guide => workshop.toggle_guide()
-    :snap => workshop.snap()
-    :left => workshop.adjust(it => it.moved_by(-nudge, 0))
-    :right => workshop.adjust(it => it.moved_by(nudge, 0))
-    :up => workshop.adjust(it => it.moved_by(0, -nudge))
-    :down => workshop.adjust(it => it.moved_by(0, nudge))
-    :far_left => workshop.adjust(it => it.moved_by(-stride, 0))
-    :far_right => workshop.adjust(it => it.moved_by(stride, 0))
-    :far_up => workshop.adjust(it => it.moved_by(0, -stride))
-    :far_down => workshop.adjust(it => it.moved_by(0, stride))
-    :turn_left => workshop.adjust(it => it.turned_by(-turn_step))
-    :turn_right => workshop.adjust(it => it.turned_by(turn_step))
-    :smaller => workshop.adjust(it => it.sized(it.size - size_step))
-    :larger => workshop.adjust(it => it.sized(it.size + size_step))
-    :flip => workshop.adjust(it => it.flipped())
-    :to_back => workshop.restack(workshop.selected?.id else return, 0)
-    :to_front => workshop.restack(workshop.selected?.id else return, most_pieces)
-    :duplicate => workshop.duplicate()
-    :remove => workshop.remove()
+    :snap => editing.snap()
+    :left => editing.adjust(it => it.moved_by(-nudge, 0))
+    :right => editing.adjust(it => it.moved_by(nudge, 0))
+    :up => editing.adjust(it => it.moved_by(0, -nudge))
+    :down => editing.adjust(it => it.moved_by(0, nudge))
+    :far_left => editing.adjust(it => it.moved_by(-stride, 0))
+    :far_right => editing.adjust(it => it.moved_by(stride, 0))
+    :far_up => editing.adjust(it => it.moved_by(0, -stride))
+    :far_down => editing.adjust(it => it.moved_by(0, stride))
+    :turn_left => editing.adjust(it => it.turned_by(-turn_step))
+    :turn_right => editing.adjust(it => it.turned_by(turn_step))
+    :smaller => editing.adjust(it => it.sized(it.size - size_step))
+    :larger => editing.adjust(it => it.sized(it.size + size_step))
+    :flip => editing.adjust(it => it.flipped())
+    :to_back => editing.restack(workshop.selected?.id else return, 0)
+    :to_front => editing.restack(workshop.selected?.id else return, most_pieces)
+    :duplicate => editing.duplicate()
+    :remove => editing.remove()
     :let_go => workshop.let_go()
     :undo => workshop.undo_step()
     :redo => workshop.redo_step()

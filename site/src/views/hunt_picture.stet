@@ -23,6 +23,7 @@ pub view HuntPicture(room: Room, hunt: Hunt, last_miss: Point?, on.guess: Point)
   }
 
   <div class="frame">
+    // allow(a11y): the arrows and Enter do what a click does.
     <svg
       class="room squint-{hunt.squints}"
       class.over={hunt.is_over()}

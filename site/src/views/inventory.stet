@@ -1,6 +1,7 @@
 // The pieces that are in the room, from the front to the back, with what's suspicious about each.
 import extra/sortable { Sortable }
 import ../rules/innocence { Verdict }
+import ../state/editing
 import ../state/workshop
 import ./picture { Thumbnail }
 
@@ -17,7 +18,7 @@ pub view Inventory() {
       id={verdict => verdict.piece.id}
       name={verdict => verdict.piece.kind.title()}
       label="Pieces, from the front to the back"
-      on.move={workshop.restack(value.id, @front_first.size - 1 - value.to.index)}
+      on.move={editing.restack(value.id, @front_first.size - 1 - value.to.index)}
     >
       view row(verdict) { <Entry verdict={verdict}/> }
     </Sortable>

@@ -4,6 +4,7 @@ import extra/sortable/dragging
 import ../rules/furniture { Kind }
 import ../rules/geometry { Point, room_bounds, room_width, rounded }
 import ../rules/placement { Placement }
+import ../state/editing
 import ../state/workshop
 import ./picture { Thumbnail }
 
@@ -42,7 +43,7 @@ pub view Shelf() {
 
   fn put_down() {
     if @carried is some(kind) and placement_under(@drag.pointer) is some(placement) {
-      workshop.add(kind, placement)
+      editing.add(kind, placement)
     }
 
     put_back()
@@ -64,7 +65,7 @@ pub view Shelf() {
         }
         on.click={
           is_by_key = event.click_count == 0
-          if is_by_key or not @was_dragged { workshop.add(kind, workshop.room.free_spot(kind)) }
+          if is_by_key or not @was_dragged { editing.add(kind, workshop.room.free_spot(kind)) }
         }
       >
         <Thumbnail kind={kind}/>

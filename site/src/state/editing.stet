@@ -1,0 +1,62 @@
+// The ways of changing the workshop's room, each of which is one step for Undo.
+import widgets/toasts
+import ../rules/fitting
+import ../rules/furniture { Kind }
+import ../rules/hint
+import ../rules/placement { Placement }
+import ../rules/room { most_pieces }
+import ./workshop
+
+// How far to the side a duplicate appears.
+const duplicate_offset = 400
+
+pub fn add(kind: Kind, placement: Placement) {
+  var changed = copy workshop.saved_room
+  id = changed.add(kind, placement) else return say_full()
+  workshop.keep(changed)
+  workshop.select(id)
+}
+
+pub fn add_hint() {
+  if workshop.saved_room.is_full() { return say_full() }
+  found = hint.find(workshop.saved_room, Random.below(1_000_000)) else {
+    toasts.show("Nothing turned up that time. Try again, or move what's in the way.")
+    return
+  }
+
+  workshop.keep(found.room)
+  workshop.select(found.id)
+}
+
+fn say_full() {
+  toasts.show("The room is full at {most_pieces} pieces. Remove one first.")
+}
+
+pub fn restack(id: Int, layer: Int) { workshop.change(room => room.restack(id, layer)) }
+
+// The rest act on the selected piece, and do nothing if there isn't one.
+
+pub fn adjust(adjusted: fn(Placement) -> Placement) {
+  piece = workshop.selected else return
+  workshop.change(room => room.place(piece.id, adjusted(piece.placement)))
+}
+
+pub fn snap() {
+  piece = workshop.selected else return
+  snapped = fitting.snap(workshop.room, piece.id) else {
+    toasts.show("There's no better fit nearby. Bring an edge close to a stretch that isn't green.")
+    return
+  }
+
+  workshop.keep(snapped)
+}
+
+pub fn duplicate() {
+  piece = workshop.selected else return
+  add(piece.kind, piece.placement.moved_by(duplicate_offset, 0))
+}
+
+pub fn remove() {
+  piece = workshop.selected else return
+  workshop.change(room => room.remove(piece.id))
+}
