@@ -3,7 +3,7 @@
 @palette { color: #b8432b; gray: warm }
 
 :root {
-  --font-heading: "Iowan Old Style", "Palatino Linotype", Palatino, Georgia, "Liberation Serif", serif;
+  --font-heading: "Iowan Old Style", "Palatino Linotype", Georgia, "Liberation Serif", serif;
 
   /* The picture is ink on paper, in dark mode too. */
   --paper: #faf4e6;
@@ -26,9 +26,20 @@
   padding: 0.9rem 1.5rem 1rem;
 }
 
-.screen.solo { grid-template-columns: minmax(0, 1fr); max-width: max(39rem, (100dvh - 11.5rem) * 1.5 + 3rem) }
+.screen.solo {
+  grid-template-columns: minmax(0, 1fr);
+  max-width: max(39rem, (100dvh - 11.5rem) * 1.5 + 3rem);
+}
 
-.masthead { grid-column: 1 / -1; display: flex; flex-wrap: wrap; align-items: center; justify-content: space-between; gap: 0.5rem 1rem }
+.masthead {
+  grid-column: 1 / -1;
+  display: flex;
+  flex-wrap: wrap;
+  align-items: center;
+  justify-content: space-between;
+  gap: 0.5rem 1rem;
+}
+
 h2 { font-family: var(--font-heading) }
 .masthead h1 { margin: 0; font-size: 1.75rem; line-height: 1.15 }
 .masthead h1:focus { outline: none }
@@ -36,14 +47,33 @@ h2 { font-family: var(--font-heading) }
 .masthead .row { --gap: 0.35rem }
 
 /* The picture is as large as it can be while what's under it stays in the window. */
-.easel { display: grid; align-content: start; gap: 0.6rem; width: 100%; max-width: max(36rem, (100dvh - 11.5rem) * 1.5); margin-inline: auto }
-.frame { position: relative; overflow: hidden; border-radius: 0.6rem; box-shadow: 0 1px 3px #33291f33, 0 8px 24px #33291f1f }
+.easel {
+  display: grid;
+  align-content: start;
+  gap: 0.6rem;
+  width: 100%;
+  max-width: max(36rem, (100dvh - 11.5rem) * 1.5);
+  margin-inline: auto;
+}
+
+.frame {
+  position: relative;
+  overflow: hidden;
+  border-radius: 0.6rem;
+  box-shadow: 0 1px 3px #33291f33, 0 8px 24px #33291f1f;
+}
 
 .panel { display: flex; flex-direction: column; gap: 0.9rem; min-height: 0 }
 .drawer { flex: 1; min-height: 0; overflow-y: auto; scrollbar-width: thin; padding: 2px }
 
 @media (max-width: 56rem) {
-  .screen { grid-template: none / minmax(0, 1fr); align-content: start; height: auto; padding: 0.75rem }
+  .screen {
+    grid-template: none / minmax(0, 1fr);
+    align-content: start;
+    height: auto;
+    padding: 0.75rem;
+  }
+
   .masthead h1 { font-size: 1.45rem }
 
   /* The furniture comes straight after the room, so that both are in view at once. */
@@ -60,7 +90,14 @@ h2 { font-family: var(--font-heading) }
 .floor-far { stop-color: #e8d8b8 }
 .floor-near { stop-color: #f5ecd8 }
 
-.ink { stroke: var(--ink); stroke-width: 19; stroke-linecap: round; stroke-linejoin: round; fill-rule: evenodd }
+.ink {
+  stroke: var(--ink);
+  stroke-width: 19;
+  stroke-linecap: round;
+  stroke-linejoin: round;
+  fill-rule: evenodd;
+}
+
 .tone-line { fill: none }
 .tone-paper { fill: #fffdf7 }
 .tone-wood { fill: #f2e2c9 }

@@ -1,4 +1,13 @@
-.bar { display: flex; flex-wrap: wrap; align-items: center; gap: 0.5rem 1.25rem; min-height: 4.25rem; padding: 0.5rem 1rem; outline: none }
+.bar {
+  display: flex;
+  flex-wrap: wrap;
+  align-items: center;
+  gap: 0.5rem 1.25rem;
+  min-height: 4.25rem;
+  padding: 0.5rem 1rem;
+  outline: none;
+}
+
 .words { flex: 1 1 17rem }
 h2 { margin: 0; font-size: 1.3rem; line-height: 1.25 }
 .words p { margin: 0; color: var(--muted-foreground) }

@@ -118,7 +118,8 @@ fn feedback(hunt: Hunt, answer: Answer?) -> Text {
 fn misses(hunt: Hunt) -> Text { hunt.misses.with_noun("miss", "misses") }
 
 fn tally(hunt: Hunt) -> Text {
-  "You spotted {hunt.found} of {hunt.parts().size} parts, with {misses(hunt)} and {hunt.squints.with_noun("squint", "squints")}."
+  squints = hunt.squints.with_noun("squint", "squints")
+  "You spotted {hunt.found} of {hunt.parts().size} parts, with {misses(hunt)} and {squints}."
 }
 
 // Opens the room in the workshop, in place of the player's own.
@@ -127,7 +128,7 @@ action take_apart(room: Room) {
 
   would_lose_work = not workshop.room.pieces.is_empty() and workshop.room != room
   if would_lose_work {
-    detail = "You have a room of your own in the workshop. Undo can bring it back until you leave the page."
+    detail = "Undo can bring yours back, but only until you leave the page."
     if not await dialog.confirm("Replace your room?", detail: detail, accept: "Replace it") {
       return
     }

@@ -5,7 +5,14 @@ h2 { margin: 0; font-size: 1.15rem }
 strong { margin-inline-start: auto; white-space: nowrap; font-variant-numeric: tabular-nums }
 
 .stretches { display: flex; gap: 1px; height: 0.7rem }
-.stretches span { flex: 1; border-radius: 2px; background: var(--border); transition: background 0.2s }
+
+.stretches span {
+  flex: 1;
+  border-radius: 2px;
+  background: var(--border);
+  transition: background 0.2s;
+}
+
 .stretches .traced { background: var(--traced) }
 
 .gauge { height: 0.7rem; overflow: hidden; border-radius: 2px; background: var(--border) }

@@ -43,5 +43,6 @@ fn about_corners(verdicts: [innocence.Verdict]) -> Text {
   if verdicts.is_empty() { return "No furniture to suspect yet." }
   bare = innocence.bare_corners(verdicts)
   if bare == 0 { return "Every corner has something to look at." }
-  "It loses {bare * innocence.bare_corner_cost} points for {bare.with_noun("bare corner", "bare corners")}."
+  corners = bare.with_noun("bare corner", "bare corners")
+  "It loses {bare * innocence.bare_corner_cost} points for {corners}."
 }

@@ -20,8 +20,19 @@ button {
 button:hover { background: #f5e9cd }
 button :global(.thumbnail) { width: 3.5rem; height: 2.9rem }
 
-.carried { position: fixed; z-index: 10; translate: -50% -50%; box-shadow: 0 4px 12px #33291f55; pointer-events: none }
+.carried {
+  position: fixed;
+  z-index: 10;
+  translate: -50% -50%;
+  box-shadow: 0 4px 12px #33291f55;
+  pointer-events: none;
+}
 
 @media (max-width: 56rem) {
-  .shelf { grid-template: auto auto / none; grid-auto-flow: column; grid-auto-columns: 4.9rem; overflow-x: auto }
+  .shelf {
+    grid-template: auto auto / none;
+    grid-auto-flow: column;
+    grid-auto-columns: 4.9rem;
+    overflow-x: auto;
+  }
 }

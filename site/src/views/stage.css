@@ -12,7 +12,14 @@
 }
 
 .handle circle { fill: var(--accent-ink) }
-.handle path { fill: none; stroke: white; stroke-width: 20; stroke-linecap: round; stroke-linejoin: round }
+
+.handle path {
+  fill: none;
+  stroke: white;
+  stroke-width: 20;
+  stroke-linecap: round;
+  stroke-linejoin: round;
+}
 
 @media (max-width: 36rem) {
   .handle { scale: 2 }
