@@ -4,6 +4,8 @@ import ../helpers {
   saved_room,
 }
 import ../rules/example { parlor }
+import ../rules/placement { Placement }
+import ../rules/pose { Pose }
 
 with test_tabs
 
@@ -114,4 +116,39 @@ test "taking a room apart asks before it replaces the player's own" {
   expect drawn_kinds(tab).size == 26
   tab.click("Undo")
   expect drawn_kinds(tab) == ["bookcase"]
+}
+
+fn mirrored_parlor() -> Room {
+  var room = Room(Pose { is_mirrored: true })
+  for piece in parlor.pieces {
+    room.add(piece.kind, Placement { ..piece.placement.flipped(), x: 9600 - piece.placement.x })
+  }
+
+  room
+}
+
+test "the hunt and its answer follow the elephant that the link names" {
+  tab = open_tab("/#hunt={link.encode(mirrored_parlor())}")
+  click_at(tab, 2680.0, 3700.0)
+  expect words(tab)[0] == "Where is its trunk?"
+  click_at(tab, 6920.0, 3700.0)
+  expect words(tab)[0] == "Where is its ear?"
+  tab.click("Give up")
+  expect tab.attribute(css(".silhouette circle"), "cx") == "6480"
+}
+
+test "a miss is marked where it was made" {
+  tab = open_hunt()
+  tab.press_in(css(".room"), "enter")
+  expect tab.attribute(css(".miss"), "cx") == "4800" and tab.attribute(css(".miss"), "cy") == "3200"
+}
+
+test "the ink that's colored for the tail is the wicker chair's right-hand edge" {
+  tab = open_hunt()
+  tab.click("Give up")
+  path = tab.attribute(css(".telltales path:last-child"), "d") else panic("it has no path")
+  for pair in path[1..].replace("M", "L").split('L') {
+    (x, y) = pair.cut(' ')
+    expect 7300 <= (x.to_int() else 0) <= 7460 and 3200 <= ((y else "").to_int() else 0) <= 4000
+  }
 }

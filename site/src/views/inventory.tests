@@ -54,3 +54,13 @@ test "the list restacks by the keys, which don't nudge the selected piece meanwh
   expect drawn_kinds(tab) == ["sofa", "cat", "clock"]
   expect placed(tab, layer: 1) == Placement { x: 1000, y: 5600 }
 }
+
+test "a piece that's dropped at the end of the list goes to the very back" {
+  tab = open_with(odd_room)
+  tab.click("In the room (3)")
+  tab.press_in("Move Cat", "space")
+  tab.press("down")
+  tab.press("down")
+  tab.press("space")
+  expect drawn_kinds(tab) == ["cat", "sofa", "clock"]
+}

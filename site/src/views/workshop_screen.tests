@@ -81,3 +81,13 @@ test "a damaged save gives an empty room, and a full disk doesn't stop play" {
   tab.click("Add cat")
   expect drawn_kinds(tab) == ["sofa", "cat"]
 }
+
+test "a stretch is drawn on the outline, with its number outside" {
+  // Stretch 24 is the hind foot, which runs along y = 5400 from x = 6880 to 6120.
+  tab = open_tab("/")
+  foot = ".stretch:nth-of-type(24)"
+  expect tab.attribute(css("{foot} path"), "d")
+    == "M6817 5400L6690 5400L6563 5400L6437 5400L6310 5400L6183 5400"
+  expect tab.attribute(css("{foot} text"), "x") == "6500"
+  expect tab.attribute(css("{foot} text"), "y") == "5550"
+}
