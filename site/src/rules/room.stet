@@ -80,6 +80,10 @@ pub fn Room.place(edit self, id: Int, placement: Placement) {
 pub fn Room.remove(edit self, id: Int) {
   claim every piece in @pieces { piece.id != id }
   claim every piece in old @pieces { piece.id == id or @pieces.has(piece) }
+  claim match old @layer_of(id) {
+    some(layer) => @pieces == (old @pieces).without(layer)
+    none => identical(self, old self)
+  }
 
   _ = @pieces.remove(@layer_of(id) else return)
 }
