@@ -12,6 +12,11 @@ pub const most_pieces = 60
 pub data Piece { key id: Int, kind: Kind, placement: Placement }
 
 pub fn Piece.shapes(self) -> List<Shape> {
+  claim result.size == @kind.drawing().size
+  claim every index, drawn in @kind.drawing() {
+    result[index].tone == drawn.tone and result[index].points == @placement.apply(drawn.points)
+  }
+
   @kind.drawing().map(shape => Shape(shape.tone, @placement.apply(shape.points)))
 }
 
@@ -41,6 +46,8 @@ pub fn Room.is_full(self) -> Bool { @pieces.size >= most_pieces }
 pub fn Room.layer_of(self, id: Int) -> Size? { @pieces.find_where(piece => piece.id == id) }
 pub fn Room.piece(self, id: Int) -> Piece? { @pieces[try @layer_of(id)] }
 
+spec fn shape_count(pieces: [Piece]) -> Int { pieces.sum(piece => piece.kind.drawing().size) }
+
 // Everything that's drawn and scored. The elephant has no say in it.
 pub fn Room.picture(self) -> List<Shape> {
   claim every shape in result {
@@ -49,6 +56,14 @@ pub fn Room.picture(self) -> List<Shape> {
 
   claim every piece in @pieces {
     every shape in piece.shapes() { result.has(shape) }
+  }
+
+  // Each shape comes once, in its drawing's order, after those of all the pieces behind its own.
+  claim result.size == shape_count(@pieces) by { shapes_add_up(@pieces) }
+  claim every layer, piece in @pieces {
+    result[shape_count(@pieces[..layer])..shape_count(@pieces[..layer + 1])] == piece.shapes()
+  } by {
+    shapes_come_in_order(@pieces, layer)
   }
 
   @pieces.flat_map(piece => piece.shapes())
@@ -108,4 +123,22 @@ pub fn Room.free_spot(self, kind: Kind) -> Placement {
 
   x = max(1300 + @pieces.size * 3 % 8 * 900, 200 + kind.frame().width() / 2)
   Placement { x: 0, y: 0 }.moved_to(Point { x, y })
+}
+
+proof fn shapes_add_up(pieces: [Piece]) {
+  require every piece in pieces { piece.shapes() returns _ }
+  claim pieces.flat_map(piece => piece.shapes()).size == shape_count(pieces)
+
+  if pieces.size > 0 { shapes_add_up(pieces[..pieces.size - 1]) }
+}
+
+proof fn shapes_come_in_order(pieces: [Piece], layer: Int) {
+  require 0 <= layer < pieces.size, every piece in pieces { piece.shapes() returns _ }
+
+  spec picture = pieces.flat_map(piece => piece.shapes())
+  claim picture[shape_count(pieces[..layer])..shape_count(pieces[..layer + 1])]
+    == pieces[layer].shapes()
+
+  shapes_add_up(pieces[..layer])
+  flat_map_join(pieces[..layer + 1], pieces[layer + 1..], piece => piece.shapes())
 }

@@ -1,5 +1,5 @@
 import ./geometry { Bounds }
-import ./shape { bounds_of }
+import ./shape { Tone, bounds_of }
 
 const spot = Placement { x: 4000, y: 3000 }
 
@@ -31,4 +31,10 @@ test "a piece's shapes are its drawing, where the piece stands" {
 
   // The pile is drawn 80 pixels wide and 43 high.
   expect outline == Bounds { left: 3200, top: 2570, right: 4800, bottom: 3430 }
+}
+
+test "the picture has the pieces from the back to the front, and twins twice" {
+  room = Room.furnished([(:books, spot), (:shelf, spot), (:books, spot)])
+  books = [Tone.sky, :rose, :gold, :line, :line, :line, :line]
+  expect room.picture().map(shape => shape.tone) == books[..] + [Tone.wood, :wood, :wood] + books
 }
