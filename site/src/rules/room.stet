@@ -43,7 +43,16 @@ pub fn Room.furnished(pieces: [(Kind, Placement)]) -> Room {
 }
 
 pub fn Room.is_full(self) -> Bool { @pieces.size >= most_pieces }
-pub fn Room.layer_of(self, id: Int) -> Size? { @pieces.find_where(piece => piece.id == id) }
+
+pub fn Room.layer_of(self, id: Int) -> Size? {
+  claim match result {
+    some(layer) => @pieces[layer].id == id
+    none => every piece in @pieces { piece.id != id }
+  }
+
+  @pieces.find_where(piece => piece.id == id)
+}
+
 pub fn Room.piece(self, id: Int) -> Piece? { @pieces[try @layer_of(id)] }
 
 spec fn shape_count(pieces: [Piece]) -> Int { pieces.sum(piece => piece.kind.drawing().size) }
@@ -77,6 +86,8 @@ pub fn Room.add(edit self, kind: Kind, placement: Placement) -> ignorable Int? {
     none => identical(self, old self)
   }
 
+  claim @pose == old @pose
+
   if @is_full() { return none }
   @pieces.push(Piece { id: @next_id, kind, placement })
   @next_id += 1
@@ -84,7 +95,7 @@ pub fn Room.add(edit self, kind: Kind, placement: Placement) -> ignorable Int? {
 }
 
 pub fn Room.place(edit self, id: Int, placement: Placement) {
-  claim @pieces.size == old @pieces.size
+  claim @pose == old @pose and @pieces.size == old @pieces.size
   claim every layer, piece in old @pieces {
     @pieces[layer] == if piece.id == id { Piece { ..piece, placement } } else { piece }
   }
@@ -93,6 +104,7 @@ pub fn Room.place(edit self, id: Int, placement: Placement) {
 }
 
 pub fn Room.remove(edit self, id: Int) {
+  claim @pose == old @pose
   claim every piece in @pieces { piece.id != id }
   claim every piece in old @pieces { piece.id == id or @pieces.has(piece) }
   claim match old @layer_of(id) {
@@ -106,6 +118,14 @@ pub fn Room.remove(edit self, id: Int) {
 // Moves a piece to this layer, where 0 is the back, or as near to it as there is.
 pub fn Room.restack(edit self, id: Int, layer: Int) {
   claim is_permutation(@pieces, old @pieces)
+  claim @pose == old @pose
+  claim match old @layer_of(id) {
+    some(from) => {
+      to = layer.clamp(0, @pieces.size - 1)
+      @pieces[to] == (old @pieces)[from] and @pieces.without(to) == (old @pieces).without(from)
+    }
+    none => identical(self, old self)
+  }
 
   piece = @pieces.remove(@layer_of(id) else return)
   @pieces.insert(layer.clamp(0, @pieces.size), piece)
