@@ -19,9 +19,35 @@ const farthest_resize = 15
 // How much fit one point of innocence is worth. A mark that's followed exactly gives 1.
 const innocence_weight = 0.25
 
+// The same piece, facing the same way, within 30 pixels, 12 degrees and 15 points of size.
+spec fn is_eased(piece: Piece, eased: Piece) -> Bool {
+  (from, to) = (piece.placement, eased.placement)
+  (across, down, turn) = (to.x - from.x, to.y - from.y, (to.turn - from.turn).abs())
+  eased.id == piece.id
+    and eased.kind == piece.kind
+    and to.is_flipped == from.is_flipped
+    and across * across + down * down <= 300 * 300
+    and min(turn, 360 - turn) <= 12
+    and (to.size - from.size).abs() <= 15
+}
+
 // The room with that piece snapped, or none if it can't do better where it is.
 pub fn snap(room: Room, id: Int) -> Room? {
   claim if result is some(snapped) { elephant.score(snapped) >= elephant.score(room) }
+
+  // It moves that piece a little, and changes nothing else.
+  claim if result is some(snapped) {
+    snapped.pose == room.pose
+      and snapped.pieces.size == room.pieces.size
+      and snapped.pieces != room.pieces
+      and every layer, piece in room.pieces {
+        if piece.id == id {
+          is_eased(piece, snapped.pieces[layer])
+        } else {
+          snapped.pieces[layer] == piece
+        }
+      }
+  }
 
   layer = try room.layer_of(id)
   piece = room.pieces[layer]
@@ -50,6 +76,8 @@ pub fn open_marks(room: Room) -> List<Mark> {
 
 // Climbs to the best fit nearby, in smaller and smaller steps.
 pub fn settle(start: Piece, wanted: [Mark]) -> Piece {
+  claim is_eased(start, result)
+
   var best = copy start, best_merit = merit(start, wanted)
   for stride in [8, 4, 2, 1] {
     loop {

@@ -26,14 +26,23 @@ const stretch_worth = 15
 // The room with a piece added, and that piece's id.
 pub data Hint { room: Room, id: Int }
 
+// Without the piece that it names, the hint is the same furniture over the same elephant.
+spec fn only_adds_a_piece(room: Room, hint: Hint) -> Bool {
+  layer = hint.room.layer_of(hint.id) else return false
+  hint.room.pose == room.pose and hint.room.pieces.without(layer) == room.pieces
+}
+
 pub fn find(room: Room, seed: Int) -> Hint? {
   claim if result is some(hint) { elephant.score(hint.room) > elephant.score(room) }
+  claim if result is some(hint) { only_adds_a_piece(room, hint) }
 
   wanted = fitting.open_marks(room)
   if wanted.is_empty() { return none }
 
   var hints = List<Hint>()
   for candidate in shortlist(room, wanted, seed) {
+    invariant every hint in hints { only_adds_a_piece(room, hint) }
+
     hints.append(at_several_depths(room, fitting.settle(candidate, wanted)))
   }
 
@@ -77,12 +86,18 @@ fn lay_against(mark: Mark, edit rng: Rng) -> Piece? {
 
 // In front a piece may hide what others trace, and at the back it may be hidden itself.
 fn at_several_depths(room: Room, piece: Piece) -> List<Hint> {
-  [3, 2, 1, 0].filter_map(thirds => {
-    var furnished = copy room
-    id = try furnished.add(piece.kind, piece.placement)
-    furnished.restack(id, room.pieces.size * thirds / 3)
-    Hint { room: furnished, id }
-  })
+  claim every hint in result { only_adds_a_piece(room, hint) }
+
+  [3, 2, 1, 0].filter_map(thirds => at_layer(room, piece, room.pieces.size * thirds / 3))
+}
+
+fn at_layer(room: Room, piece: Piece, layer: Int) -> Hint? {
+  claim if result is some(hint) { only_adds_a_piece(room, hint) }
+
+  var furnished = copy room
+  id = try furnished.add(piece.kind, piece.placement)
+  furnished.restack(id, layer)
+  Hint { room: furnished, id }
 }
 
 fn worth(hint: Hint) -> Int {

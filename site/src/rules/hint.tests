@@ -1,8 +1,8 @@
 import ./pose { Pose, Stance }
 
-test "hints alone trace nine tenths of every elephant" {
+test "hints alone trace nine tenths of every elephant, facing either way" {
   set_time_limit(120s)
-  pose = Pose { stance: each(Stance.all) }
+  pose = Pose { stance: each(Stance.all), is_mirrored: each(false, true) }
   var room = Room(pose)
   for seed in 0..30 {
     if find(room, seed) is some(hint) { room = hint.room }
