@@ -56,10 +56,25 @@ pub fn in_pose(pose: Pose) -> read Elephant {
 
 // The numbers of the stretches that a room traces.
 pub fn credited(room: Room) -> List<Int> {
+  spec stretches = in_pose(room.pose).stretches
+  claim every number in result { 1 <= number <= stretches.size }
+  claim every index, stretch in stretches {
+    result.has(index + 1) == stretch.is_traced(room.picture())
+  }
+
+  claim every later in 0..result.size {
+    every earlier in 0..later { result[earlier] < result[later] }
+  }
+
   tracing.credited(in_pose(room.pose).stretches, room.picture())
 }
 
-pub fn score(room: Room) -> Int { credited(room).size }
+pub fn score(room: Room) -> Int {
+  // Each traced stretch counts for one, however many edges follow it.
+  claim result == in_pose(room.pose).stretches.count(stretch => stretch.is_traced(room.picture()))
+
+  credited(room).size
+}
 
 // Each line of a drawing names a part and has one smooth run. They go clockwise round the body.
 fn from_drawing(drawing: Str, is_mirrored: Bool) -> Elephant {

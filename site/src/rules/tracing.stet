@@ -73,6 +73,7 @@ pub fn credited(stretches: [Stretch], picture: [Shape]) -> List<Int> {
   }
 
   claim result.size <= stretches.size
+  claim result.size == stretches.count(stretch => stretch.is_traced(picture))
 
   var numbers = List<Int>()
   for index, stretch in stretches {

@@ -50,7 +50,7 @@ const size_step = 5
 
 pub fn can_run(command: Command) -> Bool {
   match command {
-    :hint => workshop.credited.size < workshop.elephant.stretches.size
+    :hint => workshop.progress.credited.size < workshop.progress.total
     :undo => workshop.history.can_undo()
     :redo => workshop.history.can_redo()
     else => not command.needs_piece or workshop.selected is not none

@@ -5,9 +5,8 @@ import ../rules/elephant { in_pose }
 import ../rules/furniture { Kind }
 import ../rules/innocence { judge, overall }
 import ../rules/placement { Placement }
-import ../rules/puzzle { Puzzle, stretches_needed }
+import ../rules/puzzle { Progress, Puzzle }
 import ../rules/room { Room }
-import ../rules/tracing
 
 // After another tab has changed the room, Undo would erase that tab's work.
 live saved = storage.slot("room", Room(), on.outside_change: forget_steps())
@@ -26,8 +25,7 @@ pub live saved_room = @saved.value
 pub live room = @draft else @saved_room
 pub live selected = if @selected_id is some(id) { @room.piece(id) } else { none }
 pub live elephant = in_pose(@room.pose)
-pub live credited = tracing.credited(@elephant.stretches, @room.picture())
-pub live still_to_trace = max(stretches_needed(@elephant.stretches.size) - @credited.size, 0)
+pub live progress = Progress.of(@room)
 pub live verdicts = judge(@room)
 pub live innocence = overall(@verdicts)
 
@@ -100,9 +98,11 @@ pub fn start_over(room: Room) {
   keep(room)
 }
 
+// A drag that's under way ends where it is, since that's the room for which Finish was offered.
 pub fn finish() {
   select(none)
-  @finished = Puzzle.of(@saved_room)
+  keep_draft()
+  @finished = Puzzle.of(@room)
 }
 
 pub fn reopen() { @finished = none }

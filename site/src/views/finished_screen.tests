@@ -1,8 +1,11 @@
 import test_tabs { css, open_tab }
-import ../helpers { bookcase_by_front_leg, expect_only_furniture, open_with, room_of }
+import ../helpers {
+  bookcase_by_front_leg, expect_only_furniture, move_to, open_with, press_at, room_of, saved_room,
+}
 import ../rules/example { parlor }
 import ../rules/link
 import ../rules/pen
+import ../rules/placement { Placement }
 
 with test_tabs
 
@@ -64,4 +67,25 @@ test "the guide can be hidden for a look at any time" {
     and tab.attribute("Show the guide", "aria-pressed") == "false"
   tab.press("g")
   expect tab.count(css(".guide")) == 1
+}
+
+test "Finish takes the room as it's scored, even in the middle of a drag" {
+  // Without the shelf, 39 stretches are traced while the books are at the hind foot, and else 38.
+  var room = copy parlor
+  room.remove(8)
+  room.place(19, Placement { x: 4500, y: 6100, size: 90, is_flipped: true })
+  tab = open_with(room)
+  expect tab.is_disabled("Finish")
+
+  press_at(tab, 4500.0, 6100.0)
+  move_to(tab, 6480.0, 5210.0)
+  expect tab.texts(css("#traced")) == ["39 of 43"]
+  tab.press_in("Finish", "enter")
+  expect tab.texts(css(".results dd")).first() == "39 of 43"
+
+  tab.pointer_up()
+  tab.click("Keep arranging")
+  expect tab.texts(css("#traced")) == ["39 of 43"]
+  tab.click("Undo")
+  expect saved_room(tab) == room
 }

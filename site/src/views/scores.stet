@@ -3,21 +3,23 @@ import ../rules/innocence
 import ../state/workshop
 
 pub view TracedScore() {
-  live total = workshop.elephant.stretches.size
+  live progress = workshop.progress
 
   <section class="score" aria-label="Traced">
     <header>
       <h2>"Traced"</h2>
-      <strong id="traced">"{workshop.credited.size} of {@total}"</strong>
+      <strong id="traced">"{@progress.credited.size} of {@progress.total}"</strong>
     </header>
     <div class="stretches" aria-hidden="true">
-      for number in 1..=@total { <span class.traced={workshop.credited.has(number)}></span> }
+      for number in 1..=@progress.total {
+        <span class.traced={@progress.credited.has(number)}></span>
+      }
     </div>
     <small id="to-go" role="status">
-      if workshop.still_to_trace > 0 {
-        "Trace {workshop.still_to_trace} more to finish."
-      } else {
+      if @progress.can_finish() {
         "That's an elephant. Finish whenever you like."
+      } else {
+        "Trace {@progress.still_to_trace} more to finish."
       }
     </small>
   </section>

@@ -1,5 +1,6 @@
 import test_tabs { BrowserTab, css, open_tab }
-import ../helpers { drawn_kinds, move_to, placed, saved_room, traced_numbers }
+import ../helpers { drawn_kinds, move_to, open_with, placed, saved_room, traced_numbers }
+import ../rules/example { parlor }
 import ../rules/geometry { Point }
 
 with test_tabs
@@ -37,4 +38,15 @@ test "Escape calls off a drag from the shelf" {
   tab.press("escape")
   tab.pointer_up()
   expect drawn_kinds(tab) == [] and tab.is_disabled("Undo")
+}
+
+test "finishing in the middle of a drag from the shelf adds the piece once" {
+  tab = open_with(parlor)
+  tab.hover("Add teapot")
+  tab.pointer_down()
+  move_to(tab, 9000.0, 3000.0)
+  move_to(tab, 4500.0, 6100.0)
+  tab.press_in("Finish", "enter")
+  tab.pointer_up()
+  expect tab.texts(css(".results dd")).last() == "27" and saved_room(tab).pieces.size == 27
 }

@@ -81,7 +81,7 @@ pub view Stage() {
       <Backdrop/>
       <Furniture pieces={workshop.room.pieces}/>
       if workshop.shows_guide {
-        <Guide elephant={workshop.elephant} credited={workshop.credited}/>
+        <Guide elephant={workshop.elephant} credited={workshop.progress.credited}/>
       }
       if workshop.selected is some(piece) { <Selection piece={piece}/> }
     </svg>

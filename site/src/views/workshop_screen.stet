@@ -98,7 +98,7 @@ view Masthead() {
       <button on.click={@shows_new_room = true}>"New room"</button>
       <button
         class="primary"
-        disabled={workshop.still_to_trace > 0}
+        disabled={not workshop.progress.can_finish()}
         aria-describedby="to-go"
         on.click={workshop.finish()}
       >
