@@ -38,17 +38,46 @@ pub data Edge { from: Point, to: Point }
 
 pub fn Edge.heading(self) -> Point { @to.minus(@from) }
 
+// Whether the point is on the edge, give or take a rounding of one unit each way.
+pub spec fn lies_on(point: Point, edge: Edge) -> Bool {
+  (from, to) = (edge.from, edge.to)
+  (across, down) = (to.x - from.x, to.y - from.y)
+  min(from.x, to.x) <= point.x <= max(from.x, to.x)
+    and min(from.y, to.y) <= point.y <= max(from.y, to.y)
+    and (across * (point.y - from.y) - down * (point.x - from.x)).abs() <= across.abs() + down.abs()
+}
+
 // The point that lies `part` out of `whole` of the way along the edge.
 pub fn Edge.point_at(self, part: Int, whole: Int) -> Point {
   require 0 <= part <= whole and whole > 0
   claim min(@from.x, @to.x) <= result.x <= max(@from.x, @to.x)
   claim min(@from.y, @to.y) <= result.y <= max(@from.y, @to.y)
+  claim lies_on(result, self)
 
   heading = @heading()
+  proof rounding_stays_close(heading.x, heading.y, part, whole)
   Point { x: @from.x + heading.x * part / whole, y: @from.y + heading.y * part / whole }
 }
 
+proof fn rounding_stays_close(across: Int, down: Int, part: Int, whole: Int) {
+  require whole > 0
+
+  spec x = across * part / whole
+  spec y = down * part / whole
+  claim (across * y - down * x).abs() <= across.abs() + down.abs()
+
+  spec lost_x = across * part - x * whole
+  spec lost_y = down * part - y * whole
+  prove lost_x.abs() < whole and lost_y.abs() < whole
+  prove (across * y - down * x) * whole == down * lost_x - across * lost_y
+  prove (down * lost_x).abs() <= down.abs() * whole
+  prove (across * lost_y).abs() <= across.abs() * whole
+  prove (across * y - down * x).abs() * whole <= (across.abs() + down.abs()) * whole
+}
+
 pub fn Edge.nearest_to(self, point: Point) -> Point {
+  claim lies_on(result, self)
+
   heading = @heading()
   whole = heading.dot(heading)
   if whole <= 0 { return @from }

@@ -1,7 +1,7 @@
 // Picks out the furniture's own ink where it traces the elephant. A hunt shows the animal by
 // coloring that ink, so even the answer adds no line to the picture.
 import ./elephant { Part }
-import ./geometry { Edge, Mark, rounded }
+import ./geometry { Edge, Mark, lies_on, rounded }
 import ./room { Room }
 import ./shape { Shape, is_visible }
 import ./tracing
@@ -15,8 +15,36 @@ const margin = 80
 
 pub data Telltale { part: Part, dashes: List<Edge> }
 
+// Whether the dash is part of this edge of `picture[layer]`, and can be seen at both of its ends
+// and at its middle.
+spec fn shows_on(dash: Edge, edge: Edge, picture: [Shape], layer: Size) -> Bool {
+  lies_on(dash.from, edge)
+    and lies_on(dash.to, edge)
+    and is_visible(picture, layer, dash.from)
+    and is_visible(picture, layer, dash.point_at(1, 2))
+    and is_visible(picture, layer, dash.to)
+}
+
+// Whether the dash shows on an edge of the picture that follows one of the marks.
+spec fn is_visible_ink(dash: Edge, marks: [Mark], picture: [Shape]) -> Bool {
+  any layer in 0..picture.size {
+    any index in 0..picture[layer].edge_count() {
+      edge = picture[layer].edge(index)
+      shows_on(dash, edge, picture, layer)
+        and any mark in marks { tracing.follows(edge, mark, picture, layer) }
+    }
+  }
+}
+
 // There's one for each stretch that's traced, in order.
 pub fn all_in(room: Room) -> List<Telltale> {
+  claim result.size == elephant.credited(room).size
+  claim every index, number in elephant.credited(room) {
+    marks = elephant.in_pose(room.pose).stretches[number - 1].marks
+    result[index].part == elephant.in_pose(room.pose).parts[number - 1]
+      and every dash in result[index].dashes { is_visible_ink(dash, marks, room.picture()) }
+  }
+
   animal = elephant.in_pose(room.pose)
   picture = room.picture()
   elephant.credited(room).map(number => Telltale {
@@ -26,24 +54,41 @@ pub fn all_in(room: Room) -> List<Telltale> {
 }
 
 fn dashes_along(marks: [Mark], picture: [Shape]) -> List<Edge> {
+  claim every dash in result { is_visible_ink(dash, marks, picture) }
+
   var dashes = List<Edge>()
   for layer, shape in picture {
+    invariant every dash in dashes { is_visible_ink(dash, marks, picture) }
+
     if not marks.any(mark => shape.bounds.has(mark.at, margin: margin)) { continue }
-    for edge in shape.edges() {
-      followed = marks.filter(mark => tracing.follows(edge, mark, picture, layer))
-      if followed.is_empty() { continue }
-      dashes.append(cut_up(edge).filter(dash => {
-        middle = dash.point_at(1, 2)
-        followed.any(mark => mark.at.is_within(margin, middle))
-          and is_visible(picture, layer, middle)
-      }))
+    for index in 0..shape.edge_count() {
+      invariant every dash in dashes { is_visible_ink(dash, marks, picture) }
+
+      dashes.append(dashes_of_edge(shape.edge(index), marks, picture, layer))
     }
   }
 
   dashes
 }
 
+fn dashes_of_edge(edge: Edge, marks: [Mark], picture: [Shape], layer: Size) -> List<Edge> {
+  claim every dash in result { shows_on(dash, edge, picture, layer) }
+  claim result.is_empty() or any mark in marks { tracing.follows(edge, mark, picture, layer) }
+
+  followed = marks.filter(mark => tracing.follows(edge, mark, picture, layer))
+  if followed.is_empty() { return [] }
+  cut_up(edge).filter(dash => {
+    middle = dash.point_at(1, 2)
+    followed.any(mark => mark.at.is_within(margin, middle))
+      and is_visible(picture, layer, dash.from)
+      and is_visible(picture, layer, middle)
+      and is_visible(picture, layer, dash.to)
+  })
+}
+
 fn cut_up(edge: Edge) -> List<Edge> {
+  claim every dash in result { lies_on(dash.from, edge) and lies_on(dash.to, edge) }
+
   count = max(rounded(edge.heading().length() / dash_length), 1)
   List.filled_by(count, step => Edge {
     from: edge.point_at(step, count),

@@ -13,6 +13,9 @@ test "every traced stretch has telltale ink, and all of it lies on the furniture
       expect picture.any(
         shape => shape.passes_within(2, dash.from) and shape.passes_within(2, dash.to)
       )
+
+      // The claim looks at three points of a dash, which is only enough if dashes are short.
+      expect dash.from.is_within(47, dash.to)
     }
   }
 }
@@ -23,4 +26,14 @@ test "ink that's covered, or that goes on past the stretch, is left out" {
   cover = Shape(:wood, pen.strokes("R 150 50 100 100 0")[0])
   dashes = dashes_along(marks, [line, cover])
   expect dashes.first()?.from.x == 960 and dashes.last()?.to.x == 1500
+}
+
+test "a dash that runs under a nearer shape is left out, though its middle shows" {
+  marks = marks_along([Point { x: 1000, y: 1000 }, Point { x: 1600, y: 1000 }], 6)
+  (from, to) = each((0, 3000), (3000, 0))
+  line = Shape(:line, [Point { x: from, y: 1000 }, Point { x: to, y: 1000 }])
+
+  // The cover begins at x = 1490, two thirds of the way along the dash from 1470 to 1500.
+  cover = Shape(:wood, pen.strokes("R 149 50 100 100 0")[0])
+  expect dashes_along(marks, [line, cover]).map(dash => max(dash.from.x, dash.to.x)).max() == 1470
 }
