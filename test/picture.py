@@ -1,0 +1,129 @@
+#!/usr/bin/env python3
+"""Looks at the built page's picture in Chromium, pixel by pixel.
+
+The page tests read back which shapes are drawn, but the styles decide what's seen. Here every line
+that's seen has to be a visible edge of the furniture, and every visible edge has to be seen.
+"""
+import functools
+import http.server
+import json
+import os
+import pathlib
+import signal
+import sys
+import tempfile
+import threading
+
+sys.dont_write_bytecode = True
+from support import chromium
+
+JUDGE = (pathlib.Path(__file__).parent / "support/judge.js").read_text()
+
+# Each has a window's width and height, its pixel ratio, its media type and its color scheme.
+DEVICES = {
+    "a laptop": (1280, 800, 1.5, "screen", "light"),
+    "a phone in dark mode": (390, 800, 3, "screen", "dark"),
+    "paper": (720, 1000, 2, "print", "light"),
+}
+
+
+class Files(http.server.SimpleHTTPRequestHandler):
+    def log_message(self, *_):
+        pass
+
+
+def use_device(tab, width, height, ratio, media, scheme):
+    size = {"width": width, "height": height, "deviceScaleFactor": ratio}
+    tab.send("Emulation.setDeviceMetricsOverride", mobile=False, **size)
+    features = [{"name": "prefers-color-scheme", "value": scheme}]
+    tab.send("Emulation.setEmulatedMedia", media=media, features=features)
+
+
+def faults_in(tab, picture, shapes):
+    # A miss's mark fades away, so it's held at its start. Everything else skips to its end.
+    tab.run("""
+        for (const animation of document.getAnimations()) {
+          if (!animation.effect.target.matches(".miss")) animation.finish();
+          else { animation.pause(); animation.currentTime = 0; }
+        }
+    """)
+    png = tab.send("Page.captureScreenshot", optimizeForSpeed=True)["data"]
+    tab.run(JUDGE)
+    return tab.run(f"judge.faults({json.dumps(picture)}, {json.dumps(shapes)}, '{png}')")
+
+
+def visit_each_screen(tab, address):
+    """Plays with the example room, and stops at each screen that shows it without the guide."""
+    tab.send("Storage.clearDataForOrigin", origin=address, storageTypes="local_storage")
+    tab.visit(address)
+    tab.wait_for(".toolbar a")
+    tab.click("hunt in a finished room")
+    tab.wait_for(".squint-0")
+    yield "a new hunt"
+
+    tab.run("document.querySelector('.room').focus()")
+    for key in ["Enter"] + ["ArrowLeft"] * 10 + ["ArrowDown", "Enter", "ArrowLeft"]:
+        tab.press(key)
+    tab.wait_for(".found")
+    tab.press("Enter")
+    tab.press("ArrowLeft")
+    for _ in range(3):
+        tab.click("Squint")
+    tab.wait_for(".squint-3:focus-visible .miss")
+    yield "a hunt with a find, a miss, the lens and three squints"
+
+    tab.click("Give up")
+    tab.wait_for(".silhouette")
+    yield "the answer"
+
+    tab.click("Take this room apart")
+    tab.wait_for(".guide")
+    tab.click("Show the guide")
+    tab.wait_for(".room:not(:has(.guide))")
+    yield "the workshop"
+
+    tab.click("Finish")
+    tab.wait_for(".results")
+    yield "the finished picture"
+
+
+def check(tab, address, folder):
+    for device, settings in DEVICES.items():
+        use_device(tab, *settings)
+        for screen in visit_each_screen(tab, address):
+            shapes = tab.run(JUDGE + "judge.furniture()")
+            assert len({shape["tone"] for shape in shapes}) == 7, "the example lacks a tone"
+            if faults := faults_in(tab, ".room", shapes):
+                yield f"{screen}, on {device}: {faults}"
+
+    tab.send("Browser.setDownloadBehavior", behavior="allow", downloadPath=str(folder))
+    tab.click("Download it to print")
+    download = folder / "find-the-elephant.svg"
+    chromium.wait_until("the download", download.exists)
+    tab.visit(download.as_uri())
+    tab.wait_for("svg:root")
+    if faults := faults_in(tab, "svg", shapes):
+        yield f"the download: {faults}"
+
+
+def main():
+    program = chromium.find()
+    if not program:
+        pathlib.Path(os.environ["SKIP_FILE"]).write_text("It needs Chromium.")
+        return
+
+    signal.signal(signal.SIGALRM, lambda *_: sys.exit("It ran out of time."))
+    signal.alarm(300)
+    files = functools.partial(Files, directory=os.environ["SITE"])
+    server = http.server.ThreadingHTTPServer(("127.0.0.1", 0), files)
+    threading.Thread(target=server.serve_forever, daemon=True).start()
+    with tempfile.TemporaryDirectory(ignore_cleanup_errors=True) as scratch:
+        folder = pathlib.Path(scratch)
+        with chromium.Tab(program, folder / "profile") as tab:
+            problems = list(check(tab, f"http://127.0.0.1:{server.server_port}", folder))
+
+    if problems:
+        sys.exit("\n".join(problems))
+
+
+main()
