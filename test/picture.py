@@ -26,6 +26,22 @@ DEVICES = {
     "paper": (720, 1000, 2, "print", "light"),
 }
 
+# So that this can't go blind unnoticed, it has to see the fault in each of these styles.
+BAD_STYLES = {
+    ".silhouette path { stroke: black; stroke-width: 30 }": "stray ink",
+    ".room > rect { stroke: black; stroke-width: 30 }": "stray ink",
+    ".room > rect { stroke: #f0e5cc; stroke-width: 10 }": "outlined wash",
+    ".silhouette { filter: drop-shadow(0 0 10px black) }": "stray ink",
+    ".frame::after { content: ''; position: absolute; inset: 9% 0 auto; border-top: solid gray }":
+        "stray ink",
+    ".tone-wood { fill: none }": "stray ink",
+    ".tone-wood { fill-opacity: 0.9 }": "stray ink",
+    ".tone-line { fill: white }": "stray ink",
+    ".tone-leaf { stroke: none }": "missing ink",
+    "[data-kind=cat] { display: none }": "missing ink",
+    "[data-kind=cat] { translate: 60px }": "stray ink",
+}
+
 
 class Files(http.server.SimpleHTTPRequestHandler):
     def log_message(self, *_):
@@ -87,6 +103,16 @@ def visit_each_screen(tab, address):
     yield "the finished picture"
 
 
+def unseen_faults(tab, shapes):
+    tab.run("document.adoptedStyleSheets = [new CSSStyleSheet()]")
+    for style, fault in BAD_STYLES.items():
+        tab.run(f"document.adoptedStyleSheets[0].replaceSync({json.dumps(style)})")
+        if fault not in faults_in(tab, ".room", shapes):
+            yield f"this check is blind to the {fault} from {style}"
+
+    tab.run("document.adoptedStyleSheets = []")
+
+
 def check(tab, address, folder):
     for device, settings in DEVICES.items():
         use_device(tab, *settings)
@@ -95,6 +121,8 @@ def check(tab, address, folder):
             assert len({shape["tone"] for shape in shapes}) == 7, "the example lacks a tone"
             if faults := faults_in(tab, ".room", shapes):
                 yield f"{screen}, on {device}: {faults}"
+            elif (screen, device) == ("the answer", "a laptop"):
+                yield from unseen_faults(tab, shapes)
 
     tab.send("Browser.setDownloadBehavior", behavior="allow", downloadPath=str(folder))
     tab.click("Download it to print")

@@ -80,7 +80,8 @@ class Tab:
 
     def run(self, code):
         """Runs JavaScript in the page, and gives its value once that's ready."""
-        reply = self.send("Runtime.evaluate", expression=code, awaitPromise=True, returnByValue=True)
+        options = {"awaitPromise": True, "returnByValue": True}
+        reply = self.send("Runtime.evaluate", expression=code, **options)
         if "exceptionDetails" in reply:
             raise RuntimeError(reply["result"].get("description", reply))
         return reply["result"].get("value")

@@ -26,8 +26,8 @@ globalThis.judge = (() => {
   const [bare, mayBeInk, mustBeInk] = [0, 1, 2];
   const tones = ["line", "paper", "wood", "leaf", "rose", "sky", "gold"];
 
-  // A pixel's region is the nearest tone that covers it, or the wall, plus a bit for each wash that's
-  // laid over it.
+  // A pixel's region is the nearest tone that covers it, or else the wall or the floor, plus a bit
+  // for each wash that's laid over it.
   const [wall, floor, firstWash] = [0, 7, 8];
 
   function pointsOf(path) {
@@ -51,6 +51,11 @@ globalThis.judge = (() => {
     }));
   }
 
+  // The first row or column whose middle is in this range, and the one after the last.
+  function pixelsBetween(low, high, count) {
+    return [Math.max(Math.ceil(low - 0.5), 0), Math.min(Math.ceil(high - 0.5), count)];
+  }
+
   // What each pixel of a screenshot should show. `place` takes the room's units to its pixels.
   class Painting {
     constructor(width, height, place, scale) {
@@ -59,14 +64,10 @@ globalThis.judge = (() => {
       this.inks = new Uint8Array(width * height).fill(bare);
     }
 
-    rowsOrColumns(low, high, count) {
-      return [Math.max(Math.ceil(low - 0.5), 0), Math.min(Math.ceil(high - 0.5), count)];
-    }
-
     // Visits the pixels from which a ray crosses the outline an odd number of times.
     inside(outline, visit) {
       const points = [...outline, outline[0]].map(this.place), ys = points.map(point => point[1]);
-      const [top, bottom] = this.rowsOrColumns(Math.min(...ys), Math.max(...ys), this.height);
+      const [top, bottom] = pixelsBetween(Math.min(...ys), Math.max(...ys), this.height);
       for (let row = top; row < bottom; row++) {
         const y = row + 0.5, crossings = [];
         for (let index = 1; index < points.length; index++) {
@@ -76,7 +77,7 @@ globalThis.judge = (() => {
 
         crossings.sort((a, b) => a - b);
         for (let index = 1; index < crossings.length; index += 2) {
-          const [left, right] = this.rowsOrColumns(crossings[index - 1], crossings[index], this.width);
+          const [left, right] = pixelsBetween(crossings[index - 1], crossings[index], this.width);
           for (let column = left; column < right; column++) visit(row * this.width + column);
         }
       }
@@ -85,7 +86,7 @@ globalThis.judge = (() => {
     drawEdge([x1, y1], [x2, y2]) {
       const spread = inkSpread * this.scale + 1, [dx, dy] = [x2 - x1, y2 - y1];
       const span = (a, b, count) =>
-        this.rowsOrColumns(Math.min(a, b) - spread, Math.max(a, b) + spread, count);
+        pixelsBetween(Math.min(a, b) - spread, Math.max(a, b) + spread, count);
       const [[top, bottom], [left, right]] = [span(y1, y2, this.height), span(x1, x2, this.width)];
       for (let row = top; row < bottom; row++) {
         for (let column = left; column < right; column++) {
@@ -178,14 +179,15 @@ globalThis.judge = (() => {
     const allowed = ground == wall || ground == floor ? faint : flat;
     if (inks[at] == bare && distance(pixels, at, [usual[region]]) <= allowed) return;
 
-    // Where two washes meet, a pixel may be a blend of them. A line there would stand out from both.
+    // Where two washes meet, a pixel may be a blend of them. A line would stand out from both.
     const around = blur.flatMap(down => blur.map(across => at + down * width + across));
     const colors = around.map(near => usual[regions[near]]).filter(Boolean);
     const contrast = distance(pixels, at, colors);
     if (inks[at] == bare) return contrast > allowed && "stray ink";
 
     // A wash may hide ink, as the elephant's eye does.
-    return around.every(near => regions[near] < firstWash) && contrast <= palestInk && "missing ink";
+    const isInTheOpen = around.every(near => regions[near] < firstWash);
+    return isInTheOpen && contrast <= palestInk && "missing ink";
   }
 
   async function decode(png) {
@@ -196,10 +198,19 @@ globalThis.judge = (() => {
     return canvas.getImageData(0, 0, image.width, image.height);
   }
 
-  // For each kind of fault in the screenshot, how many pixels have it and where the first one is.
+  // An outline that's as faint as the wallpaper would pass for it in a screenshot.
+  function outlinedWashes(svg) {
+    return [...svg.querySelectorAll("*")]
+      .filter(it => it instanceof SVGGeometryElement && getComputedStyle(it).stroke != "none")
+      .filter(it => !it.matches(".ink, .telltales path, :root > g > path"))
+      .map(it => it.tagName);
+  }
+
+  // What's wrong with the picture. For each kind of fault in the screenshot, it says how many
+  // pixels have it and where the first one is.
   async function faults(selector, shapes, png) {
-    const image = await decode(png);
-    const painting = paint(document.querySelector(selector), shapes, image);
+    const svg = document.querySelector(selector), image = await decode(png);
+    const painting = paint(svg, shapes, image);
     const usual = usualColors(painting, image.data), [left, top] = painting.place([0, 0]);
     const found = {};
     eachPixel(painting, at => {
@@ -210,7 +221,8 @@ globalThis.judge = (() => {
       found[fault].pixels++;
     });
 
-    return found;
+    const outlined = outlinedWashes(svg);
+    return outlined.length > 0 ? { ...found, "outlined wash": outlined } : found;
   }
 
   return { furniture, faults };
