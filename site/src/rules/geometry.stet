@@ -30,6 +30,11 @@ pub fn Point.to_the_left(self, distance: F64) -> Point {
 }
 
 pub fn Point.is_within(self, distance: Int, other: Point) -> Bool {
+  spec across = @x - other.x
+  spec down = @y - other.y
+  claim result == (distance >= 0 and across * across + down * down <= distance * distance)
+  claim if result { across.abs() <= distance and down.abs() <= distance }
+
   gap = @minus(other)
   gap.x.abs() <= distance and gap.y.abs() <= distance and gap.dot(gap) <= distance * distance
 }

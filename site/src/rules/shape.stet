@@ -28,6 +28,16 @@ pub fn Shape.edge(self, index: Int) -> Edge {
 
 pub fn Shape.edges(self) -> List<Edge> { List.filled_by(@edge_count(), index => @edge(index)) }
 
+// The edges that are scored are the lines between the points that are drawn, and all of them.
+pub proof fn edges_join_the_points(tone: Tone, points: List<Point>) {
+  spec shape = Shape(tone, points)
+  claim shape.tone == tone and shape.points == points
+  claim points.is_empty() or shape.edge_count() == points.size - 1
+  claim every index in 0..shape.edge_count() {
+    shape.edge(index).from == points[index] and shape.edge(index).to == points[index + 1]
+  }
+}
+
 // A point is inside if a ray from it crosses the outline an odd number of times, which is how the
 // page fills the shape too.
 pub fn Shape.covers(self, point: Point) -> Bool {

@@ -1,5 +1,5 @@
 // The rule for what counts as tracing the elephant.
-import ./geometry { Edge, Mark, Point, room_bounds }
+import ./geometry { Edge, Mark, Point, lies_on, room_bounds }
 import ./shape { Shape, is_visible }
 
 // An edge may stray this far from the outline, which is 6 pixels of a full-sized picture.
@@ -100,4 +100,25 @@ pub proof fn only_agreeing_ink_counts(mark: Mark, picture: [Shape]) {
       }
     }
   }
+}
+
+// The rule again, in plain numbers and with none of the code's limits or arithmetic.
+spec fn agrees(edge: Edge, mark: Mark, picture: [Shape], layer: Size) -> Bool {
+  (run_x, run_y) = (edge.to.x - edge.from.x, edge.to.y - edge.from.y)
+  along = mark.heading.x * run_x + mark.heading.y * run_y
+  across = mark.heading.x * run_y - mark.heading.y * run_x
+  if along == 0 or across.abs() * 100 > along.abs() * 36 { return false }
+
+  ink = edge.nearest_to(mark.at)
+  (gap_x, gap_y) = (ink.x - mark.at.x, ink.y - mark.at.y)
+  lies_on(ink, edge)
+    and gap_x * gap_x + gap_y * gap_y <= 60 * 60
+    and 0 <= ink.x <= 9600
+    and 0 <= ink.y <= 6400
+    and every nearer in layer + 1..picture.size { not picture[nearer].covers(ink) }
+}
+
+// A rule that was too strict would pass the claim above, but not this one.
+pub proof fn exactly_agreeing_edges_follow(edge: Edge, mark: Mark, picture: [Shape], layer: Size) {
+  claim follows(edge, mark, picture, layer) == agrees(edge, mark, picture, layer)
 }
