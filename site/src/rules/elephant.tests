@@ -1,4 +1,5 @@
 import ./geometry { room_bounds }
+import ./shape { Shape }
 
 test "each run is cut into equal stretches, in the order that they're drawn" {
   elephant =
@@ -21,4 +22,34 @@ test "every elephant is whole, and inside the room" {
 test "a mirrored elephant is the same distance from the other wall" {
   expect in_pose(Pose {}).eye == Point { x: 3120, y: 2400 }
   expect in_pose(Pose { is_mirrored: true }).eye == Point { x: 6480, y: 2400 }
+}
+
+fn outlines(elephant: Elephant) -> List<Shape> {
+  [elephant.body, elephant.ear, elephant.tail].map(points => Shape(:line, points))
+}
+
+test "the marks lie on the elephant that's shown, run its way, and leave none of it out" {
+  elephant = in_pose(Pose { stance: each(Stance.all), is_mirrored: each(false, true) })
+  marks = elephant.stretches.flat_map(stretch => stretch.marks)
+  edges = outlines(elephant).flat_map(outline => outline.edges())
+  for mark in marks {
+    expect edges.any(edge => {
+      edge.heading() == mark.heading and edge.nearest_to(mark.at).is_within(3, mark.at)
+    })
+  }
+
+  // A stretch is less than 84 pixels long, so its marks are less than 14 apart.
+  for edge in edges {
+    for step in 0..=20 {
+      expect marks.any(mark => mark.at.is_within(70, edge.point_at(step, 20)))
+    }
+  }
+}
+
+test "no two numbers are the same stretch of the elephant" {
+  stretches = in_pose(Pose { stance: each(Stance.all), is_mirrored: each(false, true) }).stretches
+  for index, stretch in stretches {
+    alone = Shape(:line, stretch.marks.map(mark => mark.at))
+    expect tracing.credited(stretches, [alone]) == [index + 1]
+  }
 }

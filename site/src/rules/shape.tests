@@ -57,3 +57,42 @@ fn toward(degrees: Int) -> Point {
   angle = F64(degrees).to_radians()
   Point { x: geometry.rounded(angle.cos() * 5000.0), y: geometry.rounded(angle.sin() * 5000.0) }
 }
+
+// How many times the outline goes round the spot, from the angles that its edges sweep out.
+fn windings(corners: [Point], spot: Point) -> Int {
+  var degrees = 0.0
+  for index in 1..corners.size {
+    (from, to) = (corners[index - 1], corners[index])
+    before = F64(from.y - spot.y).atan2(F64(from.x - spot.x)).to_degrees()
+    swept = F64(to.y - spot.y).atan2(F64(to.x - spot.x)).to_degrees() - before
+    degrees += swept - 360.0 * (swept / 360.0).round()
+  }
+
+  geometry.rounded(degrees / 360.0)
+}
+
+// With so few places for corners, outlines fold and cross, and a spot is often level with a corner.
+type Peg = Int where 0 <= it <= 4
+
+test "any outline covers what it goes round an odd number of times" (pegs: List<(Peg, Peg)>) {
+  spots = (pegs + pegs[..min(pegs.size, 1)]).map(((x, y)) => Spot { x: 2 + x * 2, y: 2 + y * 2 })
+  corners = spots.map(spot => spot.point())
+  for x in 0..=12 {
+    for y in 0..=12 {
+      spot = Spot { x, y }
+      if is_on_outline(spots, spot) { continue }
+      expect Shape(:wood, corners).covers(spot.point())
+        == (windings(corners, spot.point()) % 2 != 0)
+    }
+  }
+}
+
+fn is_on_outline(corners: [Spot], spot: Spot) -> Bool {
+  for index in 1..corners.size {
+    (a, b) = (corners[index - 1], corners[index])
+    is_between = (a.x - spot.x) * (b.x - spot.x) + (a.y - spot.y) * (b.y - spot.y) <= 0
+    if side(a, b, spot) == 0 and is_between { return true }
+  }
+
+  false
+}
