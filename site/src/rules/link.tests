@@ -1,3 +1,4 @@
+import ./elephant
 import ./example
 
 fn contents(room: Room) -> (Pose, List<(Kind, Placement)>) {
@@ -15,6 +16,26 @@ test "links that have been sent keep their meaning" {
   cat = Placement { x: 9600, y: 7, turn: -10, size: 150, is_flipped: true }
   expect decode(code).map(it => contents(it))
     == (Pose { stance: :sitting, is_mirrored: true }, [(Kind.cat, cat)])
+}
+
+test "kinds and stances keep the numbers that links know them by" {
+  kinds = """
+    sofa armchair wicker_chair rocking_chair floor_lamp arc_lamp swan_lamp table_lamp curtain
+    tied_curtain window pendant tea_table side_table drawers bookcase mirror clock painting bunting
+    shelf rug pouffe cushion big_leaf palm vase teapot books guitar umbrella cat
+    """
+  for number, name in kinds.words().list() { expect Kind.all[number].name == name }
+  expect Stance.all[..4] == [Stance.strolling, :trumpeting, :sitting, :tumbling]
+}
+
+// A link is scored again when it's opened, so a new drawing or a stricter rule could spoil it.
+test "a link from the first version still holds its elephant" {
+  code = "AAAaFXgAEyQWRAC0E24AHCABwgC0CmQADOQKFAC0CWQAB7IL6gC0ElUAG-4FMgCxEVoAArwETAC0C0YADOQC"
+    + "gAC0FGQAEoQHWAC0HFAAEWIF5gC0GkYAFFAEOAC0D2QAIhoMgAC0AmQAGW4PlgC0BF8AAtAM5AC0DmQAEfgR"
+    + "igC0GGwAEyQKWgC0DGQAFQQSmAC0G1oBFnYPRgC0BWQAF94NwAC0HFoBGVAUWgC0BmQACtwPKAC0HVUAHqoP"
+    + "oAC8GVoAIsQTugC0AWQABBoUHgC0F0sABBoT7ACoH2QBC1QVfAC0FmQAHUwW2gC0"
+  room = decode(code) else panic("the link was refused")
+  expect room.pieces.size == 26 and elephant.score(room) >= 42
 }
 
 test "a link that's cut short anywhere is refused" {
