@@ -1,6 +1,6 @@
 // A friend's search for the elephant. They're asked for one part at a time, so that a lucky tap
 // somewhere on its body doesn't end the game.
-import ./elephant { Part }
+import ./elephant { Elephant, Part }
 import ./geometry { Point }
 import ./puzzle { Puzzle }
 import ./shape { Shape }
@@ -29,16 +29,29 @@ pub type Hunt {
   // Nobody is asked for a part that the picture doesn't show.
   claim every target in @targets { not target.marks.is_empty() }
 
+spec fn is_among(part: Part, numbers: [Int], animal: Elephant) -> Bool {
+  any number in numbers { animal.parts[number - 1] == part }
+}
+
+fn target_for(part: Part, credited: [Int], animal: Elephant) -> Target {
+  claim result.part == part and result.marks.is_empty() != is_among(part, credited, animal)
+
+  marks = credited
+    .filter(number => animal.parts[number - 1] == part)
+    .flat_map(number => animal.stretches[number - 1].marks.map(mark => mark.at))
+  Target { part, marks }
+}
+
 pub fn Hunt.new(puzzle: Puzzle) -> Hunt {
+  // A friend is asked for the trunk, the ear and the tail, but only for those that are traced.
+  claim every part: Part {
+    is_traced = is_among(part, elephant.credited(puzzle.room), elephant.in_pose(puzzle.room.pose))
+    result.parts().has(part) == ((part is :trunk | :ear | :tail) and is_traced)
+  }
+
   animal = elephant.in_pose(puzzle.room.pose)
   credited = elephant.credited(puzzle.room)
-  targets = [Part.trunk, Part.ear, Part.tail].map(part => Target {
-    part,
-    marks: credited
-      .filter(number => animal.parts[number - 1] == part)
-      .flat_map(number => animal.stretches[number - 1].marks.map(mark => mark.at)),
-  })
-
+  targets = [Part.trunk, Part.ear, Part.tail].map(part => target_for(part, credited, animal))
   Hunt {
     targets: targets.filter(target => not target.marks.is_empty()),
     body: Shape(:paper, animal.body),

@@ -104,6 +104,9 @@ pub table impression(innocence: Percent) -> Str {
 
 // A verdict on each piece, from the back of the room to the front.
 pub fn judge(room: Room) -> List<Verdict> {
+  claim result.size == room.pieces.size
+  claim every layer, piece in room.pieces { result[layer].piece == piece }
+
   layout = Layout(room)
   List.filled_by(room.pieces.size, layer => {
     piece = room.pieces[layer]

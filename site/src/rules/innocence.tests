@@ -102,3 +102,18 @@ test "a room is wholly innocent only once its corners are furnished" {
   expect overall(verdicts(corners[1..])) == 95
   expect overall(verdicts([(:clock, at(3200, 900))])) == 80
 }
+
+test "each doubt costs what README.md says" {
+  (doubt, cost) = each(
+    (Doubt.misplaced(:floor), 40),
+    (Doubt.cutting_through(:sofa), 40),
+    (Doubt.tilted(180), 50),
+    (Doubt.huge(65), 35),
+    (Doubt.heaped, 25),
+    (Doubt.buried, 25),
+    (Doubt.bare, 25),
+    (Doubt.repeated, 20),
+  )
+  piece = Piece { id: 1, kind: :cat, placement: at(0, 0) }
+  expect Verdict { piece, doubts: [doubt] }.innocence() == 100 - cost
+}
