@@ -1,6 +1,13 @@
+import random
 import test_tabs { css, open_tab }
-import ../helpers { bookcase_by_front_leg, drawn_kinds, open_with, room_of, traced_numbers }
+import ../helpers {
+  bookcase_by_front_leg, drawn_kinds, open_with, room_of, saved_room, traced_numbers,
+}
+import ../rules/elephant
+import ../rules/example { parlor }
+import ../rules/link
 import ../rules/placement { Placement }
+import ../rules/puzzle { Puzzle }
 
 with test_tabs
 
@@ -90,4 +97,31 @@ test "a stretch is drawn on the outline, with its number outside" {
     == "M6817 5400L6690 5400L6563 5400L6437 5400L6310 5400L6183 5400"
   expect tab.attribute(css("{foot} text"), "x") == "6500"
   expect tab.attribute(css("{foot} text"), "y") == "5550"
+}
+
+// Undo is here twice, so that the room often comes back to where it can be finished.
+const keys = ["n", "shift+left", "[", "]", "backspace", "ctrl+z", "ctrl+z", "ctrl+shift+z"]
+
+test "after random keys, the picture, the score and Finish are those of the saved room" {
+  set_time_limit(120s)
+  var rng = random.new(each(0..12))
+
+  // Without the shelf there's no stretch to spare, and the two pieces in front each trace some.
+  var start = copy parlor
+  start.remove(8)
+  for id in [19, 20] { start.restack(id, start.pieces.size) }
+  tab = open_with(start)
+  tab.press("n")
+  for _ in 0..12 {
+    tab.press(keys[rng.below(keys.size)])
+    room = saved_room(tab)
+    expect drawn_kinds(tab) == room.pieces.map(piece => Text(piece.kind.name))
+    expect traced_numbers(tab) == elephant.credited(room).map(number => "{number}")
+    expect tab.is_enabled("Finish") == (Puzzle.of(room) is not none)
+  }
+
+  if tab.is_enabled("Finish") {
+    tab.click("Finish")
+    expect link.decode(tab.value("Link").cut('=').1 else "")?.picture() == saved_room(tab).picture()
+  }
 }
