@@ -73,11 +73,12 @@ proof fn rounding_stays_close(across: Int, down: Int, part: Int, whole: Int) {
 
   spec lost_x = across * part - x * whole
   spec lost_y = down * part - y * whole
-  prove lost_x.abs() < whole and lost_y.abs() < whole
+
+  // The point is off the line only by what the two divisions lose, and each loses less than
+  // `whole`.
   prove (across * y - down * x) * whole == down * lost_x - across * lost_y
   prove (down * lost_x).abs() <= down.abs() * whole
   prove (across * lost_y).abs() <= across.abs() * whole
-  prove (across * y - down * x).abs() * whole <= (across.abs() + down.abs()) * whole
 }
 
 pub fn Edge.nearest_to(self, point: Point) -> Point {

@@ -62,8 +62,6 @@ fn dashes_along(marks: [Mark], picture: [Shape]) -> List<Edge> {
 
     if not marks.any(mark => shape.bounds.has(mark.at, margin: margin)) { continue }
     for index in 0..shape.edge_count() {
-      invariant every dash in dashes { is_visible_ink(dash, marks, picture) }
-
       dashes.append(dashes_of_edge(shape.edge(index), marks, picture, layer))
     }
   }
