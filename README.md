@@ -15,10 +15,11 @@ challenge a friend to spot it.
 The first screen links to a finished room to hunt in. Your own room is saved in the browser, and
 nothing is sent anywhere. It works with a mouse, a finger or the keys, which How to play lists.
 
-    stet run --watch    # serves it at http://127.0.0.1:8080
-    stet test           # checks the code and runs its tests, some of them in Chromium
-    stet prove          # proves its claims
-    stet release        # writes the site to site/dist
+    stet run --watch       # serves it at http://127.0.0.1:8080
+    stet test              # checks the code and runs its tests, some of them in Chromium
+    stet test --scripts    # also looks at the built page's pixels, which needs Python 3
+    stet prove             # proves its claims
+    stet release           # writes the site to site/dist
 
 It's written in Stet, whose pages are experimental. It has only been tried in Chromium.
 
@@ -29,33 +30,54 @@ The proofs say nothing about a call that panics, as one would on coordinates lar
 overflow.
 
 **Only visible edges that agree with the outline in position and direction count.** It's proved that
-a stretch is credited exactly when at least five of its marks are followed. A mark is followed only
-by an edge that passes within 6 pixels, at under 20 degrees, at a point that's inside the picture
-and that no nearer shape covers. It's also proved that the search misses no edge that the rule
-accepts. The geometry beneath that is only tested, against plainer versions: which point of an edge
-is nearest, and what a shape covers. So are placing a drawing, and cutting the outline into marks.
+a stretch is credited exactly when at least five of its marks are followed. A mark is followed
+exactly when some edge runs within 19.8 degrees of it, and that edge's nearest point is within 6
+pixels, inside the picture, and covered by no nearer shape. That point is proved to be on the edge.
+That it's the nearest one, and what a shape covers, are only tested, against plainer versions.
+Placing a drawing and cutting the outline into marks are only tested too.
 
-**Each numbered stretch is credited once.** It's proved that no number is in the score twice, and
-that the score is never more than the whole elephant.
+**Each numbered stretch is credited once.** It's proved that no number is credited twice, and that
+the score is the count of the stretches that are traced. That no two numbers are the same part of
+the outline is tested, for every elephant.
 
 **The finished picture has no line that doesn't belong to an object.** It's proved that the list of
-shapes which is scored and printed has every piece's shapes and no others. That the screens and the
-download draw just those is tested, path by path. The wallpaper and the floor are washes with no
-outline. Even the answer adds no line: it's a wash, and the furniture's own ink in another color.
+shapes which is scored and printed is each piece's drawing, once, from the back piece to the front
+one, and nothing else. The wallpaper and the floor are washes with no outline.
+
+Even the answer adds no line: it's a wash, and the furniture's own ink, bolder and in another color.
+That ink is drawn in dashes. It's proved that each dash lies on an edge which follows a traced
+stretch, and is kept only if its ends and its middle can be seen. The two pixels or so between those
+points aren't looked at. That the dashes are so short, and that there are any, is only tested.
+
+**No proof says what a view draws, or what the styles make of it.** Page tests read the shapes back,
+path by path. Then test/picture.py compares Chromium's pixels with a plain painting of those shapes:
+hidden edges mustn't show, visible ones must, and no other line may appear. It looks at the hunt,
+the answer, the finished picture and the workshop without its guide, on a laptop, on a phone in dark
+mode and with print styles, and at the download. It uses only the example room. It would miss a line
+within about 3 pixels of a real one, or one that's as faint as the wallpaper and isn't a stroke.
 
 These are proved too:
 
-- A room has at most 60 pieces. Adding, moving or removing one leaves the others as they were, and
-  restacking loses none.
-- Packing a piece into a link changes nothing about it. The link as a whole is only tested.
-- A room scores 100% for innocence only if no piece is doubted. Finding the doubts is only tested,
-  and how much of a piece shows is an estimate from about 60 points.
+- A room has at most 60 pieces. Adding, moving or removing one leaves the others as they were.
+  Restacking puts a piece at the layer that's asked for, or the nearest there is, and keeps the
+  others in order. None of these changes the elephant.
+- Snap changes only the place, turn and size of its own piece. A suggestion adds one piece, and
+  keeps the others as they were, in order. Neither changes the elephant.
+- The workshop's score is the one that finishing goes by. It asks for the fewest stretches that make
+  nine tenths, and offers Finish exactly when the room can be finished. That the page shows those
+  answers, and finishes the room that they're about, is only tested.
+- A hunt asks for the trunk, the ear and the tail, leaving out just those with no traced stretch.
+- Packing a piece into a link changes nothing about it. The link as a whole is only tested, as is
+  that one link from the first version still opens.
+- Every piece is judged, and a room scores 100% for innocence only if none is doubted. Finding the
+  doubts is only tested, and how much of a piece shows is an estimate from about 60 points.
 
 These hold because the code checks them on every call, and it's proved that it does:
 
 - A room can be finished, or hunted in, exactly when nine tenths of it are traced.
-- Snap never lowers the number of stretches traced, and a suggested piece always raises it. That
-  they find anything is only tested. Suggestions alone get each of the four elephants to nine tenths.
+- Snap never lowers the number of stretches traced, and goes no further than 30 pixels, 12 degrees
+  and 15 points of size. A suggested piece always raises that number. That they find anything is
+  only tested. In the tests, suggestions alone get each elephant to nine tenths, facing either way.
 
 Everything else is only tested, including dragging, undo, saving, the layout and which guesses in a
 hunt are right.
@@ -68,7 +90,8 @@ hunt are right.
   nearer piece, up to 50 for a tilt, up to 35 for an odd size, 25 each for being heaped, buried or
   mostly elephant, and 20 for being the fourth of its kind. The room gets the average, less 5 for
   each bare corner.
-- A friend isn't asked for a part that no edge traces.
+- Finish, in the middle of a drag, ends the drag where it is.
+- A friend isn't asked for a part that has no traced stretch.
 - A link isn't a secret. Someone who decodes it can see which elephant it holds.
 
 ## Where things are
@@ -82,6 +105,6 @@ hunt are right.
 
 The page uses Stet's look, icons, dialogs, toasts, tabs, tooltips, shortcuts, undo and sortable
 list, and that list's dragging for the shelf. It leaves out extra/zoomable, because the elephant has
-to be seen whole, and a drag or a click on the picture already means a move or a guess. Pieces inside
-the room are dragged by the page's own code, since a finger has to move them at once, without the
-rest that sortable's dragging waits for.
+to be seen whole, and a drag or a click on the picture already means a move or a guess. Pieces
+inside the room are dragged by the page's own code, since a finger has to move them at once, without
+the rest that sortable's dragging waits for.
