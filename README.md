@@ -53,8 +53,9 @@ points aren't looked at. That the dashes are so short, and that there are any, i
 path by path. Then test/picture.py compares Chromium's pixels with a plain painting of those shapes:
 hidden edges mustn't show, visible ones must, and no other line may appear. It looks at the hunt,
 the answer, the finished picture and the workshop without its guide, on a laptop, on a phone in dark
-mode and with print styles, and at the download. It uses only the example room. It would miss a line
-within about 3 pixels of a real one, or one that's as faint as the wallpaper and isn't a stroke.
+mode and with print styles, and at the download. It uses the example room, and on the laptop a second
+one with every kind of furniture. It would miss a line within about 3 pixels of a real one, or one
+that's as faint as the wallpaper and isn't a stroke.
 
 These are proved too:
 

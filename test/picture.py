@@ -26,6 +26,16 @@ DEVICES = {
     "paper": (720, 1000, 2, "print", "light"),
 }
 
+# A link to another elephant, in a room that has every kind of furniture. The pieces are turned,
+# sized and flipped, and some run past each of the picture's four sides.
+JUMBLE = (
+    "AwEjH24BAGQM5ACGHlAABXgQaABXHDIBAMgTiAAoG0EAA-gYOAFhGm4BCPwWqAEyGVAADhAYnAEDFjIBE4gXDADU"
+    "FUEAGWQYnAClFG4BHtwXcAB2E1AAJLgYnABHETIBJFQT7AAYDkEAH6QQaAFRDW4BJRwOEAEiDFAAIAgJxADzCzIB"
+    "JLgH0ADECUEAJRwBLACVCG4BIGwDhABmB1AAHCAAyAA3BjIBFwwCWAAIBEEAEZQAZAFBAm4BDBwCvAESAVAABqQA"
+    "yADjADIBASwBLAC0EHIAGQENngC4EnsAGyEJ9gC8D4YAFkgK7wC2A4EAFJAPDgClCnMBCX4MwAC0D4YADk4KEgC1"
+    "GFAACtwLygC2HXkBDmgNoQDSHXgAEXsNOADSEGQBD3oPLwCqBUsACiINpAC3F00AFpIMCAEH"
+)
+
 # So that this can't go blind unnoticed, it has to see the fault in each of these styles.
 BAD_STYLES = {
     ".silhouette path { stroke: black; stroke-width: 30 }": "stray ink",
@@ -68,12 +78,15 @@ def faults_in(tab, picture, shapes):
     return tab.run(f"judge.faults({json.dumps(picture)}, {json.dumps(shapes)}, '{png}')")
 
 
-def visit_each_screen(tab, address):
-    """Plays with the example room, and stops at each screen that shows it without the guide."""
+def visit_each_screen(tab, address, link):
+    """Plays with a link's room, or the example, and stops at each screen that has no guide."""
     tab.send("Storage.clearDataForOrigin", origin=address, storageTypes="local_storage")
     tab.visit(address)
     tab.wait_for(".toolbar a")
-    tab.click("hunt in a finished room")
+    if link:
+        tab.visit(f"{address}/#hunt={link}")
+    else:
+        tab.click("hunt in a finished room")
     tab.wait_for(".squint-0")
     yield "a new hunt"
 
@@ -113,17 +126,20 @@ def unseen_faults(tab, shapes):
     tab.run("document.adoptedStyleSheets = []")
 
 
-def check(tab, address, folder):
-    for device, settings in DEVICES.items():
-        use_device(tab, *settings)
-        for screen in visit_each_screen(tab, address):
-            shapes = tab.run(JUDGE + "judge.furniture()")
-            assert len({shape["tone"] for shape in shapes}) == 7, "the example lacks a tone"
-            if faults := faults_in(tab, ".room", shapes):
-                yield f"{screen}, on {device}: {faults}"
-            elif (screen, device) == ("the answer", "a laptop"):
-                yield from unseen_faults(tab, shapes)
+def check_screens(tab, address, device, link=None):
+    use_device(tab, *DEVICES[device])
+    for screen in visit_each_screen(tab, address, link):
+        shapes = tab.run(JUDGE + "judge.furniture()")
+        assert len({shape["tone"] for shape in shapes}) == 7, "the room lacks a tone"
+        if faults := faults_in(tab, ".room", shapes):
+            yield f"{screen} of {'the jumble' if link else 'the example'}, on {device}: {faults}"
+        elif (screen, device, link) == ("the answer", "a laptop", None):
+            yield from unseen_faults(tab, shapes)
 
+
+def check_download(tab, folder):
+    """Looks at the download of the finished picture that's on the screen."""
+    shapes = tab.run(JUDGE + "judge.furniture()")
     tab.send("Browser.setDownloadBehavior", behavior="allow", downloadPath=str(folder))
     tab.click("Download it to print")
     download = folder / "find-the-elephant.svg"
@@ -131,7 +147,16 @@ def check(tab, address, folder):
     tab.visit(download.as_uri())
     tab.wait_for("svg:root")
     if faults := faults_in(tab, "svg", shapes):
-        yield f"the download: {faults}"
+        yield f"the download of the {folder.name}: {faults}"
+
+
+def check(tab, address, folder):
+    for device in DEVICES:
+        yield from check_screens(tab, address, device)
+
+    yield from check_download(tab, folder / "example")
+    yield from check_screens(tab, address, "a laptop", JUMBLE)
+    yield from check_download(tab, folder / "jumble")
 
 
 def main():

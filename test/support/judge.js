@@ -141,13 +141,17 @@ globalThis.judge = (() => {
     }
   }
 
-  // The median red, green and blue of each region, away from its ink.
+  // The median red, green and blue of each region, away from its ink. A tiny region is mostly rim,
+  // where colors blend, so its inner pixels count for more.
   function usualColors(painting, pixels) {
-    const tallies = [];
+    const { regions, width } = painting, tallies = [];
     eachPixel(painting, at => {
       if (painting.inks[at] != bare) return;
-      const tally = tallies[painting.regions[at]] ??= [0, 1, 2].map(() => new Uint32Array(256));
-      for (let channel = 0; channel < 3; channel++) tally[channel][pixels[at * 4 + channel]]++;
+      const isInner = [-1, 1, -width, width].every(step => regions[at + step] == regions[at]);
+      const tally = tallies[regions[at]] ??= [0, 1, 2].map(() => new Uint32Array(256));
+      for (let channel = 0; channel < 3; channel++) {
+        tally[channel][pixels[at * 4 + channel]] += isInner ? 100 : 1;
+      }
     });
 
     return tallies.map(tally => tally.map(counts => {
