@@ -65,6 +65,19 @@ def use_device(tab, width, height, ratio, media, scheme):
     tab.send("Emulation.setEmulatedMedia", media=media, features=features)
 
 
+def screenshot(tab):
+    return tab.send("Page.captureScreenshot", optimizeForSpeed=True)["data"]
+
+
+def spilled_ink(tab, picture, png):
+    """How many pixels of the screenshot, outside the picture, would change without its paths."""
+    paths = f"for (const path of document.querySelectorAll('{picture} path'))"
+    tab.run(f"{paths} path.setAttribute('visibility', 'hidden')")
+    blank = screenshot(tab)
+    tab.run(f"{paths} path.removeAttribute('visibility')")
+    return tab.run(f"judge.changesAround('{picture}', '{png}', '{blank}')")
+
+
 def faults_in(tab, picture, shapes):
     # A miss's mark fades away, so it's held at its start. Everything else skips to its end.
     tab.run("""
@@ -73,7 +86,7 @@ def faults_in(tab, picture, shapes):
           else { animation.pause(); animation.currentTime = 0; }
         }
     """)
-    png = tab.send("Page.captureScreenshot", optimizeForSpeed=True)["data"]
+    png = screenshot(tab)
     tab.run(JUDGE)
     return tab.run(f"judge.faults({json.dumps(picture)}, {json.dumps(shapes)}, '{png}')")
 
@@ -148,6 +161,8 @@ def check_download(tab, folder):
     tab.wait_for("svg:root")
     if faults := faults_in(tab, "svg", shapes):
         yield f"the download of the {folder.name}: {faults}"
+    if pixels := spilled_ink(tab, "svg", screenshot(tab)):
+        yield f"the download of the {folder.name} has {pixels} pixels of ink outside the picture"
 
 
 def check(tab, address, folder):

@@ -229,5 +229,23 @@ globalThis.judge = (() => {
     return outlined.length > 0 ? { ...found, "outlined wash": outlined } : found;
   }
 
-  return { furniture, faults };
+  // How many pixels just outside the picture differ between two screenshots.
+  async function changesAround(selector, ...pngs) {
+    const [first, second] = await Promise.all(pngs.map(decode));
+    const box = document.querySelector(selector).getScreenCTM();
+    let count = 0;
+    for (let row = 0; row < first.height; row++) {
+      for (let column = 0; column < first.width; column++) {
+        const [x, y] = [column / devicePixelRatio - box.e, row / devicePixelRatio - box.f];
+        const gap = Math.max(-x, -y, x - 9600 * box.a, y - 6400 * box.d);
+        if (gap < 2 || gap > 10) continue;
+        const at = row * first.width + column;
+        if (distance(first.data, at, [second.data.subarray(at * 4)]) > flat) count++;
+      }
+    }
+
+    return count;
+  }
+
+  return { furniture, faults, changesAround };
 })();
