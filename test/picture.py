@@ -50,6 +50,7 @@ BAD_STYLES = {
     ".tone-leaf { stroke: none }": "missing ink",
     "[data-kind=cat] { display: none }": "missing ink",
     "[data-kind=cat] { translate: 60px }": "stray ink",
+    ".frame, .room { overflow: visible !important }": "spilled ink",
 }
 
 
@@ -88,7 +89,10 @@ def faults_in(tab, picture, shapes):
     """)
     png = screenshot(tab)
     tab.run(JUDGE)
-    return tab.run(f"judge.faults({json.dumps(picture)}, {json.dumps(shapes)}, '{png}')")
+    faults = tab.run(f"judge.faults({json.dumps(picture)}, {json.dumps(shapes)}, '{png}')")
+    if pixels := spilled_ink(tab, picture, png):
+        faults["spilled ink"] = {"pixels": pixels}
+    return faults
 
 
 def visit_each_screen(tab, address, link):
@@ -159,10 +163,12 @@ def check_download(tab, folder):
     chromium.wait_until("the download", download.exists)
     tab.visit(download.as_uri())
     tab.wait_for("svg:root")
-    if faults := faults_in(tab, "svg", shapes):
-        yield f"the download of the {folder.name}: {faults}"
-    if pixels := spilled_ink(tab, "svg", screenshot(tab)):
-        yield f"the download of the {folder.name} has {pixels} pixels of ink outside the picture"
+
+    # It has room to spare at its sides on a laptop, and above and below on paper.
+    for device in ["a laptop", "paper"]:
+        use_device(tab, *DEVICES[device])
+        if faults := faults_in(tab, "svg", shapes):
+            yield f"the download of the {folder.name}, on {device}: {faults}"
 
 
 def check(tab, address, folder):
