@@ -53,10 +53,10 @@ test "the download has the furniture's lines in order, and no other" {
   tab.click("Finish")
   tab.click("Download it to print")
   lines = tab.downloads()[0].text().lines().map(line => Text(line))
-  expect lines.size == parlor.picture().size + 6
+  expect lines.size == parlor.picture().size + 7
   for layer, shape in parlor.picture() {
-    expect lines[4 + layer].ends_with(" d=\"{pen.svg_path(shape.points)}\"/>")
-    expect lines[4 + layer].contains("none") == (shape.tone == :line)
+    expect lines[5 + layer].ends_with(" d=\"{pen.svg_path(shape.points)}\"/>")
+    expect lines[5 + layer].contains("none") == (shape.tone == :line)
   }
 }
 
