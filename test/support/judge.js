@@ -229,18 +229,18 @@ globalThis.judge = (() => {
     return outlined.length > 0 ? { ...found, "outlined wash": outlined } : found;
   }
 
-  // How many pixels just outside the picture differ between two screenshots.
+  // How many pixels differ between two screenshots, from 2 to 10 CSS pixels outside the picture.
   async function changesAround(selector, ...pngs) {
-    const [first, second] = await Promise.all(pngs.map(decode));
-    const box = document.querySelector(selector).getScreenCTM();
+    const [{ width, height, data }, other] = await Promise.all(pngs.map(decode));
+    const { a: scale, e: left, f: top } = document.querySelector(selector).getScreenCTM();
+    const ratio = devicePixelRatio;
     let count = 0;
-    for (let row = 0; row < first.height; row++) {
-      for (let column = 0; column < first.width; column++) {
-        const [x, y] = [column / devicePixelRatio - box.e, row / devicePixelRatio - box.f];
-        const gap = Math.max(-x, -y, x - 9600 * box.a, y - 6400 * box.d);
+    for (let row = 0; row < height; row++) {
+      for (let column = 0; column < width; column++) {
+        const x = column / ratio - left, y = row / ratio - top, at = row * width + column;
+        const gap = Math.max(-x, -y, x - 9600 * scale, y - 6400 * scale);
         if (gap < 2 || gap > 10) continue;
-        const at = row * first.width + column;
-        if (distance(first.data, at, [second.data.subarray(at * 4)]) > flat) count++;
+        if (distance(data, at, [other.data.subarray(at * 4)]) > flat) count++;
       }
     }
 
