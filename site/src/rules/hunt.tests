@@ -1,4 +1,5 @@
 import ./example { parlor }
+import ./placement { Placement }
 import ./room { Room }
 
 const trunk = Point { x: 2680, y: 3700 }
@@ -40,4 +41,13 @@ test "there are three squints, and giving up ends the hunt" {
   expect hunt.squints == 3
   hunt.give_up()
   expect hunt.sought() is none and hunt.guess(trunk) is none
+}
+
+test "pointing at the trunk finds it, even where no edge traces it" {
+  // Piece 20 is the swan lamp, whose neck is the trunk's underside. The clock traces the chin.
+  var room = copy parlor
+  room.remove(20)
+  room.add(:clock, Placement { x: 3550, y: 3050 })
+  var hunt = hunt_in(room)
+  expect hunt.guess(Point { x: 3050, y: 3390 }) == :found
 }
