@@ -33,6 +33,15 @@ spec fn is_among(part: Part, numbers: [Int], animal: Elephant) -> Bool {
   any number in numbers { animal.parts[number - 1] == part }
 }
 
+// Whether the target has all the marks of its part, and no others.
+spec fn is_whole(target: Target, animal: Elephant) -> Bool {
+  every point: Point {
+    target.marks.has(point) == any index, stretch in animal.stretches {
+      animal.parts[index] == target.part and any mark in stretch.marks { mark.at == point }
+    }
+  }
+}
+
 fn target_for(part: Part, credited: [Int], animal: Elephant) -> Target {
   claim result.part == part and result.marks.is_empty() != is_among(part, credited, animal)
 
@@ -48,6 +57,9 @@ pub fn Hunt.new(puzzle: Puzzle) -> Hunt {
     is_traced = is_among(part, elephant.credited(puzzle.room), elephant.in_pose(puzzle.room.pose))
     result.parts().has(part) == ((part is :trunk | :ear | :tail) and is_traced)
   }
+
+  // What they may point at is the whole of that part, traced or not, and no other part.
+  claim every target in result.targets { is_whole(target, elephant.in_pose(puzzle.room.pose)) }
 
   animal = elephant.in_pose(puzzle.room.pose)
   credited = elephant.credited(puzzle.room)
@@ -73,6 +85,16 @@ pub fn Hunt.guess(edit self, point: Point) -> Answer? {
   claim (result is none) == old @is_over()
   claim @found == old @found + (if result == Answer.found { 1 } else { 0 })
   claim @misses == old @misses + (if result is none or result == Answer.found { 0 } else { 1 })
+
+  // A guess is right exactly when it's within 35 pixels of the part, or inside the ear that's
+  // sought.
+  claim if not old @is_over() {
+    target = (old @targets)[old @found]
+    is_near = any mark in target.marks { mark.is_within(350, point) }
+    (result == Answer.found) == (is_near or (target.part == :ear and @ear.covers(point)))
+  }
+
+  claim @targets == old @targets and @ear == old @ear
 
   if @is_over() { return none }
   answer = @answer(@targets[@found], point)
