@@ -68,6 +68,8 @@ These are proved too:
   nine tenths, and offers Finish exactly when the room can be finished. That the page shows those
   answers, and finishes the room that they're about, is only tested.
 - A hunt asks for the trunk, the ear and the tail, leaving out just those with no traced stretch.
+  A guess is right exactly when it's within 35 pixels of a mark of that part, traced or not, or is
+  inside the shape that the hunt holds for the ear. That this shape is the ear is only tested.
 - Packing a piece into a link changes nothing about it. The link as a whole is only tested, as is
   that one link from the first version still opens.
 - Every piece is judged, and a room scores 100% for innocence only if none is doubted. Finding the
@@ -80,8 +82,8 @@ These hold because the code checks them on every call, and it's proved that it d
   and 15 points of size. A suggested piece always raises that number. That they find anything is
   only tested. In the tests, suggestions alone get each elephant to nine tenths, facing either way.
 
-Everything else is only tested, including dragging, undo, saving, the layout and which guesses in a
-hunt are right.
+Everything else is only tested, including dragging, undo, saving, the layout and whether a miss is
+warm or cold.
 
 ## What the brief left open
 

@@ -13,7 +13,7 @@ const most_squints = 3
 
 pub type Answer = found | warm | wrong_part | cold
 
-// A part to look for, and the marks of those of its stretches that the furniture traces.
+// A part to look for, and the marks of all its stretches.
 data Target { part: Part, marks: List<Point> }
 
 pub type Hunt {
@@ -33,21 +33,38 @@ spec fn is_among(part: Part, numbers: [Int], animal: Elephant) -> Bool {
   any number in numbers { animal.parts[number - 1] == part }
 }
 
-// Whether the target has all the marks of its part, and no others.
-spec fn is_whole(target: Target, animal: Elephant) -> Bool {
-  every point: Point {
-    target.marks.has(point) == any index, stretch in animal.stretches {
-      animal.parts[index] == target.part and any mark in stretch.marks { mark.at == point }
-    }
+// Whether the point is a mark of this part, in one of the elephant's first `count` stretches.
+spec fn is_marked(point: Point, part: Part, animal: Elephant, count: Int) -> Bool {
+  any index in 0..count {
+    animal.parts[index] == part and any mark in animal.stretches[index].marks { mark.at == point }
   }
 }
 
-fn target_for(part: Part, credited: [Int], animal: Elephant) -> Target {
-  claim result.part == part and result.marks.is_empty() != is_among(part, credited, animal)
+// Whether the target has all the marks of its part, and no others.
+spec fn is_whole(target: Target, animal: Elephant) -> Bool {
+  every point: Point {
+    target.marks.has(point) == is_marked(point, target.part, animal, animal.stretches.size)
+  }
+}
 
-  marks = credited
-    .filter(number => animal.parts[number - 1] == part)
-    .flat_map(number => animal.stretches[number - 1].marks.map(mark => mark.at))
+// It has no marks if none of the part is traced.
+fn target_for(part: Part, credited: [Int], animal: Elephant) -> Target {
+  require animal.parts.size == animal.stretches.size
+  require every number in credited { 1 <= number <= animal.stretches.size }
+  claim result.part == part and result.marks.is_empty() != is_among(part, credited, animal)
+  claim result.marks.is_empty() or is_whole(result, animal)
+
+  if not credited.any(number => animal.parts[number - 1] == part) {
+    return Target { part, marks: [] }
+  }
+
+  var marks = List<Point>()
+  for index, stretch in animal.stretches {
+    invariant every point: Point { marks.has(point) == is_marked(point, part, animal, index) }
+
+    if animal.parts[index] == part { marks.append(stretch.marks.map(mark => mark.at)) }
+  }
+
   Target { part, marks }
 }
 
@@ -86,8 +103,7 @@ pub fn Hunt.guess(edit self, point: Point) -> Answer? {
   claim @found == old @found + (if result == Answer.found { 1 } else { 0 })
   claim @misses == old @misses + (if result is none or result == Answer.found { 0 } else { 1 })
 
-  // A guess is right exactly when it's within 35 pixels of the part, or inside the ear that's
-  // sought.
+  // A guess is right exactly when it's within 35 pixels of a mark of the part, or inside the ear.
   claim if not old @is_over() {
     target = (old @targets)[old @found]
     is_near = any mark in target.marks { mark.is_within(350, point) }
