@@ -50,3 +50,12 @@ test "finishing in the middle of a drag from the shelf adds the piece once" {
   tab.pointer_up()
   expect tab.texts(css(".results dd")).last() == "27" and saved_room(tab).pieces.size == 27
 }
+
+test "a piece that's snapped on its way from the shelf is added once" {
+  tab = carry_arc_lamp_into_room()
+  move_to(tab, 6280.0, 3380.0)
+  tab.press("n")
+  tab.press("s")
+  tab.pointer_up()
+  expect drawn_kinds(tab) == ["arc_lamp"]
+}

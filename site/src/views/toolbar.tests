@@ -106,6 +106,15 @@ test "a piece that's removed in the middle of a drag stays removed" {
   expect drawn_kinds(tab) == []
 }
 
+test "a piece that's sent to the back in the middle of a drag stays where it was dragged" {
+  tab = open_with(room_of([(:cat, spot), bookcase_by_front_leg]))
+  press_at(tab, 3000.0, 3000.0)
+  move_to(tab, 1000.0, 1500.0)
+  tab.press("[")
+  tab.pointer_up()
+  expect drawn_kinds(tab) == ["bookcase", "cat"] and placed(tab).x < 1300
+}
+
 test "the help lists the keys, which do nothing while it's open" {
   tab = open_with_selected_cat()
   tab.click("How to play")
