@@ -1,0 +1,50 @@
+import json
+import test_tabs { BrowserTab, css, open_tab }
+import ../helpers { move_to, press_at, room_of, saved_room }
+import ../rules/furniture { Kind }
+import ../rules/placement { Placement }
+import ../rules/room { Room }
+
+with test_tabs
+
+// Drags an arc lamp to near the elephant's back, and presses the command's key for it.
+fn drag_and_run(tab: BrowserTab, command: Command, is_from_shelf: Bool, drops_first: Bool) -> Room {
+  cat = (Kind.cat, Placement { x: 900, y: 5500 })
+  lamp = (Kind.arc_lamp, Placement { x: 8000, y: 3000 })
+  tab.store(
+    :local,
+    "room",
+    json.encode(if is_from_shelf { room_of([cat]) } else { room_of([cat, lamp]) }),
+  )
+  if is_from_shelf {
+    tab.hover("Add arc lamp")
+    tab.pointer_down()
+    move_to(tab, 9000.0, 3000.0)
+    move_to(tab, 6280.0, 3380.0)
+  } else {
+    press_at(tab, 8800.0, 4760.0)
+    move_to(tab, 7080.0, 5140.0)
+  }
+
+  if drops_first { tab.pointer_up() } else if is_from_shelf { tab.press("n") }
+  expect tab.texts(css(".toolbar h2")) == ["Arc lamp"]
+  tab.press(command.keys)
+  if not drops_first { tab.pointer_up() }
+
+  // A suggestion is random, so only the other pieces can be compared.
+  var room = saved_room(tab)
+  if command == :hint { room.remove(3) }
+  room
+}
+
+test "a key in the middle of a drag does what it would just after the drop" {
+  set_time_limit(5m)
+  is_from_shelf = each(false, true)
+  tab = open_tab("/")
+
+  // These three take things back, and that includes the drag.
+  for command in Command.all.filter(it => it is not :let_go | :undo | :redo) {
+    expect (command, drag_and_run(tab, command, is_from_shelf, false).pieces)
+      == (command, drag_and_run(tab, command, is_from_shelf, true).pieces)
+  }
+}
