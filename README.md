@@ -93,7 +93,7 @@ warm or cold.
   nearer piece, up to 50 for a tilt, up to 35 for an odd size, 25 each for being heaped, buried or
   mostly elephant, and 20 for being the fourth of its kind. The room gets the average, less 5 for
   each bare corner.
-- Finish, in the middle of a drag, ends the drag where it is.
+- An edit or Finish, in the middle of a drag, ends the drag where it is. Escape calls it off.
 - A friend isn't asked for a part that has no traced stretch.
 - A link isn't a secret. Someone who decodes it can see which elephant it holds.
 

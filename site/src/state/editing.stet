@@ -11,15 +11,15 @@ import ./workshop
 const duplicate_offset = 400
 
 pub fn add(kind: Kind, placement: Placement) {
-  var changed = copy workshop.saved_room
+  var changed = copy workshop.room
   id = changed.add(kind, placement) else return say_full()
   workshop.keep(changed)
   workshop.select(id)
 }
 
 pub fn add_hint() {
-  if workshop.saved_room.is_full() { return say_full() }
-  found = hint.find(workshop.saved_room, Random.below(1_000_000)) else {
+  if workshop.room.is_full() { return say_full() }
+  found = hint.find(workshop.room, Random.below(1_000_000)) else {
     toasts.show("Nothing turned up that time. Try again, or move what's in the way.")
     return
   }

@@ -12,16 +12,19 @@ import ../rules/room { Room }
 live saved = storage.slot("room", Room(), on.outside_change: forget_steps())
 pub var history = undo.History<Room>.new(200)
 
-// The room as it would be if the drag that's under way ended now. Anything else that changes the
-// room drops it.
+// The room as it would be if the drag that's under way ended now. An edit starts from this, and so
+// ends the drag where it is. Undo, Redo and another tab's change drop it.
 pub var draft: Room? = none
+
+// What's being dragged from the shelf.
+pub var carried: Kind? = none
 var selected_id: Int? = none
 pub var shows_guide = true
 
 // The picture as it was when the player finished it, for as long as they're looking at it.
 pub var finished: Puzzle? = none
 
-pub live saved_room = @saved.value
+live saved_room = @saved.value
 pub live room = @draft else @saved_room
 pub live selected = if @selected_id is some(id) { @room.piece(id) } else { none }
 pub live elephant = in_pose(@room.pose)
@@ -31,14 +34,14 @@ pub live innocence = overall(@verdicts)
 
 // Saves the room, as one step that can be undone.
 pub fn keep(take changed: Room) {
-  drop_draft()
+  end_drag()
   if changed == @saved_room { return }
   @history.record(@saved_room)
   @saved.set(changed)
 }
 
 pub fn change(make_change: fn(edit Room)) {
-  var changed = copy @saved_room
+  var changed = copy @room
   make_change(edit changed)
   keep(changed)
 }
@@ -68,7 +71,17 @@ pub fn place_in_draft(id: Int, placement: Placement) {
   if edit @draft is some(draft) { draft.place(id, placement) }
 }
 
-pub fn add_to_draft(kind: Kind, placement: Placement) {
+pub fn carry(kind: Kind) { @carried = kind }
+
+pub fn end_drag() {
+  @carried = none
+  drop_draft()
+}
+
+// Shows what's being carried at this place in the room, or takes it out of the room.
+pub fn show_carried(place: Placement?) {
+  kind = @carried else return
+  placement = place else return drop_draft()
   select(none)
   begin_draft()
   if edit @draft is some(draft) { draft.add(kind, placement) }

@@ -9,49 +9,33 @@ import ../state/workshop
 import ./picture { Thumbnail }
 
 pub view Shelf() {
-  var carried: Kind? = none
-
   // A drag that ends back on its own button is followed by a click, which mustn't add the piece.
   var was_dragged = false
 
   live drag = dragging.drag<Kind>(
     on.lift: lift(value),
-    on.follow: show_in_room(),
+    on.follow: workshop.show_carried(placement_under(@drag.pointer)),
     on.drop: put_down(),
-    on.cancel: put_back(),
+    on.cancel: workshop.end_drag(),
   )
 
   task call_off_by_escape {
-    run while @carried is not none
+    run while @drag.is_lifted
 
     await Window.wait_for_key("Escape")
     @drag.stop()
-    put_back()
+    workshop.end_drag()
   }
 
   fn lift(kind: Kind) {
-    @carried = kind
+    workshop.carry(kind)
     @was_dragged = true
   }
 
-  fn show_in_room() {
-    match placement_under(@drag.pointer) {
-      some(placement) => workshop.add_to_draft(@carried else return, placement)
-      none => workshop.drop_draft()
-    }
-  }
-
   fn put_down() {
-    if @carried is some(kind) and placement_under(@drag.pointer) is some(placement) {
-      editing.add(kind, placement)
-    }
-
-    put_back()
-  }
-
-  fn put_back() {
-    @carried = none
-    workshop.drop_draft()
+    kind = workshop.carried else return
+    workshop.end_drag()
+    editing.add(kind, placement_under(@drag.pointer) else return)
   }
 
   <div class="shelf" on.touchmove={if @drag.is_lifted { event.prevent_default() }}>
@@ -73,7 +57,7 @@ pub view Shelf() {
       </button>
     }
   </div>
-  if @carried is some(kind) and workshop.draft is none {
+  if @drag.is_lifted and workshop.carried is some(kind) and workshop.draft is none {
     <div class="carried swatch" style.left="{@drag.pointer.x}px" style.top="{@drag.pointer.y}px">
       <Thumbnail kind={kind}/>
     </div>
