@@ -59,3 +59,10 @@ test "a piece that's snapped on its way from the shelf is added once" {
   tab.pointer_up()
   expect drawn_kinds(tab) == ["arc_lamp"]
 }
+
+test "a piece that's shown is saved, even if the shelf goes while it's being carried" {
+  tab = carry_arc_lamp_into_room()
+  tab.press_in("Furniture", "right")
+  tab.pointer_up()
+  expect tab.count(css(".shelf")) == 0 and drawn_kinds(tab).size == saved_room(tab).pieces.size
+}
