@@ -1,11 +1,13 @@
 import random
 import test_tabs { css, open_tab }
 import ../helpers {
-  bookcase_by_front_leg, drawn_kinds, open_with, room_of, saved_room, traced_numbers,
+  bookcase_by_front_leg, drawn_kinds, move_to, open_with, press_at, room_of, saved_room,
+  traced_numbers,
 }
 import ../rules/elephant
 import ../rules/example { parlor }
 import ../rules/link
+import ../rules/pen
 import ../rules/placement { Placement }
 import ../rules/puzzle { Puzzle }
 
@@ -123,5 +125,33 @@ test "after random keys, the picture, the score and Finish are those of the save
   if tab.is_enabled("Finish") {
     tab.click("Finish")
     expect link.decode(tab.value("Link").cut('=').1 else "")?.picture() == saved_room(tab).picture()
+  }
+}
+
+test "whatever interrupts a drag, the room that's shown afterward is the one that's saved" {
+  set_time_limit(120s)
+  interruption = each("the other list", "a dialog", "another screen")
+  tab = open_with(room_of([bookcase_by_front_leg]))
+  if each(false, true) {
+    press_at(tab, 3000.0, 3000.0)
+  } else {
+    tab.hover("Add cat")
+    tab.pointer_down()
+  }
+
+  move_to(tab, 9000.0, 3000.0)
+  move_to(tab, 1000.0, 1500.0)
+  match interruption {
+    "the other list" => tab.press_in("Furniture", "right")
+    "a dialog" => tab.press_in("How to play", "enter")
+    else => tab.visit("/#hunt=")
+  }
+
+  tab.pointer_up()
+  if interruption == "another screen" { tab.back() }
+  shapes = saved_room(tab).pieces.map(piece => pen.svg_path(piece.shapes()[0].points))
+  expect tab.count(css(".piece")) == shapes.size
+  for layer, path in shapes {
+    expect tab.attribute(css(".piece:nth-child({layer + 1}) > :first-child"), "d") == path
   }
 }
