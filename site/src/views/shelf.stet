@@ -22,9 +22,10 @@ pub view Shelf() {
   task call_off_by_escape {
     run while @drag.is_lifted
 
+    // This runs too if the shelf goes, when no drop will ever be heard.
+    on_exit(() => workshop.end_drag())
     await Window.wait_for_key("Escape")
     @drag.stop()
-    workshop.end_drag()
   }
 
   fn lift(kind: Kind) {
@@ -57,7 +58,7 @@ pub view Shelf() {
       </button>
     }
   </div>
-  if @drag.is_lifted and workshop.carried is some(kind) and workshop.draft is none {
+  if workshop.carried is some(kind) and workshop.draft is none {
     <div class="carried swatch" style.left="{@drag.pointer.x}px" style.top="{@drag.pointer.y}px">
       <Thumbnail kind={kind}/>
     </div>
