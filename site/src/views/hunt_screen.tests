@@ -108,6 +108,7 @@ test "taking a room apart asks before it replaces the player's own" {
   tab.visit("/#hunt={link.encode(parlor)}")
   tab.click("Give up")
   tab.click("Take this room apart")
+  expect tab.has_text(css("dialog"), "until you leave the page, or change the room in another tab")
   tab.click("Cancel")
   expect saved_room(tab).pieces.size == 1
 

@@ -53,6 +53,7 @@ test "a suggested piece traces more, is selected, and can be undone" {
 test "a new room has the chosen elephant and no furniture, and Undo brings the old one back" {
   tab = open_with(room_of([bookcase_by_front_leg]))
   tab.click("New room")
+  expect tab.has_text(css("dialog"), "until you leave the page, or change the room in another tab")
   tab.click("Cancel")
   expect drawn_kinds(tab) == ["bookcase"]
 
@@ -62,6 +63,19 @@ test "a new room has the chosen elephant and no furniture, and Undo brings the o
   expect drawn_kinds(tab) == [] and tab.attribute(css(".guide-eye"), "cx") == "6260"
   tab.click("Undo")
   expect drawn_kinds(tab) == ["bookcase"] and tab.attribute(css(".guide-eye"), "cx") == "3120"
+}
+
+test "Undo still brings the old room back after an arrow key has been held for seven seconds" {
+  set_time_limit(120s)
+  tab = open_with(room_of([bookcase_by_front_leg]))
+  tab.click("New room")
+  tab.click("Sitting")
+  tab.click("Add cat")
+  tab.key_down("right")
+  for _ in 0..210 { tab.key_repeat("right") }
+  tab.key_up("right")
+  while tab.is_enabled("Undo") { tab.press("ctrl+z") }
+  expect drawn_kinds(tab) == ["bookcase"]
 }
 
 test "a full room says so, and takes no more" {
