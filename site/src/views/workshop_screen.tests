@@ -10,6 +10,7 @@ import ../rules/link
 import ../rules/pen
 import ../rules/placement { Placement }
 import ../rules/puzzle { Puzzle }
+import ../rules/room { Room }
 
 with test_tabs
 
@@ -70,7 +71,7 @@ test "Undo still brings the old room back after an arrow key has been held for s
   tab = open_with(room_of([bookcase_by_front_leg]))
   tab.click("New room")
   tab.click("Sitting")
-  tab.click("Add cat")
+  tab.press_in("Add cat", "enter")
   tab.key_down("right")
   for _ in 0..210 { tab.key_repeat("right") }
   tab.key_up("right")
@@ -168,4 +169,31 @@ test "whatever interrupts a drag, the room that's shown afterward is the one tha
   for layer, path in shapes {
     expect tab.attribute(css(".piece:nth-child({layer + 1}) > :first-child"), "d") == path
   }
+}
+
+test "Undo goes back through every room of a long sitting" {
+  set_time_limit(5m)
+  var rng = random.new(1), rooms: List<Room> = [room_of([bookcase_by_front_leg])]
+  tab = open_with(rooms[0])
+  edits = ["left", "shift+up", "shift+down", "e", "-", "=", "f", "n", "["]
+  for step in 0..1500 {
+    if step % 500 == 0 {
+      tab.click("New room")
+      tab.click("Sitting")
+    } else if step % 250 == 1 {
+      tab.press_in("Add book pile", "enter")
+    } else {
+      tab.press(edits[rng.below(edits.size)])
+    }
+
+    if saved_room(tab) != rooms.last() { rooms.push(saved_room(tab)) }
+  }
+
+  expect rooms.size > 1000
+  for room in reverse rooms[..rooms.size - 1] {
+    tab.press("ctrl+z")
+    expect saved_room(tab) == room
+  }
+
+  expect tab.is_disabled("Undo")
 }
