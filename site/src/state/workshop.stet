@@ -10,7 +10,12 @@ import ../rules/room { Room }
 
 // After another tab has changed the room, Undo would erase that tab's work.
 live saved = storage.slot("room", Room(), on.outside_change: forget_steps())
-pub var history = undo.History<Room>.new(200)
+
+// No step is too old to keep, since it may be all that's left of a room that was replaced.
+pub var history = undo.History<Room>.new(Size.max_items())
+
+// What a player is told before their room is replaced.
+pub const undo_promise = "Undo can bring your room back until you leave the page, or change the room in another tab."
 
 // The room as it would be if the drag that's under way ended now. An edit starts from this, and so
 // ends the drag where it is. Undo, Redo and another tab's change drop it.

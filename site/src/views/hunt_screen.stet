@@ -128,7 +128,7 @@ action take_apart(room: Room) {
 
   would_lose_work = not workshop.room.pieces.is_empty() and workshop.room != room
   if would_lose_work {
-    detail = "Undo can bring yours back, but only until you leave the page."
+    detail = workshop.undo_promise
     if not await dialog.confirm("Replace your room?", detail: detail, accept: "Replace it") {
       return
     }

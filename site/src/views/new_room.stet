@@ -12,7 +12,7 @@ pub view NewRoom(on.close) {
 
   <dialog.Dialog class="new-room" aria-label="New room" on.close={on.close()}>
     <h2>"Which elephant?"</h2>
-    <p class="muted">"It starts in an empty room. Undo brings back the one you have now."</p>
+    <p class="muted">"It starts in an empty room. {workshop.undo_promise}"</p>
     <div class="poses">
       for stance in Stance.all {
         pose = Pose { stance, is_mirrored: @is_mirrored }
