@@ -4,18 +4,12 @@
 The page tests read back which shapes are drawn, but the styles decide what's seen. Here every line
 that's seen has to be a visible edge of the furniture, and every visible edge has to be seen.
 """
-import functools
-import http.server
 import json
-import os
 import pathlib
-import signal
 import sys
-import tempfile
-import threading
 
 sys.dont_write_bytecode = True
-from support import chromium
+from support import chromium, script
 
 JUDGE = (pathlib.Path(__file__).parent / "support/judge.js").read_text()
 
@@ -52,11 +46,6 @@ BAD_STYLES = {
     "[data-kind=cat] { translate: 60px }": "stray ink",
     ".frame, .room { overflow: visible !important }": "spilled ink",
 }
-
-
-class Files(http.server.SimpleHTTPRequestHandler):
-    def log_message(self, *_):
-        pass
 
 
 def use_device(tab, width, height, ratio, media, scheme):
@@ -180,24 +169,9 @@ def check(tab, address, folder):
     yield from check_download(tab, folder / "jumble")
 
 
-def main():
-    program = chromium.find()
-    if not program:
-        pathlib.Path(os.environ["SKIP_FILE"]).write_text("It needs Chromium.")
-        return
-
-    signal.signal(signal.SIGALRM, lambda *_: sys.exit("It ran out of time."))
-    signal.alarm(300)
-    files = functools.partial(Files, directory=os.environ["SITE"])
-    server = http.server.ThreadingHTTPServer(("127.0.0.1", 0), files)
-    threading.Thread(target=server.serve_forever, daemon=True).start()
-    with tempfile.TemporaryDirectory(ignore_cleanup_errors=True) as scratch:
-        folder = pathlib.Path(scratch)
-        with chromium.Tab(program, folder / "profile") as tab:
-            problems = list(check(tab, f"http://127.0.0.1:{server.server_port}", folder))
-
-    if problems:
-        sys.exit("\n".join(problems))
+def main(program, address, folder):
+    with chromium.Tab(program, folder / "profile") as tab:
+        return list(check(tab, address, folder))
 
 
-main()
+script.run(main)
