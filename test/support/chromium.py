@@ -1,8 +1,10 @@
 """Just enough of Chromium's DevTools protocol to work one tab, over a pipe."""
+import contextlib
 import fcntl
 import json
 import os
 import shutil
+import signal
 import subprocess
 import time
 
@@ -55,6 +57,13 @@ class Tab:
             self.process.wait(10)
         finally:
             self.process.kill()
+
+    def crash(self):
+        """Kills each of this browser's processes, so that none can finish what it was writing."""
+        self.session = {}
+        for process in self.send("SystemInfo.getProcessInfo")["processInfo"]:
+            with contextlib.suppress(ProcessLookupError):
+                os.kill(process["id"], signal.SIGKILL)
 
     def send(self, method, **params):
         self.last_id += 1
