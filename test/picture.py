@@ -86,7 +86,7 @@ def faults_in(tab, picture, shapes):
 
 def visit_each_screen(tab, address, link):
     """Plays with a link's room, or the example, and stops at each screen that has no guide."""
-    tab.send("Storage.clearDataForOrigin", origin=address, storageTypes="local_storage")
+    tab.send("Storage.clearDataForOrigin", origin=address, storageTypes="all")
     tab.visit(address)
     tab.wait_for(".toolbar a")
     if link:

@@ -1,6 +1,6 @@
 // What the page tests share.
 import json
-import test_tabs { BrowserTab, css, open_blank_tab }
+import test_tabs { BrowserTab, css, open_tab }
 import ./rules/furniture { Kind }
 import ./rules/pen
 import ./rules/placement { Placement }
@@ -14,14 +14,14 @@ pub fn room_of(pieces: [(Kind, Placement)]) -> Room { Room.furnished(pieces) }
 
 // Opens the page as someone who left this room there.
 pub fn open_with(room: Room) -> BrowserTab {
-  tab = open_blank_tab()
-  tab.store(:local, "room", json.encode(room))
-  tab.visit("/")
+  tab = open_tab("/")
+  tab.store(:unsent, "room", json.encode(room))
+  tab.reload()
   tab
 }
 
 pub fn saved_room(tab: BrowserTab) -> Room {
-  text = tab.stored(:local, "room") else return Room()
+  text = tab.stored(:unsent, "room") else return Room()
   json.try_decode<Room>(text) else panic("the saved room can't be read")
 }
 

@@ -12,7 +12,7 @@ fn drag_and_run(tab: BrowserTab, command: Command, is_from_shelf: Bool, drops_fi
   cat = (Kind.cat, Placement { x: 900, y: 5500 })
   lamp = (Kind.arc_lamp, Placement { x: 8000, y: 3000 })
   tab.store(
-    :local,
+    :unsent,
     "room",
     json.encode(if is_from_shelf { room_of([cat]) } else { room_of([cat, lamp]) }),
   )

@@ -8,14 +8,19 @@ import ../rules/placement { Placement }
 import ../rules/puzzle { Progress, Puzzle }
 import ../rules/room { Room }
 
-// After another tab has changed the room, Undo would erase that tab's work.
-live saved = storage.slot("room", Room(), on.outside_change: forget_steps())
+// This area outlasts a crash of the browser. After another tab has changed the room, Undo would
+// erase that tab's work.
+live saved = storage.slot("room", Room(), area: :unsent, on.outside_change: forget_steps())
+
+// The first version saved the room here. It stands in until the player changes it.
+live first_saved = storage.slot("room", Room(), on.outside_change: forget_steps())
 
 // No step is too old to keep, since it may be all that's left of a room that was replaced.
 pub var history = undo.History<Room>.new(Size.max_items())
 
 // What a player is told before their room is replaced.
-pub const undo_promise = "Undo can bring your room back until you leave the page, or change the room in another tab."
+pub const undo_promise =
+  "Undo can bring your room back until you leave the page, or change the room in another tab."
 
 // The room as it would be if the drag that's under way ended now. An edit starts from this, and so
 // ends the drag where it is. Undo, Redo and another tab's change drop it.
@@ -29,7 +34,7 @@ pub var shows_guide = true
 // The picture as it was when the player finished it, for as long as they're looking at it.
 pub var finished: Puzzle? = none
 
-live saved_room = @saved.value
+live saved_room = @saved.found else @first_saved.value
 pub live room = @draft else @saved_room
 pub live selected = if @selected_id is some(id) { @room.piece(id) } else { none }
 pub live elephant = in_pose(@room.pose)

@@ -1,5 +1,6 @@
+import json
 import random
-import test_tabs { css, open_tab }
+import test_tabs { css, open_blank_tab, open_tab }
 import ../helpers {
   bookcase_by_front_leg, drawn_kinds, move_to, open_with, press_at, room_of, saved_room,
   traced_numbers,
@@ -95,9 +96,22 @@ test "two tabs share the room, and Undo doesn't erase the other one's work" {
   expect first.is_disabled("Undo")
 }
 
+test "a room that the first version saved is still there, and can be changed and emptied" {
+  tab = open_blank_tab()
+  tab.store(:local, "room", json.encode(room_of([bookcase_by_front_leg])))
+  tab.visit("/")
+  tab.click("Add cat")
+  tab.reload()
+  expect drawn_kinds(tab) == ["bookcase", "cat"]
+  tab.click("New room")
+  tab.click("Strolling")
+  tab.reload()
+  expect drawn_kinds(tab) == []
+}
+
 test "a damaged save gives an empty room, and a full disk doesn't stop play" {
   tab = open_tab("/")
-  tab.store(:local, "room", `{"pieces":[{"id":1,"kind":"piano"}]}`)
+  tab.store(:unsent, "room", `{"pieces":[{"id":1,"kind":"piano"}]}`)
   tab.reload()
   expect drawn_kinds(tab) == []
   tab.set_storage_full(true)
