@@ -1,6 +1,6 @@
 import json
 import test_tabs { BrowserTab, css, open_tab }
-import ../helpers { move_to, press_at, room_of, saved_room }
+import ../helpers { move_to, open_with, placed, press_at, room_of, saved_room }
 import ../rules/furniture { Kind }
 import ../rules/placement { Placement }
 import ../rules/room { Room }
@@ -47,4 +47,19 @@ test "a key in the middle of a drag does what it would just after the drop" {
     expect (command, drag_and_run(tab, command, is_from_shelf, false).pieces)
       == (command, drag_and_run(tab, command, is_from_shelf, true).pieces)
   }
+}
+
+// Where each of the listed keys would put this piece.
+fn after_each_key(kind: Kind, placement: Placement) -> List<Placement> {
+  Command.all.filter(it => it.needs_piece and it != :remove).map(command => {
+    tab = open_with(room_of([(kind, placement)]))
+    tab.press("n")
+    tab.press(command.keys)
+    placed(tab)
+  })
+}
+
+test "the keys can straighten a window that Snap has left leaning" {
+  leaning = Placement { x: 8000, y: 1500, turn: 1 }
+  expect after_each_key(:window, leaning).any(it => it.turn % 5 == 0)
 }
