@@ -63,3 +63,11 @@ test "the keys can straighten a window that Snap has left leaning" {
   leaning = Placement { x: 8000, y: 1500, turn: 1 }
   expect after_each_key(:window, leaning).any(it => it.turn % 5 == 0)
 }
+
+test "the keys can reach every turn and size that the handles can" {
+  start = Placement { x: 8000, y: 1500, turn: 17, size: 83 }
+  reached = after_each_key(:cat, start)
+  for step in [-1, 1] {
+    expect reached.has(start.turned_by(step)) and reached.has(start.sized(start.size + step))
+  }
+}
