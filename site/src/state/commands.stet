@@ -19,8 +19,12 @@ pub table Command | label: Str              | keys: Str     | needs_piece: Bool 
   far_down        | "Move down"             | "shift+down"  | true
   turn_left       | "Turn left"             | "q"           | true
   turn_right      | "Turn right"            | "e"           | true
+  tilt_left       | "Turn left by 1°"       | "shift+q"     | true
+  tilt_right      | "Turn right by 1°"      | "shift+e"     | true
   smaller         | "Smaller"               | "-"           | true
   larger          | "Larger"                | "="           | true
+  shrink          | "Smaller by 1%"         | ","           | true
+  grow            | "Larger by 1%"          | "."           | true
   flip            | "Flip"                  | "f"           | true
   to_back         | "Send to the back"      | "["           | true
   to_front        | "Bring to the front"    | "]"           | true
@@ -73,8 +77,12 @@ pub fn run(command: Command) {
     :far_down => editing.adjust(it => it.moved_by(0, stride))
     :turn_left => editing.adjust(it => it.turned_by(-turn_step))
     :turn_right => editing.adjust(it => it.turned_by(turn_step))
+    :tilt_left => editing.adjust(it => it.turned_by(-1))
+    :tilt_right => editing.adjust(it => it.turned_by(1))
     :smaller => editing.adjust(it => it.sized(it.size - size_step))
     :larger => editing.adjust(it => it.sized(it.size + size_step))
+    :shrink => editing.adjust(it => it.sized(it.size - 1))
+    :grow => editing.adjust(it => it.sized(it.size + 1))
     :flip => editing.adjust(it => it.flipped())
     :to_back => editing.restack(workshop.selected?.id else return, 0)
     :to_front => editing.restack(workshop.selected?.id else return, most_pieces)
