@@ -80,7 +80,7 @@ pub fn Room.picture(self) -> List<Shape> {
 
 // Puts a piece in front of the rest, and gives its id. A full room is left as it was.
 pub fn Room.add(edit self, kind: Kind, placement: Placement) -> ignorable Int? {
-  claim (result is none) == (old @pieces.size == most_pieces)
+  claim (result is none) == (old @pieces.size == 60)
   claim match result {
     some(id) => @pieces == old @pieces + [Piece { id, kind, placement }]
     none => identical(self, old self)

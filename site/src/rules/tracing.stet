@@ -55,6 +55,7 @@ pub fn is_followed(mark: Mark, picture: [Shape]) -> Bool {
 }
 
 pub fn Stretch.is_traced(self, picture: [Shape]) -> Bool {
+  claim @marks.size == 6
   claim result == (@marks.count(mark => not is_followed(mark, picture)) <= 1)
 
   @marks.count(mark => is_followed(mark, picture)) >= marks_needed
