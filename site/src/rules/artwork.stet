@@ -29,7 +29,7 @@ fn read_line(line: Str) -> List<Shape> {
 fn strokes_or_tubes(path: Str) -> List<List<Point>> {
   (first_word, rest) = path.cut(' ')
   width = first_word.to_float() else return pen.strokes(path)
-  pen.strokes(rest else "").map(stroke => pen.tube(stroke, width))
+  pen.strokes(rest else panic("a tube has no path")).map(stroke => pen.tube(stroke, width))
 }
 
 fn mirrored(stroke: [Point]) -> List<Point> { stroke.map(point => Point { ..point, x: -point.x }) }

@@ -80,7 +80,7 @@ pub fn score(room: Room) -> Int {
 fn from_drawing(drawing: Str, is_mirrored: Bool) -> Elephant {
   var elephant = Elephant {}
   for line in drawing.lines() {
-    (name, some(path)) = line.cut(' ') else continue
+    (name, some(path)) = line.cut(' ') else panic("a line of an elephant has no path")
     run = pen.strokes(path)[0]
       .map(point => if is_mirrored { Point { ..point, x: room_width - point.x } } else { point })
     if name == "eye" {

@@ -38,7 +38,10 @@ pub fn Room.new(pose: Pose = Pose {}) -> Room { Room { pose } }
 
 pub fn Room.furnished(pieces: [(Kind, Placement)]) -> Room {
   var room = Room()
-  for (kind, placement) in pieces { room.add(kind, placement) }
+  for (kind, placement) in pieces {
+    _ = room.add(kind, placement) else panic("a room can't hold so many pieces")
+  }
+
   room
 }
 

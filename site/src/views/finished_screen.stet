@@ -43,7 +43,8 @@ pub view FinishedScreen(puzzle: Puzzle) {
 
 view Results(puzzle: Puzzle) {
   live total = elephant.in_pose(puzzle.room.pose).stretches.size
-  live percent = innocence.overall(innocence.judge(puzzle.room)) else 0
+  live percent =
+    innocence.overall(innocence.judge(puzzle.room)) else panic("a finished room is empty")
 
   <dl class="stats results">
     <div><dt>"Traced"</dt><dd>"{elephant.score(puzzle.room)} of {@total}"</dd></div>
