@@ -55,7 +55,8 @@ pub fn is_followed(mark: Mark, picture: [Shape]) -> Bool {
 }
 
 pub fn Stretch.is_traced(self, picture: [Shape]) -> Bool {
-  claim @marks.size == 6
+  // Five marks are enough and one may be missed, so there are six.
+  claim result == (@marks.count(mark => is_followed(mark, picture)) >= 5)
   claim result == (@marks.count(mark => not is_followed(mark, picture)) <= 1)
 
   @marks.count(mark => is_followed(mark, picture)) >= marks_needed
