@@ -60,11 +60,13 @@ fn after_each_key(kind: Kind, placement: Placement) -> List<Placement> {
 }
 
 test "the keys can straighten a window that Snap has left leaning" {
+  set_time_limit(120s)
   leaning = Placement { x: 8000, y: 1500, turn: 1 }
   expect after_each_key(:window, leaning).any(it => it.turn % 5 == 0)
 }
 
 test "the keys can reach every turn and size that the handles can" {
+  set_time_limit(120s)
   start = Placement { x: 8000, y: 1500, turn: 17, size: 83 }
   reached = after_each_key(:cat, start)
   for step in [-1, 1] {

@@ -19,7 +19,7 @@ pub view Shelf() {
     on.cancel: workshop.end_drag(),
   )
 
-  task call_off_by_escape {
+  task call_off {
     run while @drag.is_lifted
 
     // This runs too if the shelf goes, when no drop will ever be heard.
