@@ -17,11 +17,26 @@ nothing is sent anywhere. It works with a mouse, a finger or the keys, which How
 
     stet run --watch       # serves it at http://127.0.0.1:8080
     stet test              # checks the code and runs its tests, some of them in Chromium
-    stet test --scripts    # also looks at the built page's pixels, which needs Python 3
+    stet test --scripts    # also checks the built page's pixels and a crash, which needs Python 3
     stet prove             # proves its claims
     stet release           # writes the site to site/dist
 
 It's written in Stet, whose pages are experimental. It has only been tried in Chromium.
+
+## Questions for the owner
+
+1. **Should a speck count as an edge?** Today an edge of any length does, and a button's rim runs
+   every way. So an armchair's three buttons, with no line at all, can earn 39 of the first
+   elephant's 43 stretches, one at a time. Try a half-sized one at (252.6, 414.7), turned -177
+   degrees, for stretch 3. But a link is scored again when it's opened, so a stricter rule would
+   spoil some that have been sent. Of 200 rooms that suggestions had only just finished, 22 would
+   stop opening if shapes up to 6 pixels across didn't count, and 67 if edges under 2 pixels didn't.
+2. **Should a replaced room outlast the page?** Only one room is saved. After New room or Take this
+   room apart, the old one is only in Undo, as the dialogs say. It could be saved too.
+3. **Should a save that can't be read be announced?** The player gets an empty room, and no message.
+   The text is kept in the browser, but the page has no way back to it.
+4. **Are the wallpaper's sprigs and the edge of the floor lines?** They belong to no object, and are
+   allowed as washes. The download has neither.
 
 ## The rules, and how they're kept
 
@@ -51,11 +66,11 @@ points aren't looked at. That the dashes are so short, and that there are any, i
 
 **No proof says what a view draws, or what the styles make of it.** Page tests read the shapes back,
 path by path. Then test/picture.py compares Chromium's pixels with a plain painting of those shapes:
-hidden edges mustn't show, visible ones must, and no other line may appear. It looks at the hunt,
-the answer, the finished picture and the workshop without its guide, on a laptop, on a phone in dark
-mode and with print styles, and at the download. It uses the example room, and on the laptop a second
-one with every kind of furniture. It would miss a line within about 3 pixels of a real one, or one
-that's as faint as the wallpaper and isn't a stroke.
+hidden edges mustn't show, visible ones must, and no other line may appear, in the picture or just
+outside it. It looks at the hunt, the answer, the finished picture and the workshop without its
+guide, on a laptop, on a phone in dark mode and with print styles, and at the download. It uses the
+example room, and on the laptop a second one with every kind of furniture. It would miss a line
+within about 3 pixels of a real one, or one that's as faint as the wallpaper and isn't a stroke.
 
 These are proved too:
 
@@ -93,6 +108,7 @@ warm or cold.
   nearer piece, up to 50 for a tilt, up to 35 for an odd size, 25 each for being heaped, buried or
   mostly elephant, and 20 for being the fourth of its kind. The room gets the average, less 5 for
   each bare corner.
+- Undo keeps every step, until the page is left or another tab changes the room.
 - An edit or Finish, in the middle of a drag, ends the drag where it is. Escape calls it off.
 - A friend isn't asked for a part that has no traced stretch.
 - A link isn't a secret. Someone who decodes it can see which elephant it holds.

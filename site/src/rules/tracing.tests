@@ -48,7 +48,7 @@ test "hatching counts only if it runs the outline's way" {
   expect score(hatching).size == expected
 }
 
-test "a dot has no direction, and traces nothing" {
+test "an edge of no length has no direction, and traces nothing" {
   expect score(
     List.filled_by(12, step => line((1050 + step * 100, 1000), (1050 + step * 100, 1000)))
   ) == []
