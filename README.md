@@ -83,8 +83,8 @@ These are proved too:
   nine tenths, and offers Finish exactly when the room can be finished. That the page shows those
   answers, and finishes the room that they're about, is only tested.
 - A hunt asks for the trunk, the ear and the tail, leaving out just those with no traced stretch.
-  A guess is right exactly when it's within 35 pixels of a mark of that part, traced or not, or is
-  inside the shape that the hunt holds for the ear. That this shape is the ear is only tested.
+  A guess is right exactly when it's within 35 pixels of a mark of that part, traced or not. When
+  the ear is sought, so is one inside its shape. That this shape is the ear's is only tested.
 - Packing a piece into a link changes nothing about it. The link as a whole is only tested, as is
   that one link from the first version still opens.
 - Every piece is judged, and a room scores 100% for innocence only if none is doubted. Finding the
