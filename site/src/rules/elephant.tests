@@ -1,4 +1,6 @@
+import ./furniture { Kind }
 import ./geometry { room_bounds }
+import ./placement { Placement }
 import ./shape { Shape }
 
 test "each run is cut into equal stretches, in the order that they're drawn" {
@@ -52,4 +54,21 @@ test "no two numbers are the same stretch of the elephant" {
     alone = Shape(:line, stretch.marks.map(mark => mark.at))
     expect tracing.credited(stretches, [alone]) == [index + 1]
   }
+}
+
+fn traced_by(kind: Kind, placement: Placement) -> List<Int> {
+  credited(Room.furnished([(kind, placement)]))
+}
+
+test "an armchair's buttons trace nothing" {
+  expect traced_by(:armchair, Placement { x: 2526, y: 4147, size: 50, turn: -177 }) == []
+}
+
+test "a book pile's corners don't trace a slope" {
+  expect traced_by(:books, Placement { x: 6470, y: 2400, size: 114 }) == []
+}
+
+test "a curve of short edges traces a stretch, as one long edge does" {
+  expect traced_by(:mirror, Placement { x: 3100, y: 1960, size: 50 }) == [11]
+  expect traced_by(:shelf, Placement { x: 5200, y: 1700 }) == [15]
 }
