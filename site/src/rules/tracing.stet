@@ -85,7 +85,8 @@ pub fn credited(stretches: [Stretch], picture: [Shape]) -> List<Int> {
   numbers
 }
 
-// No credit comes from nothing, or from ink that's far off, runs another way or is out of sight.
+// No credit comes from nothing, from a dot or a corner, or from ink that's far off, runs another
+// way or is out of sight.
 pub proof fn only_agreeing_ink_counts(mark: Mark, picture: [Shape]) {
   claim if is_followed(mark, picture) {
     any layer in 0..picture.size {
@@ -97,6 +98,7 @@ pub proof fn only_agreeing_ink_counts(mark: Mark, picture: [Shape]) {
           and mark.heading.dot(edge.heading()) != 0
           and mark.heading.cross(edge.heading()).abs() * 100
             <= mark.heading.dot(edge.heading()).abs() * 36
+          and is_part_of_a_line(picture[layer], index, mark)
           and room_bounds.has(ink)
           and every nearer in layer + 1..picture.size { not picture[nearer].covers(ink) }
       }
@@ -105,22 +107,65 @@ pub proof fn only_agreeing_ink_counts(mark: Mark, picture: [Shape]) {
 }
 
 // The rule again, in plain numbers and with none of the code's limits or arithmetic.
-spec fn agrees(edge: Edge, mark: Mark, picture: [Shape], layer: Size) -> Bool {
-  (run_x, run_y) = (edge.to.x - edge.from.x, edge.to.y - edge.from.y)
-  along = mark.heading.x * run_x + mark.heading.y * run_y
-  across = mark.heading.x * run_y - mark.heading.y * run_x
-  if along == 0 or across.abs() * 100 > along.abs() * 36 { return false }
+spec fn agrees(picture: [Shape], layer: Size, index: Int, mark: Mark) -> Bool {
+  edge = picture[layer].edge(index)
+  if not heads_the_same_way(edge, mark) { return false }
 
   ink = edge.nearest_to(mark.at)
   (gap_x, gap_y) = (ink.x - mark.at.x, ink.y - mark.at.y)
   lies_on(ink, edge)
     and gap_x * gap_x + gap_y * gap_y <= 60 * 60
+    and is_part_of_a_line(picture[layer], index, mark)
     and 0 <= ink.x <= 9600
     and 0 <= ink.y <= 6400
     and every nearer in layer + 1..picture.size { not picture[nearer].covers(ink) }
 }
 
+spec fn heads_the_same_way(edge: Edge, mark: Mark) -> Bool {
+  (run_x, run_y) = (edge.to.x - edge.from.x, edge.to.y - edge.from.y)
+  along = mark.heading.x * run_x + mark.heading.y * run_y
+  across = mark.heading.x * run_y - mark.heading.y * run_x
+  along != 0 and across.abs() * 100 <= along.abs() * 36
+}
+
+// Whether some run of the stroke takes in this edge, and is at least 5 pixels long.
+spec fn is_part_of_a_line(shape: Shape, index: Int, mark: Mark) -> Bool {
+  any first in index - shape.edge_count()..=index {
+    any end in index + 1..=index + shape.edge_count() {
+      is_run(shape, first, end, mark) and millionths_along(shape, first, end) >= 5_000_000
+    }
+  }
+}
+
+// Whether the edges from `first` up to `end` keep to the mark's direction. Only a closed stroke's
+// numbers may go round its join, and no edge comes twice.
+spec fn is_run(shape: Shape, first: Int, end: Int, mark: Mark) -> Bool {
+  count = shape.edge_count()
+  end - first <= count
+    and (shape.points[0] == shape.points[count] or (0 <= first and end <= count))
+    and every place in first..end {
+      edge = edge_round(shape, place)
+      edge.from == edge.to or heads_the_same_way(edge, mark)
+    }
+}
+
+// The length of those edges, each rounded down to a millionth of a pixel.
+spec fn millionths_along(shape: Shape, first: Int, end: Int) -> Int {
+  range_list(first, end).sum(place => millionths(edge_round(shape, place)))
+}
+
+spec fn millionths(edge: Edge) -> Int {
+  (run_x, run_y) = (edge.to.x - edge.from.x, edge.to.y - edge.from.y)
+  ((run_x * run_x + run_y * run_y) * 100_000 * 100_000).isqrt()
+}
+
+spec fn edge_round(shape: Shape, place: Int) -> Edge {
+  shape.edge(place.floor_mod(shape.edge_count()))
+}
+
 // A rule that was too strict would pass the claim above, but not this one.
-pub proof fn exactly_agreeing_edges_follow(edge: Edge, mark: Mark, picture: [Shape], layer: Size) {
-  claim follows(edge, mark, picture, layer) == agrees(edge, mark, picture, layer)
+pub proof fn exactly_agreeing_edges_follow(picture: [Shape], layer: Size, index: Int, mark: Mark) {
+  require layer < picture.size, 0 <= index < picture[layer].edge_count()
+  claim follows(picture[layer].edge(index), mark, picture, layer)
+    == agrees(picture, layer, index, mark)
 }

@@ -1,3 +1,6 @@
+import ./furniture { Kind }
+import ./geometry { rounded }
+import ./placement { Placement }
 import ./shape { Shape, Tone }
 
 fn polyline(tone: Tone, corners: [(Int, Int)]) -> Shape {
@@ -88,4 +91,23 @@ test "two objects can share a stretch, but one half drawn twice isn't enough" {
   left = line((1000, 1000), (1260, 1000))
   expect score([left, line((1340, 1000), (1560, 1000))]) == [1]
   expect score([left, left]) == []
+}
+
+// The dots of all the furniture, such as buttons, which are drawn up to 4 pixels across.
+const dots = Kind.all
+  .flat_map(kind => kind.drawing())
+  .filter(shape => shape.bounds.width() <= 40 and shape.bounds.height() <= 40)
+
+test "no dot follows an outline, however it's placed and whichever way that runs" (
+  placement: Placement,
+) {
+  expect not dots.is_empty()
+  for dot in dots {
+    placed = Shape(dot.tone, placement.apply(dot.points))
+    for degrees in 0..180 by 3 {
+      angle = F64(degrees).to_radians()
+      heading = Point { x: rounded(angle.cos() * 100.0), y: rounded(angle.sin() * 100.0) }
+      expect not is_followed(Mark { at: placed.bounds.middle(), heading }, [placed])
+    }
+  }
 }
