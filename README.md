@@ -25,17 +25,11 @@ It's written in Stet, whose pages are experimental. It has only been tried in Ch
 
 ## Questions for the owner
 
-1. **Should a speck count as an edge?** Today an edge of any length does, and a button's rim runs
-   every way. So an armchair's three buttons, with no line at all, can earn 39 of the first
-   elephant's 43 stretches, one at a time. Try a half-sized one at (252.6, 414.7), turned -177
-   degrees, for stretch 3. But a link is scored again when it's opened, so a stricter rule would
-   spoil some that have been sent. Of 200 rooms that suggestions had only just finished, 22 would
-   stop opening if shapes up to 6 pixels across didn't count, and 67 if edges under 2 pixels didn't.
-2. **Should a replaced room outlast the page?** Only one room is saved. After New room or Take this
+1. **Should a replaced room outlast the page?** Only one room is saved. After New room or Take this
    room apart, the old one is only in Undo, as the dialogs say. It could be saved too.
-3. **Should a save that can't be read be announced?** The player gets an empty room, and no message.
+2. **Should a save that can't be read be announced?** The player gets an empty room, and no message.
    The text is kept in the browser, but the page has no way back to it.
-4. **Are the wallpaper's sprigs and the edge of the floor lines?** They belong to no object, and are
+3. **Are the wallpaper's sprigs and the edge of the floor lines?** They belong to no object, and are
    allowed as washes. The download has neither.
 
 ## The rules, and how they're kept
@@ -46,10 +40,17 @@ overflow.
 
 **Only visible edges that agree with the outline in position and direction count.** It's proved that
 a stretch is credited exactly when at least five of its marks are followed. A mark is followed
-exactly when some edge runs within 19.8 degrees of it, and that edge's nearest point is within 6
-pixels, inside the picture, and covered by no nearer shape. That point is proved to be on the edge.
-That it's the nearest one, and what a shape covers, are only tested, against plainer versions.
-Placing a drawing and cutting the outline into marks are only tested too.
+exactly when some edge runs within 19.8 degrees of it and is part of a line, and that edge's nearest
+point is within 6 pixels, inside the picture, and covered by no nearer shape. That point is proved
+to be on the edge. That it's the nearest one, and what a shape covers, are only tested, against
+plainer versions. Placing a drawing and cutting the outline into marks are only tested too.
+
+**Dots and corners don't count.** It's proved that an edge is part of a line exactly when it's in an
+unbroken run of its own stroke, at least 5 pixels long, all of which keeps within those 19.8 degrees
+of the mark. A run is measured along the stroke as it's placed and sized, with each edge rounded
+down to a millionth of a pixel. It goes on round the join of a closed stroke, but takes no edge
+twice, and the rest of it may be further off or hidden. The score, Finish, links and the hunt's
+colored ink are proved to go by this rule. That Snap and suggestions aim by it is only tested.
 
 **Each numbered stretch is credited once.** It's proved that no number is credited twice, and that
 the score is the count of the stretches that are traced. That no two numbers are the same part of
@@ -104,6 +105,8 @@ warm or cold.
 
 - "Nearly all" is nine stretches in ten. Innocence is a score to be proud of, and doesn't stop you
   from finishing.
+- A line has no front or back, so a run goes on round a tip that's sharp enough for both its sides
+  to keep to the mark's direction, as a palm leaf's may be. A repeated point doesn't break a run.
 - A piece starts at 100 for innocence. It loses 40 for being out of place or cutting through a
   nearer piece, up to 50 for a tilt, up to 35 for an odd size, 25 each for being heaped, buried or
   mostly elephant, and 20 for being the fourth of its kind. The room gets the average, less 5 for

@@ -134,7 +134,8 @@ fn closeness(mark: Mark, shapes: [Shape]) -> F64 {
       if not tracing.is_parallel(mark, edge) { continue }
       nearest = edge.nearest_to(mark.at)
       distance = nearest.minus(mark.at).length()
-      if distance < gap and is_visible(shapes, layer, nearest) { gap = distance }
+      if distance >= gap or not tracing.runs_along(shape, index, mark) { continue }
+      if is_visible(shapes, layer, nearest) { gap = distance }
     }
   }
 

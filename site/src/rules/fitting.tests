@@ -27,3 +27,12 @@ test "a piece isn't drawn to stretches that another one traces" {
   room.remove(1)
   expect snap(room, 2) is not none
 }
+
+test "Snap and suggestions aim at just the ink that counts" (kind: Kind, placement: Placement) {
+  shapes = Piece { id: 1, kind, placement }.shapes()
+  at_reach = (1.0 - F64(tracing.reach) / F64(pull)).powi(2)
+  for edge in shapes.flat_map(shape => shape.edges()) {
+    mark = Mark { at: edge.from, heading: edge.heading() }
+    expect (closeness(mark, shapes) >= at_reach) == tracing.is_followed(mark, shapes)
+  }
+}

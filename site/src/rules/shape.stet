@@ -26,6 +26,8 @@ pub fn Shape.edge(self, index: Int) -> Edge {
   Edge { from: @points[index], to: @points[index + 1] }
 }
 
+pub fn Shape.is_closed(self) -> Bool { @points.first() == @points.last() }
+
 pub fn Shape.edges(self) -> List<Edge> { List.filled_by(@edge_count(), index => @edge(index)) }
 
 // The edges that are scored are the lines between the points that are drawn, and all of them.

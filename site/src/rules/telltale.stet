@@ -29,9 +29,8 @@ spec fn shows_on(dash: Edge, edge: Edge, picture: [Shape], layer: Size) -> Bool 
 spec fn is_visible_ink(dash: Edge, marks: [Mark], picture: [Shape]) -> Bool {
   any layer in 0..picture.size {
     any index in 0..picture[layer].edge_count() {
-      edge = picture[layer].edge(index)
-      shows_on(dash, edge, picture, layer)
-        and any mark in marks { tracing.follows(edge, mark, picture, layer) }
+      shows_on(dash, picture[layer].edge(index), picture, layer)
+        and any mark in marks { tracing.follows(picture, layer, index, mark) }
     }
   }
 }
@@ -62,20 +61,20 @@ fn dashes_along(marks: [Mark], picture: [Shape]) -> List<Edge> {
 
     if not marks.any(mark => shape.bounds.has(mark.at, margin: margin)) { continue }
     for index in 0..shape.edge_count() {
-      dashes.append(dashes_of_edge(shape.edge(index), marks, picture, layer))
+      dashes.append(dashes_of_edge(picture, layer, index, marks))
     }
   }
 
   dashes
 }
 
-fn dashes_of_edge(edge: Edge, marks: [Mark], picture: [Shape], layer: Size) -> List<Edge> {
-  claim every dash in result { shows_on(dash, edge, picture, layer) }
-  claim result.is_empty() or any mark in marks { tracing.follows(edge, mark, picture, layer) }
+fn dashes_of_edge(picture: [Shape], layer: Size, index: Int, marks: [Mark]) -> List<Edge> {
+  claim every dash in result { shows_on(dash, picture[layer].edge(index), picture, layer) }
+  claim result.is_empty() or any mark in marks { tracing.follows(picture, layer, index, mark) }
 
-  followed = marks.filter(mark => tracing.follows(edge, mark, picture, layer))
+  followed = marks.filter(mark => tracing.follows(picture, layer, index, mark))
   if followed.is_empty() { return [] }
-  cut_up(edge).filter(dash => {
+  cut_up(picture[layer].edge(index)).filter(dash => {
     middle = dash.point_at(1, 2)
     followed.any(mark => mark.at.is_within(margin, middle))
       and is_visible(picture, layer, dash.from)

@@ -37,3 +37,10 @@ test "a dash that runs under a nearer shape is left out, though its middle shows
   cover = Shape(:wood, pen.strokes("R 149 50 100 100 0")[0])
   expect dashes_along(marks, [line, cover]).map(dash => max(dash.from.x, dash.to.x)).max() == 1470
 }
+
+test "a button beside the line isn't colored with it" {
+  marks = marks_along([Point { x: 1000, y: 1000 }, Point { x: 1600, y: 1000 }], 6)
+  line = Shape(:line, [Point { x: 0, y: 1000 }, Point { x: 3000, y: 1000 }])
+  button = Shape(:line, pen.strokes("O 125 103 2 2")[0])
+  expect dashes_along(marks, [line, button]) == dashes_along(marks, [line])
+}

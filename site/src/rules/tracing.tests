@@ -93,10 +93,53 @@ test "two objects can share a stretch, but one half drawn twice isn't enough" {
   expect score([left, left]) == []
 }
 
-// The dots of all the furniture, such as buttons, which are drawn up to 4 pixels across.
+// Whether a level mark at (1000, 1000) is followed by strokes whose corners are measured from it.
+fn is_followed_by(strokes: [List<(Int, Int)>]) -> Bool {
+  picture = strokes.map(corners => polyline(:line, corners.map(((x, y)) => (1000 + x, 1000 + y))))
+  is_followed(level_stretch(950, 1000).marks[0], picture)
+}
+
+test "a run has to be 5 pixels long, measured along the stroke" {
+  expect is_followed_by([[(0, 0), (50, 0)]]) and not is_followed_by([[(0, 0), (49, 0)]])
+  expect is_followed_by([[(0, 0), (48, 14)]]) and not is_followed_by([[(0, 0), (48, 13)]])
+  expect is_followed_by([[(0, 0), (24, 7), (48, 0)]])
+  expect is_followed_by([[(0, 0), (25, 0), (1, 7)]])
+}
+
+test "a run takes in any number of short edges, and a point that's repeated" {
+  expect is_followed_by([List.filled_by(51, x => (x, 0))])
+  expect not is_followed_by([List.filled_by(50, x => (x, 0))])
+  expect is_followed_by([[(0, 0), (25, 0), (25, 0), (50, 0)]])
+}
+
+test "a run is broken by any edge that leaves the mark's direction" {
+  expect is_followed_by([[(0, 0), (20, 0), (45, 9), (65, 9)]])
+  expect not is_followed_by([[(0, 0), (20, 0), (45, 10), (65, 10)]])
+  expect not is_followed_by([[(0, 0), (40, 0), (40, 1), (80, 1)]])
+}
+
+test "a run goes round the join of a closed stroke, but only once" {
+  expect is_followed_by([[(0, 0), (25, 0), (0, 300), (-25, 0), (0, 0)]])
+  expect not is_followed_by([[(0, 0), (25, 0), (0, 300), (-26, 0), (-1, 0)]])
+  expect not is_followed_by([[(0, 0), (24, 0), (0, 0)]])
+}
+
+test "separate strokes never add up" {
+  expect not is_followed_by([[(-40, 0), (0, 0)], [(0, 0), (40, 0)]])
+}
+
+test "the rest of a run may be further off, or hidden" {
+  expect is_followed_by([[(60, 0), (61, 0), (110, 0)]])
+
+  mark = level_stretch(950, 1000).marks[0]
+  stroke = polyline(:line, [(995, 1000), (1005, 1000), (1045, 1000)])
+  expect is_followed(mark, [stroke, block(:wood, 1003, 500, 1500, 1500)])
+}
+
+// The dots of all the furniture, such as buttons, which are rings up to 4 pixels across as drawn.
 const dots = Kind.all
   .flat_map(kind => kind.drawing())
-  .filter(shape => shape.bounds.width() <= 40 and shape.bounds.height() <= 40)
+  .filter(shape => shape.is_closed() and shape.bounds.width() <= 40 and shape.bounds.height() <= 40)
 
 test "no dot follows an outline, however it's placed and whichever way that runs" (
   placement: Placement,

@@ -11,8 +11,8 @@ pub view Help(on.close) {
       <li>
         <strong>"Trace the elephant. "</strong>
         "A numbered stretch turns green when edges of the furniture run along it, close by and in "
-        "the same direction. An edge that's hidden behind something doesn't count, and no stretch "
-        "counts twice. Get an edge close, and Snap will do the fine work."
+        "the same direction. Dots and corners don't count, nor does an edge that's hidden behind "
+        "something, and no stretch counts twice. Get an edge close, and Snap will do the fine work."
       </li>
       <li>
         <strong>"Keep it innocent. "</strong>

@@ -43,6 +43,15 @@ test "the guide and the score show the stretches that a piece traces, once each"
   expect tab.count(css(".stretches .traced:nth-child(35)")) == 1
 }
 
+test "a room that was saved with a stretch of buttons keeps its pieces, and loses the stretch" {
+  room = room_of([(:armchair, Placement { x: 2526, y: 4147, size: 50, turn: -177 })])
+  tab = open_with(room)
+  expect tab.texts(css("#traced")) == ["0 of 43"] and traced_numbers(tab) == []
+  expect tab.attribute(css(".piece > :first-child"), "d") == pen.svg_path(room.picture()[0].points)
+  tab.click("How to play")
+  expect tab.has_text(css("dialog"), "Dots and corners don't count")
+}
+
 test "a suggested piece traces more, is selected, and can be undone" {
   tab = open_with(room_of([bookcase_by_front_leg]))
   tab.click("Suggest a piece")
