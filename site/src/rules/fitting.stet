@@ -1,12 +1,12 @@
 // Snap, which eases a piece onto the nearby outline. A search proposes a place by a soft measure of
 // fit, and the real rule then decides whether to take it.
+import ./direction
 import ./elephant
 import ./geometry { Mark }
 import ./innocence
 import ./placement { Placement }
 import ./room { Piece, Room }
 import ./shape { Shape, bounds_of, is_visible }
-import ./tracing
 
 // An edge is drawn to a mark from this far away.
 const pull = 200
@@ -131,10 +131,10 @@ fn closeness(mark: Mark, shapes: [Shape]) -> F64 {
     if not shape.bounds.has(mark.at, margin: pull) { continue }
     for index in 0..shape.edge_count() {
       edge = shape.edge(index)
-      if not tracing.is_parallel(mark, edge) { continue }
+      if not direction.is_parallel(mark, edge) { continue }
       nearest = edge.nearest_to(mark.at)
       distance = nearest.minus(mark.at).length()
-      if distance >= gap or not tracing.runs_along(shape, index, mark) { continue }
+      if distance >= gap or not direction.runs_along(shape, index, mark) { continue }
       if is_visible(shapes, layer, nearest) { gap = distance }
     }
   }

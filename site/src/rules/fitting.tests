@@ -1,4 +1,5 @@
 import ./furniture { Kind }
+import ./tracing
 
 fn room_with(kind: Kind, placement: Placement) -> Room {
   var room = Room()

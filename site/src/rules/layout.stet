@@ -1,10 +1,10 @@
 // Reads a flat picture as a room: what stands on what, and which piece is nearer.
+import ./direction
 import ./exposure
 import ./furniture { Home, Kind }
 import ./geometry { Bounds, Mark, Point, floor_line }
 import ./room { Piece, Room }
 import ./shape { Shape, bounds_of }
-import ./tracing
 
 // A gap of up to this much still looks like touching.
 const slack = 120
@@ -119,7 +119,7 @@ fn Ledge.bears(self, foot: Point) -> Bool {
   level = Mark { at: foot, heading: Point { x: 1, y: 0 } }
   @bottom > foot.y and @shapes.any(shape => {
     shape.bounds.has(foot, margin: slack) and shape.edges().any(edge => {
-      tracing.is_parallel(level, edge) and edge.nearest_to(foot).is_within(slack, foot)
+      direction.is_parallel(level, edge) and edge.nearest_to(foot).is_within(slack, foot)
     })
   })
 }

@@ -1,6 +1,6 @@
 // The proofs about tracing take the geometry on trust, so these compare it with plainer versions.
+import ./direction
 import ./geometry { Mark }
-import ./tracing
 
 type Coordinate = Int where 0 <= it <= 300
 data Spot { x: Coordinate, y: Coordinate }
@@ -48,7 +48,7 @@ test "directions agree up to 19 degrees apart, and not from 20, whichever way th
     mark = Mark { at: Point { x: 0, y: 0 }, heading: toward(outline) }
     for apart in 0..360 {
       edge = Edge { from: mark.at, to: toward(outline + apart) }
-      expect tracing.is_parallel(mark, edge) == (min(apart % 180, 180 - apart % 180) <= 19)
+      expect direction.is_parallel(mark, edge) == (min(apart % 180, 180 - apart % 180) <= 19)
     }
   }
 }
