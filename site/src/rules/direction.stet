@@ -128,10 +128,9 @@ proof fn lengths_add_up(shape: Shape, first: Int, middle: Int, end: Int) {
   claim millionths_along(shape, first, end)
     == millionths_along(shape, first, middle) + millionths_along(shape, middle, end)
   claim millionths_along(shape, first, middle) >= 0 and millionths_along(shape, middle, end) >= 0
-
-  range_list_join(first, middle, end)
 }
 
+// Once round a stroke is the same length, wherever it starts.
 proof fn laps_are_equal(shape: Shape, first: Int, later: Int) {
   require shape.edge_count() > 0, first <= later
 
@@ -174,6 +173,7 @@ proof fn no_run_gets_past_a_break(shape: Shape, index: Int, from: Int, to: Int, 
       if is_run(shape, first, end, mark) { millionths_along(shape, first, end) < 5_000_000 }
     }
   } by {
+    // A run that took in either break wouldn't be one.
     prove from <= first and end <= to
     lengths_add_up(shape, from, first, to)
     lengths_add_up(shape, first, end, to)
