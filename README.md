@@ -114,6 +114,9 @@ warm or cold.
 - Undo keeps every step, until the page is left or another tab changes the room.
 - An edit or Finish, in the middle of a drag, ends the drag where it is. Escape calls it off.
 - A friend isn't asked for a part that has no traced stretch.
+- A link is scored when it's opened. If its room has less than nine tenths traced, there's no hunt:
+  the page gives the count, and offers to take the room apart. Only a link that can't be read is
+  said to have been cut short. A saved room is scored afresh too.
 - A link isn't a secret. Someone who decodes it can see which elephant it holds.
 
 ## Where things are

@@ -5,15 +5,35 @@ import widgets/dialog
 import ../rules/geometry { Point }
 import ../rules/hunt { Answer, Hunt }
 import ../rules/link
-import ../rules/puzzle { Puzzle }
+import ../rules/puzzle { Progress, Puzzle }
 import ../rules/room { Room }
 import ../state/workshop
 import ./hunt_picture { HuntPicture }
 
 pub view HuntScreen(code: Str) {
-  live puzzle = if link.decode(code) is some(room) { Puzzle.of(room) } else { none }
+  live room = link.decode(code)
+  live puzzle = if @room is some(room) { Puzzle.of(room) } else { none }
 
-  if @puzzle is some(puzzle) { <Search puzzle={puzzle}/> } else { <BrokenLink/> }
+  if @puzzle is some(puzzle) {
+    <Search puzzle={puzzle}/>
+  } else if @room is some(room) {
+    <UnfinishedRoom room={room}/>
+  } else {
+    <BrokenLink/>
+  }
+}
+
+view UnfinishedRoom(room: Room) {
+  live progress = Progress.of(room)
+
+  <main class="flow narrow">
+    <h1>"This room doesn't hold enough of an elephant yet"</h1>
+    <p>
+      "Its furniture traces {@progress.credited.size} of {@progress.total} stretches, and a hunt "
+      "needs {@progress.still_to_trace} more."
+    </p>
+    <WaysOn room={room}/>
+  </main>
 }
 
 view BrokenLink() {
@@ -28,6 +48,13 @@ view WorkshopLink(is_primary: Bool = true) {
   <a class="button" class.primary={is_primary} href="#" on.click={workshop.reopen()}>
     "Hide one yourself"
   </a>
+}
+
+view WaysOn(room: Room) {
+  <div class="row">
+    <button on.click={take_apart(room)}>"Take this room apart"</button>
+    <WorkshopLink/>
+  </div>
 }
 
 data Guess { at: Point, answer: Answer }
@@ -61,10 +88,7 @@ view Search(puzzle: Puzzle) {
           <p id="feedback">{feedback(@hunt, @last_guess?.answer)}</p>
         </div>
         if @hunt.is_over() {
-          <div class="row">
-            <button on.click={take_apart(puzzle.room)}>"Take this room apart"</button>
-            <WorkshopLink/>
-          </div>
+          <WaysOn room={puzzle.room}/>
         } else {
           <Checklist hunt={@hunt}/>
           <div class="row">

@@ -1,7 +1,7 @@
 import test_tabs { BrowserTab, css, open_tab }
 import ../helpers {
   bookcase_by_front_leg, click_at, drawn_kinds, expect_only_furniture, open_with, room_of,
-  saved_room,
+  saved_room, traced_numbers,
 }
 import ../rules/example { parlor }
 import ../rules/placement { Placement }
@@ -75,12 +75,51 @@ test "squinting fades the other lines three times, and giving up shows the answe
   expect tab.count(css(".silhouette")) == 1
 }
 
-test "a link that's damaged, or has too little elephant in it, says so" {
-  code = each("", "x!", link.encode(parlor)[..100], link.encode(room_of([bookcase_by_front_leg])))
+// Ten pieces on the trumpeting elephant. They trace one stretch too few, since specks don't count.
+const one_short = "AQAKD2cBHlsQjQC0D30AFX4OxQC0BYEAGYYR2ACzEG0BE24LZAC-D20AGGIYagC0CW0BDPYIVgCt"
+  + "Ck4AEFYKYwC0F2IAD5EPUgB8EUwACywFmAC2BlcAH34LVAC0"
+
+test "a link that's damaged says so, and has no room to take apart" {
+  code = each("", "x!", link.encode(parlor)[..100], one_short[..one_short.size - 8])
   tab = open_tab("/#hunt={code}")
   expect tab.is_visible("There's no elephant in this link")
+  expect tab.has_text(css("main"), "cut short") and not tab.is_visible("Take this room apart")
   tab.click("Hide one yourself")
   expect tab.count(css(".guide")) == 1
+}
+
+test "a link with too little elephant in it gives its count, and no hunt" {
+  (code, count, more) = each(
+    (one_short, "38 of 43", 1),
+    (link.encode(room_of([bookcase_by_front_leg])), "5 of 43", 34),
+    (link.encode(Room(Pose { stance: :tumbling })), "0 of 38", 35),
+  )
+  tab = open_tab("/#hunt={code}")
+  expect tab.texts(css("h1, p")) == [
+    "This room doesn't hold enough of an elephant yet",
+    "Its furniture traces {count} stretches, and a hunt needs {more} more.",
+  ]
+  expect tab.count(css(".room, #question")) == 0 and tab.is_visible("Take this room apart")
+  tab.click("Hide one yourself")
+  expect tab.count(css(".guide")) == 1 and saved_room(tab) == Room()
+}
+
+test "a room that falls short can be taken apart, and asks before it replaces the player's own" {
+  tab = open_tab("/")
+  tab.click("Add sofa")
+  tab.visit("/#hunt={one_short}")
+  tab.click("Take this room apart")
+  expect tab.has_text(css("dialog"), "Replace your room?")
+  tab.click("Cancel")
+  expect saved_room(tab).pieces.map(piece => piece.kind) == [:sofa]
+
+  tab.click("Take this room apart")
+  tab.click("Replace it")
+  expect saved_room(tab).pose == Pose { stance: :trumpeting } and drawn_kinds(tab).size == 10
+  expect tab.texts(css("#traced, #to-go")) == ["38 of 43", "Trace 1 more to finish."]
+  expect tab.is_disabled("Finish") and not traced_numbers(tab).has("7")
+  tab.click("Undo")
+  expect drawn_kinds(tab) == ["sofa"]
 }
 
 test "a hunt on the same screen starts afresh each time, and Back leaves it" {
@@ -98,6 +137,7 @@ test "a hunt on the same screen starts afresh each time, and Back leaves it" {
 test "a newcomer can hunt in the example, and then take it apart" {
   tab = open_tab("/")
   tab.click("hunt in a finished room")
+  expect words(tab)[0] == "Where is its trunk?"
   tab.click("Give up")
   tab.click("Take this room apart")
   expect tab.texts(css("#traced")) == ["42 of 43"] and saved_room(tab) == parlor
