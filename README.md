@@ -27,9 +27,7 @@ It's written in Stet, whose pages are experimental. It has only been tried in Ch
 
 1. **Should a replaced room outlast the page?** Only one room is saved. After New room or Take this
    room apart, the old one is only in Undo, as the dialogs say. It could be saved too.
-2. **Should a save that can't be read be announced?** The player gets an empty room, and no message.
-   The text is kept in the browser, but the page has no way back to it.
-3. **Are the wallpaper's sprigs and the edge of the floor lines?** They belong to no object, and are
+2. **Are the wallpaper's sprigs and the edge of the floor lines?** They belong to no object, and are
    allowed as washes. The download has neither.
 
 ## The rules, and how they're kept
@@ -112,6 +110,10 @@ warm or cold.
   mostly elephant, and 20 for being the fourth of its kind. The room gets the average, less 5 for
   each bare corner.
 - Undo keeps every step, until the page is left or another tab changes the room.
+- If the saved room can't be read, the workshop says so until that's dismissed or the room is
+  changed. Dismissing saves nothing, so the next visit says so again. A save from the first version
+  is announced only while there's no readable newer one. If it's the newer one that can't be read,
+  that's announced, and a readable first one stands in.
 - An edit or Finish, in the middle of a drag, ends the drag where it is. Escape calls it off.
 - A friend isn't asked for a part that has no traced stretch.
 - A link is scored when it's opened. If its room has less than nine tenths traced, there's no hunt:
@@ -132,4 +134,5 @@ The page uses Stet's look, icons, dialogs, toasts, tabs, tooltips, shortcuts, un
 list, and that list's dragging for the shelf. It leaves out extra/zoomable, because the elephant has
 to be seen whole, and a drag or a click on the picture already means a move or a guess. Pieces
 inside the room are dragged by the page's own code, since a finger has to move them at once, without
-the rest that sortable's dragging waits for.
+the rest that sortable's dragging waits for. The warning about a save is the look's alert and not a
+toast, since a toast that stayed would cover part of the shelf.

@@ -42,6 +42,13 @@ pub live progress = Progress.of(@room)
 pub live verdicts = judge(@room)
 pub live innocence = overall(@verdicts)
 
+// Once there's a room in the newer slot, even one that's only in memory, neither save is missed.
+live is_save_lost = @saved.found is none and (@saved.is_unreadable or @first_saved.is_unreadable)
+var is_warning_dismissed = false
+pub live warns_of_save = @is_save_lost and not @is_warning_dismissed
+
+pub fn dismiss_warning() { @is_warning_dismissed = true }
+
 // Saves the room, as one step that can be undone.
 pub fn keep(take changed: Room) {
   end_drag()

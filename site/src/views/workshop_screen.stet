@@ -7,6 +7,7 @@ import ../state/workshop
 import ./help { Help }
 import ./inventory { Inventory }
 import ./new_room { NewRoom }
+import ./save_warning { SaveWarning }
 import ./scores { InnocenceScore, TracedScore }
 import ./shelf { Shelf }
 import ./stage { Stage }
@@ -30,6 +31,7 @@ pub view WorkshopScreen() {
       <TracedScore/>
       <InnocenceScore/>
       <Drawers/>
+      if workshop.warns_of_save { <SaveWarning/> }
     </aside>
   </div>
 }
