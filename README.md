@@ -23,13 +23,6 @@ nothing is sent anywhere. It works with a mouse, a finger or the keys, which How
 
 It's written in Stet, whose pages are experimental. It has only been tried in Chromium.
 
-## Questions for the owner
-
-1. **Should a replaced room outlast the page?** Only one room is saved. After New room or Take this
-   room apart, the old one is only in Undo, as the dialogs say. It could be saved too.
-2. **Are the wallpaper's sprigs and the edge of the floor lines?** They belong to no object, and are
-   allowed as washes. The download has neither.
-
 ## The rules, and how they're kept
 
 The picture is 960 by 640 pixels at full size. Each stretch of the elephant is checked at six marks.
@@ -96,8 +89,8 @@ These hold because the code checks them on every call, and it's proved that it d
   and 15 points of size. A suggested piece always raises that number. That they find anything is
   only tested. In the tests, suggestions alone get each elephant to nine tenths, facing either way.
 
-Everything else is only tested, including dragging, undo, saving, the layout and whether a miss is
-warm or cold.
+Everything else is only tested, including dragging, undo, saving, the messages about links and
+saves, the layout and whether a miss is warm or cold.
 
 ## What the brief left open
 
@@ -109,7 +102,12 @@ warm or cold.
   nearer piece, up to 50 for a tilt, up to 35 for an odd size, 25 each for being heaped, buried or
   mostly elephant, and 20 for being the fourth of its kind. The room gets the average, less 5 for
   each bare corner.
+- The wallpaper's sprigs and the floor's edge are washes, not lines, so long as they have no outline
+  and are never scored.
+- Suggestions are unlimited.
 - Undo keeps every step, until the page is left or another tab changes the room.
+- One room is saved. After New room or Take this room apart the old one is only in Undo, and both
+  dialogs say how long that lasts.
 - If the saved room can't be read, the workshop says so until that's dismissed or the room is
   changed. Dismissing saves nothing, so the next visit says so again. A save from the first version
   is announced only while there's no readable newer one. If it's the newer one that can't be read,
