@@ -6,6 +6,8 @@ challenge a friend to spot it.
 - **Trace it.** Click or drag furniture into the room, and move, turn, size, flip and restack it
   until its edges run along the faint elephant. Snap does the fine work, and Suggest a piece helps
   if you're stuck. New room has four elephants, each facing either way.
+- **Choose where it hides.** Move the elephant, or the M key, selects the elephant itself. Move,
+  turn, size and flip it as you would a piece, so that it hides small in a corner, or upside down.
 - **Keep it innocent.** The page says what looks odd about each piece, such as that it floats,
   leans, or is more elephant than furniture.
 - **Finish.** With nine tenths traced, the guide can go. You get a link that holds the whole room,
@@ -91,6 +93,20 @@ These hold because the code checks them on every call, and it's proved that it d
 
 Everything else is only tested, including dragging, undo, saving, the messages about links and
 saves, the layout and whether a miss is warm or cold.
+
+## Placing the elephant
+
+- Its place is wherever the point of it that starts at (480, 320) now lies, and it turns, grows and
+  flips about that point. It takes any whole turn, and any whole size from 60 to 140.
+- Its outline, with ear and tail, stays at least 20 pixels inside every side. A move stops at that
+  margin and slides along it. A turn, size or flip shifts it in by the least distance, or is refused
+  if no shift would do. A save or a link whose elephant breaks these limits can't be read.
+- While it's selected, a drag anywhere in the picture moves it, and never the furniture. Escape,
+  Done, selecting a piece or hiding the guide lets go of it.
+- Snap eases it onto the furniture, within a piece's limits, and never lowers the count.
+- It keeps its stretches, their numbers and their marks. Distances stay in pixels of the picture at
+  any size, and everything goes by the elephant as it's placed.
+- On a phone, the room and the traced count stay in sight together.
 
 ## What the brief left open
 
