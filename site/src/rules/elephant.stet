@@ -1,7 +1,8 @@
 // The elephant's outline, cut into numbered stretches.
-import ./geometry { Point, length_of, marks_along, room_width, rounded }
+import ./geometry { Mark, Point, length_of, marks_along, room_height, room_width, rounded }
 import ./pen
-import ./pose { Pose, Stance }
+import ./placement { Placement }
+import ./pose { Pose, Stance, pivot }
 import ./room { Room }
 import ./tracing { Stretch, marks_per_stretch }
 
@@ -20,19 +21,31 @@ pub table Part | label: Str {
 // Stretches are as near to this length as they can be without going round a corner.
 const stretch_length = 560.0
 
-// How far a stretch's number stands from the outline.
+// How far a stretch's number stands from the outline at any size, and from the picture's sides.
 const label_gap = 150.0
+const label_inset = 110
+
+// A mark's heading is this many times its edge, so that rounding hardly bends it when it's turned.
+const heading_scale = 100
 
 pub data Elephant {
   stretches: List<Stretch> = [],
-  // For each stretch, the part that it belongs to and the place for its number.
+  // For each stretch, the part that it belongs to, and its middle with the step to its number.
   parts: List<Part> = [],
-  labels: List<Point> = [],
+  labels: List<Mark> = [],
   // The outline without the ear and the tail, as one loop.
   body: List<Point> = [],
   ear: List<Point> = [],
   tail: List<Point> = [],
   eye: Point = Point { x: 0, y: 0 },
+}
+
+pub fn Elephant.place_for_number(self, index: Size) -> Point {
+  place = @labels[index].at.plus(@labels[index].heading)
+  Point {
+    x: place.x.clamp(label_inset, room_width - label_inset),
+    y: place.y.clamp(label_inset, room_height - label_inset),
+  }
 }
 
 const strolling: Str = embed "../drawings/strolling.txt"
@@ -47,11 +60,34 @@ table drawing_of(stance: Stance) -> Str {
   :tumbling   => tumbling
 }
 
-const as_drawn = Stance.all.map(stance => from_drawing(drawing_of(stance), false))
-const mirrored = Stance.all.map(stance => from_drawing(drawing_of(stance), true))
+const as_drawn = Stance.all.map(stance => from_drawing(drawing_of(stance), pivot))
 
-pub fn in_pose(pose: Pose) -> read Elephant {
-  if pose.is_mirrored { mirrored[Int(pose.stance)] } else { as_drawn[Int(pose.stance)] }
+// Every point of the body, the ear and the tail, measured from the pivot.
+pub fn outline_of(stance: Stance) -> List<Point> {
+  drawn = as_drawn[Int(stance)]
+  drawn.body + drawn.ear + drawn.tail
+}
+
+// It's cut into stretches before it's placed, so it has the same ones at any size.
+pub fn in_pose(pose: Pose) -> Elephant {
+  drawn = as_drawn[Int(pose.stance)]
+  placement = pose.placement()
+  Elephant {
+    stretches: drawn.stretches.map(stretch => Stretch { marks: placed(stretch.marks, placement) }),
+    parts: drawn.parts,
+    labels: placed(drawn.labels, placement),
+    body: placement.apply(drawn.body),
+    ear: placement.apply(drawn.ear),
+    tail: placement.apply(drawn.tail),
+    eye: placement.apply([drawn.eye])[0],
+  }
+}
+
+// A heading turns and flips with its mark, but keeps its length.
+fn placed(marks: [Mark], placement: Placement) -> List<Mark> {
+  places = placement.apply(marks.map(mark => mark.at))
+  headings = Placement { ..placement, x: 0, y: 0, size: 100 }.apply(marks.map(mark => mark.heading))
+  List.filled_by(marks.size, index => Mark { at: places[index], heading: headings[index] })
 }
 
 // The numbers of the stretches that a room traces.
@@ -77,38 +113,34 @@ pub fn score(room: Room) -> Int {
 }
 
 // Each line of a drawing names a part and has one smooth run. They go clockwise round the body.
-fn from_drawing(drawing: Str, is_mirrored: Bool) -> Elephant {
+fn from_drawing(drawing: Str, origin: Point) -> Elephant {
   var elephant = Elephant {}
   for line in drawing.lines() {
     (name, some(path)) = line.cut(' ') else panic("a line of an elephant has no path")
-    run = pen.strokes(path)[0]
-      .map(point => if is_mirrored { Point { ..point, x: room_width - point.x } } else { point })
+    run = pen.strokes(path)[0].map(point => point.minus(origin))
     if name == "eye" {
       elephant.eye = run[0]
     } else {
-      elephant.add_run(
-        Part.from_name(name) else panic("an elephant has no such part"),
-        run,
-        is_mirrored,
-      )
+      elephant.add_run(Part.from_name(name) else panic("an elephant has no such part"), run)
     }
   }
 
   elephant
 }
 
-fn Elephant.add_run(edit self, part: Part, run: [Point], is_mirrored: Bool) {
+fn Elephant.add_run(edit self, part: Part, run: [Point]) {
   // A number goes outside the elephant, unless the legs or the back would crowd it there.
-  is_on_left = (part is :belly | :ear) == is_mirrored
+  gap = if part is :belly | :ear { -label_gap } else { label_gap }
   count = max(rounded(length_of(run) / stretch_length), 1)
   for middle in marks_along(run, count) {
-    @labels.push(
-      middle.at.plus(middle.heading.to_the_left(if is_on_left { label_gap } else { -label_gap }))
-    )
+    @labels.push(Mark { ..middle, heading: middle.heading.to_the_left(gap) })
   }
 
   for marks in marks_along(run, count * marks_per_stretch).chunks(marks_per_stretch) {
-    @stretches.push(Stretch { marks })
+    @stretches.push(Stretch {
+      marks: marks.map(mark => Mark { ..mark, heading: mark.heading.times(heading_scale) }),
+    })
+
     @parts.push(part)
   }
 

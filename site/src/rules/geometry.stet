@@ -14,6 +14,7 @@ pub data Point { x: Int, y: Int }
 
 pub fn Point.plus(self, other: Point) -> Point { Point { x: @x + other.x, y: @y + other.y } }
 pub fn Point.minus(self, other: Point) -> Point { Point { x: @x - other.x, y: @y - other.y } }
+pub fn Point.times(self, factor: Int) -> Point { Point { x: @x * factor, y: @y * factor } }
 pub fn Point.dot(self, other: Point) -> Int { @x * other.x + @y * other.y }
 pub fn Point.cross(self, other: Point) -> Int { @x * other.y - @y * other.x }
 pub fn Point.length(self) -> F64 { F64(@dot(self)).sqrt() }

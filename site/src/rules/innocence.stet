@@ -108,13 +108,12 @@ pub fn judge(room: Room) -> List<Verdict> {
   claim every layer, piece in room.pieces { result[layer].piece == piece }
 
   layout = Layout(room)
+  animal = elephant.in_pose(room.pose)
   List.filled_by(room.pieces.size, layer => {
     piece = room.pieces[layer]
     doubts = doubts_about_company(layout, layer)
       + doubts_about_stance(piece)
-      + doubts_about_exposure(
-        exposure.of(piece, layout.drawn[layer + 1..], elephant.in_pose(room.pose))
-      )
+      + doubts_about_exposure(exposure.of(piece, layout.drawn[layer + 1..], animal))
     Verdict { piece, doubts }
   })
 }

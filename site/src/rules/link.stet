@@ -1,5 +1,6 @@
 // Packs a room into the text of a link, and back. The bytes are the stance, whether it's mirrored,
-// the number of pieces, and then the pieces from the back to the front.
+// the number of pieces, the elephant's placement if it has been moved, and then the pieces from the
+// back to the front.
 import codec
 import ./furniture { Kind }
 import ./placement { Across, Down, Placement, Scale, Turn }
@@ -7,14 +8,15 @@ import ./pose { Pose, Stance }
 import ./room { Room }
 
 const header_size = 3
+const placed_header_size = 10
 const piece_size = 9
 
+// This is added to the stance when a placement follows. So a link that's cut short can't pass for
+// one whose elephant hasn't moved, and an older page refuses the link and doesn't misread it.
+const placed_flag = 128
+
 pub fn encode(room: Room) -> Text {
-  var bytes: List<u8> = [
-    u8(Int(room.pose.stance)),
-    flag(room.pose.is_mirrored),
-    u8(room.pieces.size),
-  ]
+  var bytes = pack_header(room.pose, u8(room.pieces.size))
   for piece in room.pieces { bytes.append(pack(piece.kind, piece.placement)) }
   codec.base64_url(bytes)
 }
@@ -22,11 +24,11 @@ pub fn encode(room: Room) -> Text {
 // It's none for a link that has been cut short, or holds anything that a room can't.
 pub fn decode(code: Str) -> Room? {
   bytes = try codec.from_base64(code)
-  [stance, mirrored, count, ..] = bytes else return none
-  if bytes.size != header_size + Int(count) * piece_size { return none }
+  header = try unpack_header(bytes)
+  if bytes.size != header.size + Int(header.count) * piece_size { return none }
 
-  var room = Room(Pose { stance: try Stance.all.get(stance), is_mirrored: mirrored != 0 })
-  for packed in bytes[header_size..].chunks(piece_size) {
+  var room = Room(header.pose)
+  for packed in bytes[header.size..].chunks(piece_size) {
     (kind, placement) = try unpack(packed)
     _ = try room.add(kind, placement)
   }
@@ -38,25 +40,56 @@ fn flag(is_on: Bool) -> u8 {
   if is_on { 1 } else { 0 }
 }
 
+// The elephant, the number of pieces, and how many bytes it took to say so.
+data Header { pose: Pose, count: u8, size: Size }
+
+fn pack_header(pose: Pose, count: u8) -> List<u8> {
+  stance = u8(Int(pose.stance))
+  if pose == Pose { stance: pose.stance, is_mirrored: pose.is_mirrored } {
+    return [stance, flag(pose.is_mirrored), count]
+  }
+
+  var bytes: List<u8> = [stance + placed_flag, flag(pose.is_mirrored), count, u8(pose.size)]
+  put_place_and_turn(edit bytes, pose.placement())
+  bytes
+}
+
+fn unpack_header(bytes: [u8]) -> Header? {
+  [first, mirrored, count, ..] = bytes else return none
+  stance = try Stance.all.get(first % placed_flag)
+  if first < placed_flag {
+    return Header { pose: Pose { stance, is_mirrored: mirrored != 0 }, count, size: header_size }
+  }
+
+  placement = try read_placement(try bytes.get(header_size), mirrored, bytes[header_size + 1..])
+  Header { pose: try Pose.of(stance, placement), count, size: placed_header_size }
+}
+
 fn pack(kind: Kind, placement: Placement) -> List<u8> {
   var bytes: List<u8> = [u8(Int(kind)), u8(placement.size), flag(placement.is_flipped)]
-  bytes.put_be16(u16(placement.x))
-  bytes.put_be16(u16(placement.y))
-  bytes.put_be16(u16(placement.turn + 180))
+  put_place_and_turn(edit bytes, placement)
   bytes
 }
 
 fn unpack(bytes: [u8]) -> (Kind, Placement)? {
   [kind, size, flipped, ..] = bytes else return none
-  placement = Placement {
-    x: try Across.of(try bytes.be16(3)),
-    y: try Down.of(try bytes.be16(5)),
-    turn: try Turn.of(Int(try bytes.be16(7)) - 180),
+  (try Kind.all.get(kind), try read_placement(size, flipped, bytes[3..]))
+}
+
+fn put_place_and_turn(edit bytes: List<u8>, placement: Placement) {
+  bytes.put_be16(u16(placement.x))
+  bytes.put_be16(u16(placement.y))
+  bytes.put_be16(u16(placement.turn + 180))
+}
+
+fn read_placement(size: u8, flipped: u8, place_and_turn: [u8]) -> Placement? {
+  Placement {
+    x: try Across.of(try place_and_turn.be16(0)),
+    y: try Down.of(try place_and_turn.be16(2)),
+    turn: try Turn.of(Int(try place_and_turn.be16(4)) - 180),
     size: try Scale.of(size),
     is_flipped: flipped != 0,
   }
-
-  (try Kind.all.get(kind), placement)
 }
 
 // Packing rounds nothing, so an edge that just counted for the player counts for the friend too.

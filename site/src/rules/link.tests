@@ -36,10 +36,13 @@ test "a link from the first version still holds its elephant" {
     + "oAC8GVoAIsQTugC0AWQABBoUHgC0F0sABBoT7ACoH2QBC1QVfAC0FmQAHUwW2gC0"
   room = decode(code) else panic("the link was refused")
   expect room.pieces.size == 26 and elephant.score(room) >= 42
+  expect room.pose == Pose {} and encode(room) == code
 }
 
 test "a link that's cut short anywhere is refused" {
-  code = encode(example.parlor)
+  var room = Room(each(Pose {}, Pose { x: 7000, y: 4200, turn: 40, size: 60 }))
+  for piece in example.parlor.pieces { room.add(piece.kind, piece.placement) }
+  code = encode(room)
   for length in 0..code.size { expect decode(code[..length]) is none }
 }
 
@@ -57,4 +60,19 @@ test "a link is refused if it has a stance, a kind, a size, a place or a turn th
   expect decode(codec.base64_url(bytes)) is not none
   bytes[at] = u8(byte)
   expect decode(codec.base64_url(bytes)) is none
+}
+
+// An empty room, whose mirrored sitting elephant is at (x, 420), turned 40 degrees.
+fn placed_link(x: u16, size: u8) -> Text {
+  codec.base64_url([130, 1, 0, size, u8(x / 256), u8(x % 256), 0x10, 0x68, 0, 220])
+}
+
+test "a link with a placed elephant keeps its meaning" {
+  pose = Pose { stance: :sitting, is_mirrored: true, x: 7000, y: 4200, turn: 40, size: 60 }
+  expect decode(placed_link(7000, 60)) == Room(pose)
+}
+
+test "a link is refused if its elephant crosses the margin, or has a size that can't be" {
+  (x, size) = each((9000, 60), (65_535, 60), (7000, 59), (7000, 141), (7000, 0))
+  expect decode(placed_link(u16(x), u8(size))) is none
 }

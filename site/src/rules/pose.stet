@@ -1,6 +1,9 @@
-// Which elephant is in a room. There are several, so that a friend who has played can't be sure
-// where to look.
+// Which elephant is in a room, and how it's placed there, so that a friend who has played can't be
+// sure where to look.
 import json { Json }
+import ./elephant
+import ./geometry { Bounds, Point, room_bounds, room_height, room_width }
+import ./placement { Across, Down, Placement, Turn }
 
 // A link names a stance by its position here, so add new ones at the end.
 pub table Stance | label: Str {
@@ -10,5 +13,58 @@ pub table Stance | label: Str {
   tumbling       | "Tumbling"
 }
 
-pub data Pose { stance: Stance = :strolling, is_mirrored: Bool = false }
+// The point of a drawing that says where its elephant is. It turns, grows and flips about this.
+pub const pivot = Point { x: 4800, y: 3200 }
+
+// The outline keeps this far inside every side, so that no part can be hidden by pushing it out.
+const margin = 200
+
+const smallest_size = 60
+const largest_size = 140
+pub type Stature = Int where smallest_size <= it <= largest_size
+
+// There's no such thing as a pose that crosses the margin, so a save that has one can't be read.
+pub data Pose {
+  stance: Stance = :strolling,
+  is_mirrored: Bool = false,
+  x: Across = pivot.x,
+  y: Down = pivot.y,
+  turn: Turn = 0,
+  size: Stature = 100,
+} where is_inside(stance, Placement { x, y, turn, size, is_flipped: is_mirrored })
+
 pub Pose is Json
+
+fn is_inside(stance: Stance, placement: Placement) -> Bool {
+  placement.apply(elephant.outline_of(stance)).all(point => room_bounds.has(point, margin: -margin))
+}
+
+// It's none if the elephant would be too small or too large, or would cross the margin.
+pub fn Pose.of(stance: Stance, placement: Placement) -> Pose? {
+  size = try Stature.of(placement.size)
+  if not is_inside(stance, placement) { return none }
+  Pose {
+    stance,
+    is_mirrored: placement.is_flipped,
+    x: placement.x,
+    y: placement.y,
+    turn: placement.turn,
+    size,
+  }
+}
+
+pub fn Pose.placement(self) -> Placement {
+  Placement { x: @x, y: @y, turn: @turn, size: @size, is_flipped: @is_mirrored }
+}
+
+// The same elephant as near to that placement as it's allowed, or none if no shift would bring it
+// in.
+pub fn Pose.placed(self, wanted: Placement) -> Pose? {
+  sized = Placement { ..wanted, size: wanted.size.clamp(smallest_size, largest_size) }
+  span = Bounds.around(Placement { ..sized, x: 0, y: 0 }.apply(elephant.outline_of(@stance)))
+  (least_x, most_x) = (margin - span.left, room_width - margin - span.right)
+  (least_y, most_y) = (margin - span.top, room_height - margin - span.bottom)
+  if least_x > most_x or least_y > most_y { return none }
+  place = Point { x: wanted.x.clamp(least_x, most_x), y: wanted.y.clamp(least_y, most_y) }
+  Pose.of(@stance, sized.moved_to(place))
+}
