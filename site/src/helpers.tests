@@ -63,3 +63,16 @@ pub fn expect_only_furniture(tab: BrowserTab, room: Room) {
     }
   }
 }
+
+pub fn press_times(tab: BrowserTab, key: Str, count: Int) {
+  for _ in 0..count { tab.press(key) }
+}
+
+// Opens the page on this room, with its elephant selected.
+pub fn open_with_elephant(room: Room) -> BrowserTab {
+  tab = open_with(room)
+  tab.click("Move the elephant")
+  tab
+}
+
+pub fn is_elephant_selected(tab: BrowserTab) -> Bool { tab.texts(css(".toolbar h2")) == ["Elephant"] }

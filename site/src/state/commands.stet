@@ -4,35 +4,39 @@ import ../rules/room { most_pieces }
 import ./editing
 import ./workshop
 
-pub table Command | label: Str              | keys: Str     | needs_piece: Bool {
-  next_piece      | "Select the next piece" | "n"           | false
-  hint            | "Suggest a piece"       | "h"           | false
-  guide           | "Show the guide"        | "g"           | false
-  snap            | "Snap"                  | "s"           | true
-  left            | "Nudge left"            | "left"        | true
-  right           | "Nudge right"           | "right"       | true
-  up              | "Nudge up"              | "up"          | true
-  down            | "Nudge down"            | "down"        | true
-  far_left        | "Move left"             | "shift+left"  | true
-  far_right       | "Move right"            | "shift+right" | true
-  far_up          | "Move up"               | "shift+up"    | true
-  far_down        | "Move down"             | "shift+down"  | true
-  turn_left       | "Turn left"             | "q"           | true
-  turn_right      | "Turn right"            | "e"           | true
-  tilt_left       | "Turn left by 1°"       | "shift+q"     | true
-  tilt_right      | "Turn right by 1°"      | "shift+e"     | true
-  smaller         | "Smaller"               | "-"           | true
-  larger          | "Larger"                | "="           | true
-  shrink          | "Smaller by 1%"         | ","           | true
-  grow            | "Larger by 1%"          | "."           | true
-  flip            | "Flip"                  | "f"           | true
-  to_back         | "Send to the back"      | "["           | true
-  to_front        | "Bring to the front"    | "]"           | true
-  duplicate       | "Duplicate"             | "d"           | true
-  remove          | "Remove"                | "backspace"   | true
-  let_go          | "Let go"                | "escape"      | true
-  undo            | "Undo"                  | "mod+z"       | false
-  redo            | "Redo"                  | "mod+shift+z" | false
+// What has to be selected for a command to run. A `selection` is either a piece or the elephant.
+pub type Need = nothing | selection | piece
+
+pub table Command | label: Str              | keys: Str     | needs: Need {
+  next_piece      | "Select the next piece" | "n"           | :nothing
+  elephant        | "Move the elephant"     | "m"           | :nothing
+  hint            | "Suggest a piece"       | "h"           | :nothing
+  guide           | "Show the guide"        | "g"           | :nothing
+  snap            | "Snap"                  | "s"           | :selection
+  left            | "Nudge left"            | "left"        | :selection
+  right           | "Nudge right"           | "right"       | :selection
+  up              | "Nudge up"              | "up"          | :selection
+  down            | "Nudge down"            | "down"        | :selection
+  far_left        | "Move left"             | "shift+left"  | :selection
+  far_right       | "Move right"            | "shift+right" | :selection
+  far_up          | "Move up"               | "shift+up"    | :selection
+  far_down        | "Move down"             | "shift+down"  | :selection
+  turn_left       | "Turn left"             | "q"           | :selection
+  turn_right      | "Turn right"            | "e"           | :selection
+  tilt_left       | "Turn left by 1°"       | "shift+q"     | :selection
+  tilt_right      | "Turn right by 1°"      | "shift+e"     | :selection
+  smaller         | "Smaller"               | "-"           | :selection
+  larger          | "Larger"                | "="           | :selection
+  shrink          | "Smaller by 1%"         | ","           | :selection
+  grow            | "Larger by 1%"          | "."           | :selection
+  flip            | "Flip"                  | "f"           | :selection
+  to_back         | "Send to the back"      | "["           | :piece
+  to_front        | "Bring to the front"    | "]"           | :piece
+  duplicate       | "Duplicate"             | "d"           | :piece
+  remove          | "Remove"                | "backspace"   | :piece
+  let_go          | "Let go"                | "escape"      | :selection
+  undo            | "Undo"                  | "mod+z"       | :nothing
+  redo            | "Redo"                  | "mod+shift+z" | :nothing
 }
 
 pub const listed = Command.all.map(command => shortcut(command, command.keys))
@@ -57,13 +61,22 @@ pub fn can_run(command: Command) -> Bool {
     :hint => workshop.progress.credited.size < workshop.progress.total
     :undo => workshop.history.can_undo()
     :redo => workshop.history.can_redo()
-    else => not command.needs_piece or workshop.selected is not none
+    else => has(command.needs)
+  }
+}
+
+fn has(need: Need) -> Bool {
+  match need {
+    :nothing => true
+    :selection => workshop.selected is not none or workshop.is_elephant_selected
+    :piece => workshop.selected is not none
   }
 }
 
 pub fn run(command: Command) {
   match command {
     :next_piece => workshop.select_next()
+    :elephant => workshop.select_elephant()
     :hint => editing.add_hint()
     :guide => workshop.toggle_guide()
     :snap => editing.snap()

@@ -51,7 +51,7 @@ test "a key in the middle of a drag does what it would just after the drop" {
 
 // Where each of the listed keys would put this piece.
 fn after_each_key(kind: Kind, placement: Placement) -> List<Placement> {
-  Command.all.filter(it => it.needs_piece and it != :remove).map(command => {
+  Command.all.filter(it => it.needs != :nothing and it != :remove).map(command => {
     tab = open_with(room_of([(kind, placement)]))
     tab.press("n")
     tab.press(command.keys)

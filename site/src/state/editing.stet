@@ -34,11 +34,21 @@ fn say_full() {
 
 pub fn restack(id: Int, layer: Int) { workshop.change(room => room.restack(id, layer)) }
 
-// The rest act on the selected piece, and do nothing if there isn't one.
+// The rest act on what's selected, and do nothing if nothing is.
 
 pub fn adjust(adjusted: fn(Placement) -> Placement) {
+  if workshop.is_elephant_selected { return place_elephant(adjusted(workshop.pose.placement())) }
   piece = workshop.selected else return
   workshop.change(room => room.place(piece.id, adjusted(piece.placement)))
+}
+
+fn place_elephant(wanted: Placement) {
+  pose = workshop.pose.placed(wanted) else {
+    toasts.show("The elephant wouldn't fit in the picture that way.")
+    return
+  }
+
+  workshop.change(room => room.place_elephant(pose))
 }
 
 pub fn snap() {

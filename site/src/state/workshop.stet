@@ -28,7 +28,9 @@ pub var draft: Room? = none
 
 // What's being dragged from the shelf.
 pub var carried: Kind? = none
-var selected_id: Int? = none
+
+type Selection = nothing | piece(id: Int) | elephant
+var selection = Selection.nothing
 pub var shows_guide = true
 
 // The picture as it was when the player finished it, for as long as they're looking at it.
@@ -36,8 +38,12 @@ pub var finished: Puzzle? = none
 
 live saved_room = @saved.found else @first_saved.value
 pub live room = @draft else @saved_room
-pub live selected = if @selected_id is some(id) { @room.piece(id) } else { none }
-pub live elephant = in_pose(@room.pose)
+pub live selected = if @selection is :piece(id) { @room.piece(id) } else { none }
+pub live is_elephant_selected = @selection == :elephant
+
+// The guide follows this and not the room, so that it's left alone while furniture is dragged.
+pub live pose = @room.pose
+pub live elephant = in_pose(@pose)
 pub live progress = Progress.of(@room)
 pub live verdicts = judge(@room)
 pub live innocence = overall(@verdicts)
@@ -104,25 +110,42 @@ pub fn show_carried(place: Placement?) {
   if edit @draft is some(draft) { draft.add(kind, placement) }
 }
 
-pub fn select(id: Int?) { @selected_id = id }
+// Selecting no piece leaves the elephant selected, if it is.
+pub fn select(id: Int?) {
+  if id is some(chosen) {
+    @selection = :piece(chosen)
+  } else if not @is_elephant_selected {
+    deselect()
+  }
+}
+
+pub fn select_elephant() {
+  @selection = :elephant
+  @shows_guide = true
+}
+
+pub fn deselect() { @selection = :nothing }
 
 // Goes from the front of the room to the back, and then round again.
 pub fn select_next() {
   front = @room.pieces.last() else return select(none)
-  layer = @room.pieces.find_where(piece => piece.id == @selected_id) else return select(front.id)
+  layer = @room.pieces.find_where(piece => piece.id == @selected?.id) else return select(front.id)
   select(if layer == 0 { front.id } else { @room.pieces[layer - 1].id })
 }
 
-// Puts back a piece that's being dragged, or else leaves nothing selected.
+// Puts back what's being dragged, or else leaves nothing selected.
 pub fn let_go() {
-  if @draft is none { select(none) }
+  if @draft is none { deselect() }
   drop_draft()
 }
 
-pub fn toggle_guide() { @shows_guide = not @shows_guide }
+pub fn toggle_guide() {
+  if @is_elephant_selected { deselect() }
+  @shows_guide = not @shows_guide
+}
 
 pub fn start_over(room: Room) {
-  select(none)
+  deselect()
   @shows_guide = true
   reopen()
   keep(room)
@@ -130,7 +153,7 @@ pub fn start_over(room: Room) {
 
 // A drag that's under way ends where it is, since that's the room for which Finish was offered.
 pub fn finish() {
-  select(none)
+  deselect()
   keep_draft()
   @finished = Puzzle.of(@room)
 }

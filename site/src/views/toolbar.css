@@ -15,6 +15,7 @@ h2 { margin: 0; font-size: 1.1rem; line-height: 1.2 }
 .name { display: flex; flex-wrap: wrap; align-items: baseline; gap: 0 0.5rem }
 small { color: var(--muted-foreground) }
 .tools > :first-child { margin-inline-end: 0.4rem }
+.done { margin-inline-start: 0.4rem }
 .tools { display: flex; flex-wrap: wrap; align-items: center }
 
 @media (max-width: 36rem) {

@@ -1,5 +1,6 @@
-// The buttons under the room, which act on the selected piece.
+// The buttons under the room, which act on the selected piece or the elephant.
 import icons { Icon }
+import ../rules/placement { Placement }
 import ../state/commands { Command }
 import ../state/workshop
 import ./help { ExampleLink }
@@ -7,40 +8,38 @@ import ./inventory { Remarks }
 import ./picture { Thumbnail }
 
 pub view Toolbar() {
-  <section class="toolbar card" aria-label="Selected piece" tabindex="-1">
+  <section
+    class="toolbar card"
+    aria-label={if workshop.is_elephant_selected { "Selected elephant" } else { "Selected piece" }}
+    tabindex="-1"
+  >
     if workshop.selected is some(piece) {
       <div class="subject">
         <div class="swatch"><Thumbnail kind={piece.kind}/></div>
         <div>
-          <div class="name">
-            <h2>{piece.kind.title()}</h2>
-            <small id="stance">
-              "{piece.placement.size}% size, turned {piece.placement.turn}°"
-            </small>
-          </div>
+          <Name title={piece.kind.title()} placement={piece.placement}/>
           if workshop.verdicts.first_where(it => it.piece.id == piece.id) is some(verdict) {
             <Remarks verdict={verdict}/>
           }
         </div>
       </div>
       <div class="tools">
-        <button
-          data-tip="Ease it onto the nearest outline"
-          data-tip-keys="S"
-          on.click={commands.run(:snap)}
-        >
-          <Icon name={icons.magnet}/>
-          "Snap"
-        </button>
-        <CommandButton command={:turn_left} icon={icons.rotate_ccw}/>
-        <CommandButton command={:turn_right} icon={icons.rotate_cw}/>
-        <CommandButton command={:smaller} icon={icons.minimize_2}/>
-        <CommandButton command={:larger} icon={icons.maximize_2}/>
-        <CommandButton command={:flip} icon={icons.arrow_left_right}/>
+        <PlacingTools snap_tip="Ease it onto the nearest outline"/>
         <CommandButton command={:to_back} icon={icons.send_to_back}/>
         <CommandButton command={:to_front} icon={icons.bring_to_front}/>
         <CommandButton command={:duplicate} icon={icons.copy_icon}/>
         <CommandButton command={:remove} icon={icons.trash_2}/>
+      </div>
+    } else if workshop.is_elephant_selected {
+      <div class="subject">
+        <div>
+          <Name title="Elephant" placement={workshop.pose.placement()}/>
+          <small>"Drag anywhere in the picture to move it."</small>
+        </div>
+      </div>
+      <div class="tools">
+        <PlacingTools snap_tip="Ease it onto the furniture"/>
+        <button class="done" on.click={workshop.deselect()}>"Done"</button>
       </div>
     } else if workshop.room.pieces.is_empty() {
       <p>
@@ -56,12 +55,31 @@ pub view Toolbar() {
   </section>
 }
 
+view Name(title: Str, placement: Placement) {
+  <div class="name">
+    <h2>{title}</h2>
+    <small id="stance">"{placement.size}% size, turned {placement.turn}°"</small>
+  </div>
+}
+
+view PlacingTools(snap_tip: Str) {
+  <button data-tip={snap_tip} data-tip-keys="S" on.click={commands.run(:snap)}>
+    <Icon name={icons.magnet}/>
+    "Snap"
+  </button>
+  <CommandButton command={:turn_left} icon={icons.rotate_ccw}/>
+  <CommandButton command={:turn_right} icon={icons.rotate_cw}/>
+  <CommandButton command={:smaller} icon={icons.minimize_2}/>
+  <CommandButton command={:larger} icon={icons.maximize_2}/>
+  <CommandButton command={:flip} icon={icons.arrow_left_right}/>
+}
+
 pub view CommandButton(command: Command, icon: icons.Drawing, ...button) {
   <button
     class="ghost icon"
     aria-label={command.label}
     data-tip={command.label}
-    data-tip-keys={if command.needs_piece { command.keys.upper_ascii() }}
+    data-tip-keys={if command.needs != :nothing { command.keys.upper_ascii() }}
     disabled={not commands.can_run(command)}
     on.click={commands.run(command)}
     ...

@@ -1,8 +1,11 @@
 import test_tabs { BrowserTab, css, open_tab }
 import ../helpers {
   bookcase_by_front_leg, drawn_kinds, move_to, open_with, placed, press_at, room_of, traced_numbers,
+  is_elephant_selected, open_with_elephant, press_times, saved_room,
 }
 import ../rules/placement { Placement }
+import ../rules/pose { Pose }
+import ../rules/room { Room }
 
 with test_tabs
 
@@ -122,4 +125,122 @@ test "the help lists the keys, which do nothing while it's open" {
   tab.press("delete")
   tab.click("Close")
   expect drawn_kinds(tab) == ["cat"] and tab.count(css("dialog")) == 0
+}
+
+test "Move the elephant selects it in place of any piece, and shows the guide" {
+  tab = open_with_selected_cat()
+  tab.press("g")
+  if each(false, true) { tab.press("m") } else { tab.click("Move the elephant") }
+  expect tab.texts(css(".toolbar h2, #stance")) == ["Elephant", "100% size, turned 0°"]
+  expect tab.count(css(".guide")) == 1 and tab.is_disabled("Undo")
+}
+
+test "Escape, Done, selecting a piece and hiding the guide each let go of the elephant" {
+  tab = open_with_elephant(room_of([(:cat, spot)]))
+  match each("escape", "Done", "n", "g", "Add sofa", "Suggest a piece") {
+    "escape" => tab.press("escape")
+    "n" => tab.press("n")
+    "g" => press_times(tab, "g", 2)
+    label => tab.click(label)
+  }
+
+  tab.press("shift+left")
+  expect not is_elephant_selected(tab) and saved_room(tab).pose == Pose {}
+
+  // The keys still work, even if the button that had the focus has gone.
+  tab.press("m")
+  expect is_elephant_selected(tab)
+}
+
+test "the elephant takes a piece's keys and steps, and the furniture stays where it is" {
+  start = Pose { turn: 10, size: 80 }
+  var room = Room(start)
+  room.add(:cat, spot)
+  tab = open_with_elephant(room)
+  for (key, expected) in [
+    ("left", Pose { ..start, x: 4780 }),
+    ("down", Pose { ..start, y: 3220 }),
+    ("shift+right", Pose { ..start, x: 5000 }),
+    ("shift+up", Pose { ..start, y: 3000 }),
+    ("q", Pose { ..start, turn: 5 }),
+    ("shift+e", Pose { ..start, turn: 11 }),
+    ("=", Pose { ..start, size: 85 }),
+    (",", Pose { ..start, size: 79 }),
+    ("f", Pose { ..start, turn: -10, is_mirrored: true }),
+  ] {
+    tab.press(key)
+    expect saved_room(tab).pose == expected and saved_room(tab).pieces == room.pieces
+    tab.press("ctrl+z")
+    expect saved_room(tab) == room
+    tab.press("ctrl+shift+z")
+    expect saved_room(tab).pose == expected
+    tab.press("ctrl+z")
+  }
+}
+
+test "the elephant can't be removed, duplicated or restacked" {
+  tab = open_with_selected_cat()
+  tab.click("Move the elephant")
+  for key in ["backspace", "delete", "d", "[", "]"] { tab.press(key) }
+  expect is_elephant_selected(tab) and tab.is_disabled("Undo")
+  for label in ["Remove", "Duplicate", "Send to the back", "Bring to the front"] {
+    expect not tab.is_visible(label)
+  }
+}
+
+test "the elephant stops at the margin, and a move that changes nothing is no step for Undo" {
+  tab = open_with_elephant(Room())
+  press_times(tab, "shift+left", 7)
+  expect saved_room(tab).pose == Pose { x: 3400 }
+  tab.press("shift+left")
+  expect saved_room(tab).pose == Pose { x: 3240 }
+  tab.press("shift+left")
+  expect saved_room(tab).pose == Pose { x: 3240 }
+  tab.click("Undo")
+  expect saved_room(tab).pose == Pose { x: 3400 }
+}
+
+test "a size or a turn shifts the elephant in, or else the page says that it wouldn't fit" {
+  tab = open_with_elephant(Room())
+  for _ in 0..7 { tab.click("Larger") }
+  expect saved_room(tab).pose == Pose { size: 135 }
+  for _ in 0..2 {
+    tab.click("Larger")
+    expect saved_room(tab).pose == Pose { y: 3120, size: 140 }
+  }
+
+  tab.click("Turn right")
+  turned = saved_room(tab).pose
+  expect turned == Pose { y: turned.y, turn: 5, size: 140 } and (turned.y - 2880).abs() <= 10
+  expect not tab.has_text(css("body"), "wouldn't fit")
+  if each(false, true) { tab.press("e") } else { tab.click("Turn right") }
+  expect tab.has_text(css(".toasts"), "wouldn't fit") and saved_room(tab).pose == turned
+  tab.click("Undo")
+  tab.click("Undo")
+  expect saved_room(tab).pose == Pose { size: 135 }
+
+  for _ in 0..20 { tab.click("Smaller") }
+  expect tab.texts(css("#stance")) == ["60% size, turned 0°"]
+}
+
+test "the guide and the count follow the elephant as it's flipped away from a shelf" {
+  var room = Room(Pose { size: 60, turn: 90 })
+  room.add(:shelf, Placement { x: 3380, y: 2880, turn: 90, size: 50 })
+  tab = open_with_elephant(room)
+  expect traced_numbers(tab) == ["32"] and tab.texts(css("#traced")) == ["1 of 43"]
+  expect tab.attribute(css(".traced text"), "x") == "3330"
+  tab.click("Flip")
+  expect tab.texts(css("#stance, #traced")) == ["60% size, turned -90°", "0 of 43"]
+  expect tab.attribute(css(".stretch:nth-of-type(32) text"), "x") == "6270"
+  expect saved_room(tab).pieces == room.pieces
+}
+
+test "New room starts the elephant afresh, and Undo brings its placing back" {
+  pose = Pose { x: 7000, y: 4200, turn: 40, size: 60 }
+  tab = open_with_elephant(Room(pose))
+  tab.click("New room")
+  tab.click("Strolling")
+  expect saved_room(tab) == Room() and not is_elephant_selected(tab)
+  tab.click("Undo")
+  expect saved_room(tab).pose == pose
 }

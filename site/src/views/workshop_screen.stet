@@ -75,6 +75,16 @@ view Masthead() {
     <div class="row">
       <button
         class="ghost"
+        aria-label="Move the elephant"
+        data-tip="Move, turn, size or flip the elephant"
+        data-tip-keys="M"
+        on.click={commands.run(:elephant)}
+      >
+        <Icon name={icons.move}/>
+        <span class="wide-only">"Move the elephant"</span>
+      </button>
+      <button
+        class="ghost"
         aria-label="Suggest a piece"
         disabled={not commands.can_run(:hint)}
         on.click={commands.run(:hint)}
