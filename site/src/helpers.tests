@@ -75,4 +75,6 @@ pub fn open_with_elephant(room: Room) -> BrowserTab {
   tab
 }
 
-pub fn is_elephant_selected(tab: BrowserTab) -> Bool { tab.texts(css(".toolbar h2")) == ["Elephant"] }
+pub fn is_elephant_selected(tab: BrowserTab) -> Bool {
+  tab.texts(css(".toolbar h2")) == ["Elephant"]
+}

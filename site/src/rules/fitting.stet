@@ -1,10 +1,11 @@
-// Snap, which eases a piece onto the nearby outline. A search proposes a place by a soft measure of
-// fit, and the real rule then decides whether to take it.
+// Snap, which eases a piece onto the nearby outline, or the elephant onto the furniture. A search
+// proposes a place by a soft measure of fit, and the real rule then decides whether to take it.
 import ./direction
 import ./elephant
 import ./geometry { Mark }
 import ./innocence
 import ./placement { Placement }
+import ./pose { Pose }
 import ./room { Piece, Room }
 import ./shape { Shape, bounds_of, is_visible }
 
@@ -19,13 +20,14 @@ const farthest_resize = 15
 // How much fit one point of innocence is worth. A mark that's followed exactly gives 1.
 const innocence_weight = 0.25
 
-// The same piece, facing the same way, within 30 pixels, 12 degrees and 15 points of size.
 spec fn is_eased(piece: Piece, eased: Piece) -> Bool {
-  (from, to) = (piece.placement, eased.placement)
+  eased.id == piece.id and eased.kind == piece.kind and is_close(piece.placement, eased.placement)
+}
+
+// Facing the same way, and within 30 pixels, 12 degrees and 15 points of size.
+spec fn is_close(from: Placement, to: Placement) -> Bool {
   (across, down, turn) = (to.x - from.x, to.y - from.y, (to.turn - from.turn).abs())
-  eased.id == piece.id
-    and eased.kind == piece.kind
-    and to.is_flipped == from.is_flipped
+  to.is_flipped == from.is_flipped
     and across * across + down * down <= 300 * 300
     and min(turn, 360 - turn) <= 12
     and (to.size - from.size).abs() <= 15
@@ -66,6 +68,31 @@ pub fn snap(room: Room, id: Int) -> Room? {
   snapped
 }
 
+// The room with its elephant snapped, or none if that can't do better where it is.
+pub fn snap_elephant(room: Room) -> Room? {
+  picture = room.picture()
+  best = climb(room.pose.placement(), placement => match eased(room.pose, placement) {
+    some(pose) => fit_of(pose, picture)
+    none => -1.0
+  })
+
+  var snapped = copy room
+  snapped.place_elephant(try eased(room.pose, best))
+  if snapped == room or elephant.score(snapped) < elephant.score(room) { return none }
+  snapped
+}
+
+// A shift in from the margin counts toward how far Snap goes.
+fn eased(start: Pose, wanted: Placement) -> Pose? {
+  pose = try start.placed(wanted)
+  if is_near(pose.placement(), start.placement()) { pose } else { none }
+}
+
+fn fit_of(pose: Pose, picture: [Shape]) -> F64 {
+  elephant.in_pose(pose).stretches
+    .sum(stretch => stretch.marks.sum(mark => closeness(mark, picture)))
+}
+
 // The marks of the stretches that aren't traced yet.
 pub fn open_marks(room: Room) -> List<Mark> {
   picture = room.picture()
@@ -74,22 +101,28 @@ pub fn open_marks(room: Room) -> List<Mark> {
     .flat_map(stretch => stretch.marks)
 }
 
-// Climbs to the best fit nearby, in smaller and smaller steps.
 pub fn settle(start: Piece, wanted: [Mark]) -> Piece {
   claim is_eased(start, result)
 
-  var best = copy start, best_merit = merit(start, wanted)
+  best = climb(start.placement, placement => merit(Piece { ..start, placement }, wanted))
+  Piece { ..start, placement: best }
+}
+
+// Climbs to the best fit nearby, in smaller and smaller steps.
+fn climb(start: Placement, merit_of: fn(Placement) -> F64) -> Placement {
+  claim is_close(start, result)
+
+  var best = start, best_merit = merit_of(start)
   for stride in [8, 4, 2, 1] {
     loop {
-      from = best.placement
-      for placement in neighbors(from, stride) {
-        if not is_near(placement, start.placement) { continue }
-        tried = Piece { ..start, placement }
-        tried_merit = merit(tried, wanted)
+      from = best
+      for tried in neighbors(from, stride) {
+        if not is_near(tried, start) { continue }
+        tried_merit = merit_of(tried)
         if tried_merit > best_merit + 0.01 { (best, best_merit) = (tried, tried_merit) }
       }
 
-      if best.placement == from { break }
+      if best == from { break }
     }
   }
 

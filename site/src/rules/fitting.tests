@@ -1,3 +1,4 @@
+import ./example { parlor }
 import ./furniture { Kind }
 import ./tracing
 
@@ -36,4 +37,38 @@ test "Snap and suggestions aim at just the ink that counts" (kind: Kind, placeme
     mark = Mark { at: edge.from, heading: edge.heading() }
     expect (closeness(mark, shapes) >= at_reach) == tracing.is_followed(mark, shapes)
   }
+}
+
+fn parlor_with(pose: Pose) -> Room {
+  var room = copy parlor
+  room.place_elephant(pose)
+  room
+}
+
+test "an elephant that's a little out of place, turn or size is eased back onto the furniture" {
+  rough = parlor_with(
+    each(
+      Pose { x: 4740, y: 3070 },
+      Pose { turn: -6 },
+      Pose { size: 93 },
+      Pose { turn: 4, size: 110 },
+    )
+  )
+  snapped = snap_elephant(rough) else panic("it didn't snap")
+  expect elephant.score(rough) < 25 and elephant.score(snapped) >= 39
+  expect snapped.pieces == parlor.pieces
+}
+
+test "an elephant isn't snapped to a fit that traces less, or to furniture that's far off" {
+  expect snap_elephant(parlor) is none
+  expect snap_elephant(room_with(:clock, Placement { x: 8800, y: 800 })) is none
+  expect snap_elephant(Room()) is none
+}
+
+test "Snap doesn't pull the elephant over the margin" {
+  // The feet are on the margin, and the shelf's top is about 10 pixels below the front one.
+  var room = Room(Pose { y: 4000 })
+  room.add(:shelf, Placement { x: 4260, y: 6400, size: 60 })
+  animal = elephant.in_pose((snap_elephant(room) else room).pose)
+  expect animal.body.all(point => point.y <= 6200)
 }

@@ -1,7 +1,27 @@
 // What a press in the room takes hold of, and what dragging it does.
-import ./geometry { Point, room_height, room_width, rounded }
+import ./elephant
+import ./geometry { Bounds, Point, room_height, room_width, rounded }
 import ./placement { Placement }
+import ./pose { Pose }
 import ./room { Piece, Room }
+
+// What can be selected and dragged.
+pub type Subject = piece(Piece) | elephant(Pose)
+
+fn Subject.placement(self) -> Placement {
+  match self {
+    :piece(piece) => piece.placement
+    :elephant(pose) => pose.placement()
+  }
+}
+
+// The bounds of its drawing.
+fn Subject.frame(self) -> Bounds {
+  match self {
+    :piece(piece) => piece.kind.frame()
+    :elephant(pose) => Bounds.around(elephant.outline_of(pose.stance))
+  }
+}
 
 pub type Grip = body | turn_handle | size_handle
 
@@ -17,34 +37,43 @@ const handle_inset = 150
 // A dragged turn that ends within this many degrees of upright is taken to mean upright.
 const upright_pull = 2
 
-// The corners of the box round a piece, clockwise from its top left, and closed.
-pub fn box_around(piece: Piece) -> List<Point> {
-  (x, y) = half_extent(piece)
-  corners = [(-x, -y), (x, -y), (x, y), (-x, y), (-x, -y)]
-  unscaled(piece).apply(corners.map(((across, down)) => Point { x: across, y: down }))
+// The corners of the box round it, clockwise from its top left, and closed.
+pub fn box_around(subject: Subject) -> List<Point> {
+  Bounds { left, top, right, bottom } = upright_box(subject)
+  corners = [(left, top), (right, top), (right, bottom), (left, bottom), (left, top)]
+  unscaled(subject).apply(corners.map(((x, y)) => Point { x, y }))
 }
 
-pub fn turn_handle(piece: Piece) -> Point {
-  (_, y) = half_extent(piece)
-  handle_at(piece, Point { x: 0, y: -y - stalk })
+pub fn turn_handle(subject: Subject) -> Point {
+  box = upright_box(subject)
+  handle_at(subject, Point { x: box.middle().x, y: box.top - stalk })
 }
 
-pub fn size_handle(piece: Piece) -> Point {
-  (x, y) = half_extent(piece)
-  handle_at(piece, Point { x, y })
+pub fn size_handle(subject: Subject) -> Point {
+  box = upright_box(subject)
+  handle_at(subject, Point { x: box.right, y: box.bottom })
 }
 
-fn half_extent(piece: Piece) -> (Int, Int) {
-  (frame, size) = (piece.kind.frame(), piece.placement.size)
-  (frame.width() * size / 200 + padding, frame.height() * size / 200 + padding)
+// The box before it's turned, measured from the point that it turns about.
+fn upright_box(subject: Subject) -> Bounds {
+  (frame, placement) = (subject.frame(), subject.placement())
+  middle = Placement { ..placement, x: 0, y: 0, turn: 0 }.apply([frame.middle()])[0]
+  across = frame.width() * placement.size / 200 + padding
+  down = frame.height() * placement.size / 200 + padding
+  Bounds {
+    left: middle.x - across,
+    top: middle.y - down,
+    right: middle.x + across,
+    bottom: middle.y + down,
+  }
 }
 
-fn unscaled(piece: Piece) -> Placement {
-  Placement { ..piece.placement, size: 100, is_flipped: false }
+fn unscaled(subject: Subject) -> Placement {
+  Placement { ..subject.placement(), size: 100, is_flipped: false }
 }
 
-fn handle_at(piece: Piece, offset: Point) -> Point {
-  place = unscaled(piece).apply([offset])[0]
+fn handle_at(subject: Subject, offset: Point) -> Point {
+  place = unscaled(subject).apply([offset])[0]
   Point {
     x: place.x.clamp(handle_inset, room_width - handle_inset),
     y: place.y.clamp(handle_inset, room_height - handle_inset),
@@ -60,36 +89,41 @@ fn is_on(piece: Piece, point: Point, slack: Int) -> Bool {
   piece.shapes().any(shape => shape.covers(point) or shape.passes_within(slack, point))
 }
 
-pub data Hold { piece: Piece, grip: Grip, from: Point }
+pub data Hold { subject: Subject, grip: Grip, from: Point }
 
-// The selected piece comes first, so that it can be dragged out from behind the others. `reach` is
-// how large a handle is on this screen.
-pub fn take_hold(room: Room, selected: Piece?, from: Point, reach: Int) -> Hold? {
+// What's selected comes first, so that a piece can be dragged out from behind the others, and the
+// elephant from anywhere. `reach` is how large a handle is on this screen.
+pub fn take_hold(room: Room, selected: Subject?, from: Point, reach: Int) -> Hold? {
   slack = reach / 3
-  if selected is some(piece) {
-    if is_on_handle(turn_handle(piece), piece, from, reach) {
-      return Hold { piece, grip: :turn_handle, from }
+  if selected is some(subject) {
+    if is_on_handle(turn_handle(subject), subject, from, reach) {
+      return Hold { subject, grip: :turn_handle, from }
     }
 
-    if is_on_handle(size_handle(piece), piece, from, reach) {
-      return Hold { piece, grip: :size_handle, from }
+    if is_on_handle(size_handle(subject), subject, from, reach) {
+      return Hold { subject, grip: :size_handle, from }
     }
 
-    if is_on(piece, from, slack) { return Hold { piece, grip: :body, from } }
+    is_on_body = match subject {
+      :piece(piece) => is_on(piece, from, slack)
+      :elephant(_) => true
+    }
+
+    if is_on_body { return Hold { subject, grip: :body, from } }
   }
 
-  Hold { piece: try piece_at(room, from, slack), grip: :body, from }
+  Hold { subject: :piece(try piece_at(room, from, slack)), grip: :body, from }
 }
 
 // On a phone a handle's reach can cover a small piece, so the middle of the piece is kept clear.
-fn is_on_handle(handle: Point, piece: Piece, point: Point, reach: Int) -> Bool {
+fn is_on_handle(handle: Point, subject: Subject, point: Point, reach: Int) -> Bool {
   point.is_within(reach, handle)
-    and point.minus(handle).length() < point.minus(piece.placement.middle()).length()
+    and point.minus(handle).length() < point.minus(subject.placement().middle()).length()
 }
 
-// Where the piece would be if the pointer let go at this point.
+// The placement that the pointer asks for at this point.
 pub fn Hold.dragged_to(self, point: Point) -> Placement {
-  start = @piece.placement
+  start = @subject.placement()
   (before, after) = (@from.minus(start.middle()), point.minus(start.middle()))
   match @grip {
     :body => start.moved_by(point.x - @from.x, point.y - @from.y)
@@ -99,5 +133,13 @@ pub fn Hold.dragged_to(self, point: Point) -> Placement {
       turned = start.turned_by(rounded(before.degrees_to(after)))
       if turned.turn.abs() <= upright_pull { Placement { ..turned, turn: 0 } } else { turned }
     }
+  }
+}
+
+// An elephant that wouldn't fit stays as it last did.
+pub fn Subject.place_in(self, edit room: Room, placement: Placement) {
+  match self {
+    :piece(piece) => room.place(piece.id, placement)
+    :elephant(pose) => room.place_elephant(pose.placed(placement) else return)
   }
 }

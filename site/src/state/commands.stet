@@ -68,7 +68,7 @@ pub fn can_run(command: Command) -> Bool {
 fn has(need: Need) -> Bool {
   match need {
     :nothing => true
-    :selection => workshop.selected is not none or workshop.is_elephant_selected
+    :selection => workshop.subject is not none
     :piece => workshop.selected is not none
   }
 }

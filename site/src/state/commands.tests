@@ -16,6 +16,9 @@ fn drag_and_run(tab: BrowserTab, command: Command, is_from_shelf: Bool, drops_fi
     "room",
     json.encode(if is_from_shelf { room_of([cat]) } else { room_of([cat, lamp]) }),
   )
+
+  // The last command may have selected the elephant, which would take the drag.
+  tab.press("escape")
   if is_from_shelf {
     tab.hover("Add arc lamp")
     tab.pointer_down()

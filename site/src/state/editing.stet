@@ -45,16 +45,26 @@ pub fn adjust(adjusted: fn(Placement) -> Placement) {
 fn place_elephant(wanted: Placement) {
   pose = workshop.pose.placed(wanted) else {
     toasts.show("The elephant wouldn't fit in the picture that way.")
-    return
+    return workshop.keep_draft()
   }
 
   workshop.change(room => room.place_elephant(pose))
 }
 
 pub fn snap() {
+  if workshop.is_elephant_selected { return snap_elephant() }
   piece = workshop.selected else return
   snapped = fitting.snap(workshop.room, piece.id) else {
     toasts.show("There's no better fit nearby. Bring an edge close to a stretch that isn't green.")
+    return
+  }
+
+  workshop.keep(snapped)
+}
+
+fn snap_elephant() {
+  snapped = fitting.snap_elephant(workshop.room) else {
+    toasts.show("There's no better fit nearby. Bring the outline close to the furniture's edges.")
     return
   }
 

@@ -3,6 +3,7 @@ import storage
 import extra/undo
 import ../rules/elephant { in_pose }
 import ../rules/furniture { Kind }
+import ../rules/gesture { Subject }
 import ../rules/innocence { judge, overall }
 import ../rules/placement { Placement }
 import ../rules/puzzle { Progress, Puzzle }
@@ -40,6 +41,12 @@ live saved_room = @saved.found else @first_saved.value
 pub live room = @draft else @saved_room
 pub live selected = if @selection is :piece(id) { @room.piece(id) } else { none }
 pub live is_elephant_selected = @selection == :elephant
+
+pub live subject: Subject? = if @is_elephant_selected {
+  :elephant(@pose)
+} else {
+  @selected.map(piece => Subject.piece(piece))
+}
 
 // The guide follows this and not the room, so that it's left alone while furniture is dragged.
 pub live pose = @room.pose
@@ -90,8 +97,8 @@ pub fn begin_draft() { @draft = @saved_room }
 pub fn drop_draft() { @draft = none }
 pub fn keep_draft() { keep(@draft else return) }
 
-pub fn place_in_draft(id: Int, placement: Placement) {
-  if edit @draft is some(draft) { draft.place(id, placement) }
+pub fn place_in_draft(dragged: Subject, placement: Placement) {
+  if edit @draft is some(draft) { dragged.place_in(edit draft, placement) }
 }
 
 pub fn carry(kind: Kind) { @carried = kind }
@@ -110,21 +117,28 @@ pub fn show_carried(place: Placement?) {
   if edit @draft is some(draft) { draft.add(kind, placement) }
 }
 
+// A drag ends where it is when the elephant is taken up or let go of. So the elephant moves only
+// while it's selected, and the furniture only while it isn't.
+fn change_selection(chosen: Selection) {
+  if (chosen == :elephant) != @is_elephant_selected { keep_draft() }
+  @selection = chosen
+}
+
 // Selecting no piece leaves the elephant selected, if it is.
 pub fn select(id: Int?) {
   if id is some(chosen) {
-    @selection = :piece(chosen)
+    change_selection(:piece(chosen))
   } else if not @is_elephant_selected {
     deselect()
   }
 }
 
 pub fn select_elephant() {
-  @selection = :elephant
+  change_selection(:elephant)
   @shows_guide = true
 }
 
-pub fn deselect() { @selection = :nothing }
+pub fn deselect() { change_selection(:nothing) }
 
 // Goes from the front of the room to the back, and then round again.
 pub fn select_next() {

@@ -1,5 +1,5 @@
 .room { touch-action: none }
-.room :global(.piece), .handle { cursor: grab }
+.room.placing, .room :global(.piece), .handle { cursor: grab }
 .room.holding, .room.holding :global(*) { cursor: grabbing }
 
 .box {

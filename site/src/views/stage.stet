@@ -1,8 +1,7 @@
-// The room as the player arranges it, by dragging its pieces and their handles.
+// The room as the player arranges it, by dragging its pieces, the elephant and their handles.
 import ../rules/geometry { Point, room_height, room_width }
-import ../rules/gesture { Hold }
+import ../rules/gesture { Hold, Subject }
 import ../rules/pen
-import ../rules/room { Piece }
 import ../state/workshop
 import ./guide { Guide }
 import ./picture { Backdrop, Furniture, in_room_units, point_of }
@@ -24,8 +23,8 @@ fn begin(event: PointerEvent) {
   if event.button != 0 or is_second_finger { return }
 
   cancel()
-  hold = gesture.take_hold(workshop.room, workshop.selected, point_of(event), reach_of(event))
-  workshop.select(hold?.piece.id)
+  hold = gesture.take_hold(workshop.room, workshop.subject, point_of(event), reach_of(event))
+  workshop.select(if hold?.subject is some(:piece(piece)) { piece.id } else { none })
   @press = Press { pointer: event.id, hold: hold else return }
   workshop.begin_draft()
 }
@@ -38,7 +37,7 @@ fn follow(event: PointerEvent) {
     }
 
     if press.is_drag {
-      workshop.place_in_draft(press.hold.piece.id, press.hold.dragged_to(point))
+      workshop.place_in_draft(press.hold.subject, press.hold.dragged_to(point))
     }
   }
 }
@@ -47,7 +46,7 @@ fn finish(event: PointerEvent) {
   ended = @press else return
   if ended.pointer != event.id { return }
 
-  // A plain click means the piece that's seen there, even if a selected one is behind it.
+  // A plain click means the piece that's seen there, even if something else is selected.
   if not ended.is_drag and ended.hold.grip == :body {
     workshop.select(gesture.piece_at(workshop.room, ended.hold.from, reach_of(event) / 3)?.id)
   }
@@ -69,6 +68,7 @@ pub view Stage() {
     <svg
       id="room"
       class="room"
+      class.placing={workshop.is_elephant_selected}
       class.holding={@press is not none}
       viewBox="0 0 {room_width} {room_height}"
       role="img"
@@ -83,20 +83,20 @@ pub view Stage() {
       if workshop.shows_guide {
         <Guide elephant={workshop.elephant} credited={workshop.progress.credited}/>
       }
-      if workshop.selected is some(piece) { <Selection piece={piece}/> }
+      if workshop.subject is some(subject) { <Selection subject={subject}/> }
     </svg>
   </div>
 }
 
-view Selection(piece: Piece) {
+view Selection(subject: Subject) {
   <g class="selection">
-    <path class="box" d={pen.svg_path(gesture.box_around(piece))}/>
+    <path class="box" d={pen.svg_path(gesture.box_around(subject))}/>
     <Handle
-      at={gesture.turn_handle(piece)}
+      at={gesture.turn_handle(subject)}
       symbol="M 52 20 A 55 55 0 1 1 48 -28 M 56 -66 V -22 H 12"
     />
     <Handle
-      at={gesture.size_handle(piece)}
+      at={gesture.size_handle(subject)}
       symbol="M -45 -45 L 45 45 M -45 -2 V -45 H -2 M 45 2 V 45 H 2"
     />
   </g>

@@ -2,8 +2,11 @@ import test_tabs { BrowserTab, css, open_tab }
 import ../rules/geometry { Point }
 import ../helpers {
   bookcase_by_front_leg, click_at, move_to, open_with, placed, press_at, room_of, traced_numbers,
+  is_elephant_selected, open_with_elephant, saved_room,
 }
 import ../rules/placement { Placement }
+import ../rules/pose { Pose }
+import ../rules/room { Room }
 
 with test_tabs
 
@@ -114,4 +117,127 @@ test "a drag that's cut off by leaving the screen is forgotten" {
   tab.finger_move(css(".room"), 2000.0, 3000.0, finger: 2)
   tab.finger_up(finger: 2)
   expect is_about(placed(tab), 2200, 3900)
+}
+
+test "while the elephant is selected, a drag moves it from anywhere, and the scores follow" {
+  room = room_of([bookcase_by_front_leg])
+  tab = open_with_elephant(room)
+  expect tab.texts(css("#traced")) == ["5 of 43"]
+
+  // It starts on the bookcase, on the elephant, or on the bare wall.
+  (x, y) = each((3000.0, 3000.0), (6000.0, 3000.0), (500.0, 1500.0))
+  press_at(tab, x, y)
+  move_to(tab, x + 1500.0, y - 1000.0)
+  expect tab.texts(css("#traced")) == ["0 of 43"] and saved_room(tab) == room
+
+  tab.pointer_up()
+  expect is_about(saved_room(tab).pose.placement(), 6300, 2200)
+  expect saved_room(tab).pieces == room.pieces and is_elephant_selected(tab)
+  tab.click("Undo")
+  expect saved_room(tab) == room and tab.is_disabled("Undo")
+}
+
+test "a dragged elephant slides along the margin, and a flip there shifts it in" {
+  tab = open_with_elephant(Room(Pose { x: 3400 }))
+  tab.finger_down(css(".room"), 3400.0, 3200.0)
+  tab.finger_move(css(".room"), 12_000.0, 2900.0)
+  tab.finger_up()
+  dragged = saved_room(tab).pose
+  expect dragged.x == 6780 and is_about(dragged.placement(), 6780, 2900)
+  tab.click("Flip")
+  expect saved_room(tab).pose == Pose { x: 6360, y: dragged.y, is_mirrored: true }
+}
+
+test "a click on a piece selects it in place of the elephant, but one on the wall changes nothing" {
+  tab = open_with_elephant(room_of([(:clock, clock_spot)]))
+  click_at(tab, 500.0, 500.0)
+  expect is_elephant_selected(tab)
+  click_at(tab, 8000.0, 1500.0)
+  expect tab.texts(css(".toolbar h2")) == ["Clock"] and tab.is_disabled("Undo")
+}
+
+// Drags a handle of the selection by way of these points, which are measured from where it starts.
+fn drag_handle(tab: BrowserTab, which: Int, steps: [(F64, F64)]) {
+  moved = tab.attribute(css(".selection > g:nth-of-type({which})"), "transform") else ""
+  [x, y] = moved["translate(".size..moved.size - 1].words().list().filter_map(it => it.to_float())
+    else panic("the handle has no place")
+  press_at(tab, x, y)
+  for (across, down) in steps { move_to(tab, x + across, y + down) }
+  tab.pointer_up()
+}
+
+test "the elephant's handles turn it and size it about its own point" {
+  tab = open_with_elephant(Room())
+  expect tab.attribute(css(".box"), "d") == "M1670 1510L7510 1510L7510 5490L1670 5490L1670 1510"
+
+  // The size handle is at (7510, 5490), and goes three tenths of the way to the pivot.
+  drag_handle(tab, 2, [(-813.0, -687.0)])
+  expect saved_room(tab).pose == Pose { size: 70 }
+
+  // The turn handle is at (4653, 1730), and goes a quarter of the way round the pivot.
+  drag_handle(tab, 1, [(1617.0, 1323.0)])
+  expect saved_room(tab).pose == Pose { size: 70, turn: 90 }
+}
+
+test "a handle stays at the last turn or size that fitted" {
+  tab = open_with_elephant(Room(Pose { y: 3120, size: 140 }))
+  drag_handle(tab, 1, [(225.0, -15.0), (1500.0, 0.0)])
+  expect tab.texts(css("#stance")) == ["140% size, turned 5°"]
+  expect (saved_room(tab).pose.y - 2880).abs() <= 10
+
+  // On end, it's 566 pixels tall at its usual size. The size handle is at (2510, 5910).
+  on_end = open_with_elephant(Room(Pose { turn: 90, y: 3300 }))
+  drag_handle(on_end, 2, [(-115.0, 135.0), (-700.0, 800.0)])
+  expect on_end.texts(css("#stance")) == ["105% size, turned 90°"]
+}
+
+test "Escape in the middle of a drag puts the elephant back, and leaves it selected" {
+  tab = open_with_elephant(Room())
+  press_at(tab, 4800.0, 3200.0)
+  move_to(tab, 5800.0, 3200.0)
+  tab.press("escape")
+  move_to(tab, 6000.0, 3200.0)
+  tab.pointer_up()
+  expect tab.attribute(css(".guide-eye"), "cx") == "3120"
+  expect tab.is_disabled("Undo") and is_elephant_selected(tab)
+}
+
+test "an edit, even a refused one, or letting go of the elephant ends its drag where it is" {
+  (key, size) = each(("-", 135), ("e", 140), ("g", 140), ("n", 140))
+  tall = Placement { x: 4800, y: 3200, turn: 5, size: 140 }
+  var room = Room(Pose {}.placed(tall) else panic("it doesn't fit"))
+  room.add(:clock, clock_spot)
+  tab = open_with_elephant(room)
+  press_at(tab, 4800.0, 3200.0)
+  move_to(tab, 5200.0, 3200.0)
+  tab.press(key)
+  move_to(tab, 4900.0, 3200.0)
+  tab.pointer_up()
+  expect is_about(saved_room(tab).pose.placement(), 5200, 2880)
+    and saved_room(tab).pose.size == size
+  tab.click("Undo")
+  expect saved_room(tab) == room
+}
+
+test "selecting the elephant ends a piece's drag where it is" {
+  tab = open_with_clock()
+  press_at(tab, 8000.0, 1500.0)
+  move_to(tab, 7000.0, 1000.0)
+  tab.press("m")
+  move_to(tab, 6000.0, 1000.0)
+  tab.pointer_up()
+  expect is_about(placed(tab), 7000, 1000) and saved_room(tab).pose == Pose {}
+}
+
+test "a drag of the elephant gives way to a change from another tab" {
+  tab = open_with_elephant(Room())
+  other = open_tab("/")
+  press_at(tab, 4800.0, 3200.0)
+  move_to(tab, 5800.0, 3200.0)
+  other.press("m")
+  other.press("-")
+  move_to(tab, 6000.0, 3200.0)
+  tab.pointer_up()
+  expect saved_room(tab).pose == Pose { size: 95 }
+  expect tab.texts(css("#stance")) == ["95% size, turned 0°"]
 }

@@ -3,6 +3,7 @@ import ../helpers {
   bookcase_by_front_leg, drawn_kinds, move_to, open_with, placed, press_at, room_of, traced_numbers,
   is_elephant_selected, open_with_elephant, press_times, saved_room,
 }
+import ../rules/example { parlor }
 import ../rules/placement { Placement }
 import ../rules/pose { Pose }
 import ../rules/room { Room }
@@ -243,4 +244,26 @@ test "New room starts the elephant afresh, and Undo brings its placing back" {
   expect saved_room(tab) == Room() and not is_elephant_selected(tab)
   tab.click("Undo")
   expect saved_room(tab).pose == pose
+}
+
+test "Snap brings a nudged elephant back onto the example's furniture, which never moves" {
+  tab = open_with_elephant(parlor)
+  expect tab.texts(css("#traced")) == ["42 of 43"]
+  press_times(tab, "right", 5)
+  press_times(tab, "down", 3)
+  nudged = saved_room(tab)
+  expect nudged.pose == Pose { x: 4900, y: 3260 } and nudged.pieces == parlor.pieces
+  expect traced_numbers(tab).size < 25 and tab.is_disabled("Finish")
+
+  tab.click("Snap")
+  expect traced_numbers(tab).size >= 39 and tab.is_enabled("Finish")
+  expect saved_room(tab).pieces == parlor.pieces and is_elephant_selected(tab)
+  tab.click("Undo")
+  expect saved_room(tab) == nudged
+}
+
+test "Snap says so if there's nothing to ease the elephant onto" {
+  tab = open_with_elephant(Room())
+  tab.press("s")
+  expect tab.has_text(css(".toasts"), "There's no better fit nearby.") and tab.is_disabled("Undo")
 }
