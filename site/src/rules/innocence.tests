@@ -1,5 +1,6 @@
 import ./furniture { Kind }
 import ./placement { Placement }
+import ./pose { Pose }
 
 fn verdicts(pieces: [(Kind, Placement)]) -> List<Verdict> { judge(Room.furnished(pieces)) }
 
@@ -59,6 +60,13 @@ test "a piece is doubted if it's hidden, or shows little but elephant" {
   expect doubts([(:teapot, at(8600, 4400)), dresser]) == [[:buried], []]
   expect doubts([dresser, (:teapot, at(8600, 4800))]) == [[], []]
   expect doubts([(:arc_lamp, at(6130, 3520))]) == [[:bare]]
+}
+
+test "how much of a piece is elephant goes by where the elephant is" {
+  (lamp_x, expected) = each((6130, 0), (7130, 1))
+  var room = Room(Pose { x: 5800 })
+  room.add(:arc_lamp, at(lamp_x, 3520))
+  expect judge(room)[0].doubts.count(doubt => doubt == :bare) == expected
 }
 
 test "the fourth of a kind is one too many" {

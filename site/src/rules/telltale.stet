@@ -11,7 +11,10 @@ import ./tracing
 const dash_length = 30.0
 
 // Ink between two marks is further from either than it is from the outline.
-const margin = 80
+const usual_margin = 80
+
+// A larger elephant's marks are further apart, but a smaller one's ink may be as far off as ever.
+fn margin_at(size: Int) -> Int { usual_margin * max(size, 100) / 100 }
 
 pub data Telltale { part: Part, dashes: List<Edge> }
 
@@ -48,12 +51,14 @@ pub fn all_in(room: Room) -> List<Telltale> {
   picture = room.picture()
   elephant.credited(room).map(number => Telltale {
     part: animal.parts[number - 1],
-    dashes: dashes_along(animal.stretches[number - 1].marks, picture),
+    dashes: dashes_along(animal.stretches[number - 1].marks, picture, size: room.pose.size),
   })
 }
 
-fn dashes_along(marks: [Mark], picture: [Shape]) -> List<Edge> {
+fn dashes_along(marks: [Mark], picture: [Shape], size: Int = 100) -> List<Edge> {
   claim every dash in result { is_visible_ink(dash, marks, picture) }
+
+  margin = margin_at(size)
 
   var dashes = List<Edge>()
   for layer, shape in picture {
@@ -61,14 +66,20 @@ fn dashes_along(marks: [Mark], picture: [Shape]) -> List<Edge> {
 
     if not marks.any(mark => shape.bounds.has(mark.at, margin: margin)) { continue }
     for index in 0..shape.edge_count() {
-      dashes.append(dashes_of_edge(picture, layer, index, marks))
+      dashes.append(dashes_of_edge(picture, layer, index, marks, margin))
     }
   }
 
   dashes
 }
 
-fn dashes_of_edge(picture: [Shape], layer: Size, index: Int, marks: [Mark]) -> List<Edge> {
+fn dashes_of_edge(
+  picture: [Shape],
+  layer: Size,
+  index: Int,
+  marks: [Mark],
+  margin: Int,
+) -> List<Edge> {
   claim every dash in result { shows_on(dash, picture[layer].edge(index), picture, layer) }
   claim result.is_empty() or any mark in marks { tracing.follows(picture, layer, index, mark) }
 

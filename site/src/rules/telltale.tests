@@ -1,6 +1,8 @@
 import ./example { parlor }
 import ./geometry { Point, marks_along }
 import ./pen
+import ./placement { Placement }
+import ./pose { Pose }
 
 test "every traced stretch has telltale ink, and all of it lies on the furniture's own lines" {
   picture = parlor.picture()
@@ -43,4 +45,13 @@ test "a button beside the line isn't colored with it" {
   line = Shape(:line, [Point { x: 0, y: 1000 }, Point { x: 3000, y: 1000 }])
   button = Shape(:line, pen.strokes("O 125 103 2 2")[0])
   expect dashes_along(marks, [line, button]) == dashes_along(marks, [line])
+}
+
+test "the ink has no gaps between the marks of a large elephant" {
+  // The shelf runs 2 pixels below the front foot, which is over 100 pixels long.
+  var room = Room(Pose { y: 2920, size: 140 })
+  room.add(:shelf, Placement { x: 4040, y: 6220 })
+  dashes = all_in(room)[0].dashes
+  expect dashes.size > 30
+  for index in 1..dashes.size { expect dashes[index].from == dashes[index - 1].to }
 }

@@ -1,6 +1,5 @@
 // The finished picture as a friend searches it. Whatever is laid over the furniture is either a
 // wash with no outline, or the furniture's own ink in another color.
-import ../rules/elephant
 import ../rules/geometry { Edge, Point, room_height, room_width }
 import ../rules/hunt { Hunt }
 import ../rules/pen
@@ -40,7 +39,7 @@ pub view HuntPicture(room: Room, hunt: Hunt, last_miss: Point?, on.guess: Point)
     >
       <Backdrop/>
       <Furniture pieces={room.pieces}/>
-      if hunt.is_over() { <Silhouette elephant={elephant.in_pose(room.pose)}/> }
+      if hunt.is_over() { <Silhouette pose={room.pose}/> }
       if hunt.is_over() or hunt.found > 0 or hunt.squints > 0 {
         <Telltales room={room} hunt={hunt}/>
       }

@@ -1,7 +1,8 @@
+import codec
 import test_tabs { BrowserTab, css, open_tab }
 import ../helpers {
   bookcase_by_front_leg, click_at, drawn_kinds, expect_only_furniture, open_with, room_of,
-  saved_room, traced_numbers,
+  press_times, saved_room, traced_numbers,
 }
 import ../rules/example { parlor }
 import ../rules/placement { Placement }
@@ -192,4 +193,85 @@ test "the ink that's colored for the tail is the wicker chair's right-hand edge"
     (x, y) = pair.cut(' ')
     expect 7300 <= (x.to_int() else 0) <= 7460 and 3200 <= ((y else "").to_int() else 0) <= 4000
   }
+}
+
+// Fourteen pieces in the bottom right corner, in a link from before elephants could be placed.
+const in_the_corner =
+  "AAAOHVQAF1MSKADSEFoAGl4NJQCqEVoAG2MOQwCyAnQBG9kTawC9HYUAF6AMsADSF4AAGZIUqADaGXMA"
+    + "Ff8NAQC5HVwAHr0VvADSEXQAGpoOLgC7GGgAEn0POQC0HoMBGL0VtQCCBV8AHJYTmAC0HlYAHjoUWwDSE4MAG2gP3wCy"
+
+const cornered = Pose { x: 7000, y: 4200, turn: 40, size: 60 }
+
+fn cornered_room() -> Room {
+  var room = link.decode(in_the_corner) else panic("the link was refused")
+  room.place_elephant(cornered)
+  room
+}
+
+test "an old link's room is finished by moving its elephant, and a reload keeps that" {
+  tab = open_tab("/#hunt={in_the_corner}")
+  expect tab.has_text(css("main"), "traces 2 of 43 stretches")
+  tab.click("Take this room apart")
+  tab.click("Move the elephant")
+  for (key, count) in [("-", 8), ("e", 8), ("shift+right", 11), ("shift+down", 5)] {
+    press_times(tab, key, count)
+  }
+
+  traced = traced_numbers(tab)
+  expect traced.size >= 39 and tab.is_enabled("Finish") and saved_room(tab) == cornered_room()
+  tab.reload()
+  tab.click("Move the elephant")
+  expect traced_numbers(tab) == traced and tab.is_enabled("Finish")
+  expect tab.texts(css("#stance")) == ["60% size, turned 40°"]
+}
+
+test "a friend hunts the elephant as it was placed, and can take it apart as it was" {
+  maker = open_with(cornered_room())
+  maker.click("Move the elephant")
+  traced = traced_numbers(maker)
+  maker.click("Finish")
+  expect_only_furniture(maker, cornered_room())
+  tab = open_tab("/#{maker.value("Link").cut('#').1 else ""}", browser: "friend")
+  expect_only_furniture(tab, cornered_room())
+  expect tab.attribute(css(".lens"), "cx") == "4800" and tab.attribute(css(".lens"), "cy") == "3200"
+
+  for (x, y, reply) in [
+    (2440.0, 2180.0, "Cold. Try somewhere else. 1 miss so far."),
+    (5600.0, 3600.0, "Yes, that's its trunk."),
+    (7200.0, 3800.0, "Yes, that's its ear."),
+    (8550.0, 5300.0, "Warm! That's close. 2 misses so far."),
+    (8430.0, 5290.0, "You spotted 3 of 3 parts, with 2 misses and 0 squints."),
+  ] {
+    click_at(tab, x, y)
+    expect words(tab)[1] == reply
+  }
+
+  // The eye starts 168 pixels left of the pivot, and 80 above it.
+  eye = ["cx", "cy", "r"].map(name => tab.attribute(css(".silhouette circle"), name) else "")
+  expect eye == ["6536", "3184", "42"] and tab.count(css(".telltales .found")) == traced.size
+
+  tab.click("Take this room apart")
+  expect saved_room(tab) == cornered_room() and traced_numbers(tab) == traced
+}
+
+test "the download is the same wherever the elephant is" {
+  files = [Pose {}, Pose { x: 4810 }].map(pose => {
+    var room = copy parlor
+    room.place_elephant(pose)
+    tab = open_with(room)
+    tab.click("Finish")
+    tab.click("Download it to print")
+    Text(tab.downloads()[0].text())
+  })
+
+  expect files[0] == files[1]
+}
+
+test "a link that's altered to push the elephant out, or to shrink it too far, can't be read" {
+  var bytes = codec.from_base64(link.encode(cornered_room())) else panic("it isn't base 64")
+
+  // After the first three bytes come the size, and then x, which 0x2328 makes 900 pixels.
+  if each(false, true) { bytes[3] = 59 } else { (bytes[4], bytes[5]) = (0x23, 0x28) }
+  tab = open_tab("/#hunt={codec.base64_url(bytes)}")
+  expect tab.is_visible("There's no elephant in this link")
 }

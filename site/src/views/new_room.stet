@@ -1,6 +1,5 @@
 // The dialog in which a player chooses an elephant, and starts again.
 import widgets/dialog
-import ../rules/elephant
 import ../rules/geometry { room_height, room_width }
 import ../rules/pose { Pose, Stance }
 import ../rules/room { Room }
@@ -25,7 +24,7 @@ pub view NewRoom(on.close) {
         >
           <svg viewBox="0 0 {room_width} {room_height}" aria-hidden="true">
             <Backdrop/>
-            <Silhouette elephant={elephant.in_pose(pose)}/>
+            <Silhouette pose={pose}/>
           </svg>
           {stance.label}
         </button>

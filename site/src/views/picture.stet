@@ -1,7 +1,8 @@
 // The room and its furniture, as every screen shows them.
-import ../rules/elephant { Elephant }
+import ../rules/elephant { in_pose }
 import ../rules/furniture { Kind }
 import ../rules/pen
+import ../rules/pose { Pose }
 import ../rules/room { Piece }
 import ../rules/shape { Shape }
 import ../rules/geometry { Point, floor_line, room_height, room_width, rounded }
@@ -64,11 +65,12 @@ pub fn point_of(event: PointerEvent) -> Point {
 }
 
 // The elephant as a wash, with no outline of its own.
-pub view Silhouette(elephant: Elephant) {
+pub view Silhouette(pose: Pose) {
+  elephant = in_pose(pose)
   <g class="silhouette">
     <path d={pen.svg_path(elephant.body)}/>
     <path d={pen.svg_path(elephant.ear)}/>
-    <path d={pen.svg_path(pen.tube(elephant.tail, 9.0))}/>
-    <circle cx={elephant.eye.x} cy={elephant.eye.y} r="70"/>
+    <path d={pen.svg_path(pen.tube(elephant.tail, 9.0 * F64(pose.size) / 100.0))}/>
+    <circle cx={elephant.eye.x} cy={elephant.eye.y} r={70 * pose.size / 100}/>
   </g>
 }

@@ -1,6 +1,8 @@
 import json
 import test_tabs { BrowserTab, css, open_tab, wait }
 import ../helpers { bookcase_by_front_leg, drawn_kinds, room_of }
+import ../rules/pose { Pose }
+import ../rules/room { Room }
 
 with test_tabs
 
@@ -111,4 +113,11 @@ test "the warning is in sight, and covers neither the room nor the furniture" {
       or warning.y + warning.height <= box.y
     expect is_clear
   }
+}
+
+test "a save is unreadable if its elephant is over the margin, or too small" {
+  whole = json.encode(Room(Pose { x: 7000, y: 4200, turn: 40, size: 60 }))
+  expect not is_warned(open_with_saves(whole, none))
+  (from, to) = each((`"x":7000`, `"x":9000`), (`"size":60`, `"size":59`))
+  expect is_warned(open_with_saves(whole.replace(from, to), none))
 }
