@@ -1,4 +1,4 @@
-import test_tabs { css, open_tab }
+import test_tabs { BrowserTab, css, open_tab }
 import ./helpers { open_with }
 import ./rules/example { parlor }
 
@@ -18,10 +18,28 @@ test "every screen fits a phone" {
 
 test "the room and its tools fit a laptop's window" {
   tab = open_with(parlor)
-  tab.resize(1280, 680)
-  tab.press("n")
+  tab.resize(each(1280, 1080), 680)
+  tab.press(each("n", "m"))
   tools = tab.bounding_box(css(".toolbar"))
   expect tools.y + tools.height <= 680.0
+}
+
+fn expect_room_and_count_in_sight(tab: BrowserTab) {
+  (count, room) = (tab.bounding_box(css("#traced")), tab.bounding_box(css(".room")))
+  expect count.y >= 0.0 and count.y + count.height <= room.y and room.y + room.height <= 664.0
+}
+
+test "on a phone the room and the count stay in sight, however far the page is scrolled" {
+  tab = open_with(parlor)
+  tab.resize(390, 664)
+  for step in ["Move the elephant", "Smaller", "Add armchair", "In the room (27)", "Furniture"] {
+    tab.click(step)
+    expect_room_and_count_in_sight(tab)
+    tab.scroll_by(css("html"), 0.0, 2000.0)
+    expect tab.bounding_box(css(".masthead")).y < -100.0
+    expect_room_and_count_in_sight(tab)
+    expect not tab.overflows_horizontally(css("html"))
+  }
 }
 
 test "random use breaks nothing" {

@@ -1,3 +1,4 @@
+import icons { Icon }
 import widgets/dialog
 import widgets/shortcuts
 import ../rules/example
@@ -13,6 +14,13 @@ pub view Help(on.close) {
         "A numbered stretch turns green when edges of the furniture run along it, close by and in "
         "the same direction. Dots and corners don't count, nor does an edge that's hidden behind "
         "something, and no stretch counts twice. Get an edge close, and Snap will do the fine work."
+      </li>
+      <li>
+        <strong>"Choose where it hides. "</strong>
+        "Press " <Icon name={icons.move}/> " Move the elephant, and you can drag, turn, size and "
+        "flip it like a piece, so that it hides small in a corner, or upside down. All of it has "
+        "to stay inside the picture. The furniture stays put, and Snap eases the elephant onto it. "
+        "Press Done to go back to the furniture."
       </li>
       <li>
         <strong>"Keep it innocent. "</strong>

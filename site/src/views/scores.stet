@@ -5,7 +5,7 @@ import ../state/workshop
 pub view TracedScore() {
   live progress = workshop.progress
 
-  <section class="score" aria-label="Traced">
+  <section class="score tracing" aria-label="Traced">
     <header>
       <h2>"Traced"</h2>
       <strong id="traced">"{@progress.credited.size} of {@progress.total}"</strong>
@@ -17,7 +17,7 @@ pub view TracedScore() {
     </div>
     <small id="to-go" role="status">
       if @progress.can_finish() {
-        "That's an elephant. Finish whenever you like."
+        "That's an elephant." <span class="wide-only">" Finish whenever you like."</span>
       } else {
         "Trace {@progress.still_to_trace} more to finish."
       }

@@ -123,6 +123,8 @@ test "the help lists the keys, which do nothing while it's open" {
   tab = open_with_selected_cat()
   tab.click("How to play")
   expect tab.has_text(css("dl.shortcuts"), "Turn left")
+  expect tab.has_text(css("dl.shortcuts"), "Move the elephant")
+  expect tab.has_text(css("dialog ol"), "Choose where it hides.")
   tab.press("delete")
   tab.click("Close")
   expect drawn_kinds(tab) == ["cat"] and tab.count(css("dialog")) == 0

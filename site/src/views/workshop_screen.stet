@@ -28,7 +28,7 @@ pub view WorkshopScreen() {
       <Toolbar/>
     </main>
     <aside class="panel">
-      <TracedScore/>
+      <div class="count"><TracedScore/></div>
       <InnocenceScore/>
       <Drawers/>
       if workshop.warns_of_save { <SaveWarning/> }
@@ -74,7 +74,7 @@ view Masthead() {
     </hgroup>
     <div class="row">
       <button
-        class="ghost"
+        class="ghost move"
         aria-label="Move the elephant"
         data-tip="Move, turn, size or flip the elephant"
         data-tip-keys="M"

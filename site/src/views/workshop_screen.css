@@ -1,0 +1,29 @@
+/* With no room for a panel at the side, the count goes above the room, where no finger covers it. */
+@media (max-width: 56rem) {
+  .screen { --count-height: 2.75rem; display: flex; flex-direction: column; gap: 0.6rem }
+  .panel { display: contents }
+  .masthead { order: -4 }
+  .count { order: -3; height: var(--count-height); margin-block: -0.25rem -0.6rem; padding-top: 0.25rem }
+  .easel { order: -2 }
+}
+
+/* On an upright phone, the lists slide under the count, the room and its tools. */
+@media screen and (max-width: 56rem) and (max-aspect-ratio: 2 / 3) {
+  .count, .easel { position: sticky; z-index: 1; background: var(--background) }
+  .count { top: 0 }
+  .easel { top: var(--count-height) }
+
+  /* What takes the focus is scrolled out from under them. */
+  :global(html:has(.tracing)) { scroll-padding-top: calc(100vw * 2 / 3 + 9rem) }
+}
+
+/* The buttons stay beside the title, so that the room and its tools still fit the window. */
+@media (56rem < width < 70rem) {
+  .move span { display: none }
+}
+
+/* There's one row for the buttons, even on a small phone. */
+@media (max-width: 36rem) {
+  .masthead .row { --gap: 0.15rem; flex: 1 1 100%; flex-wrap: nowrap }
+  .masthead .row :global(.ghost) { flex: 1; width: auto; min-width: 0; padding-inline: 0 }
+}
