@@ -27,3 +27,6 @@
   .masthead .row { --gap: 0.15rem; flex: 1 1 100%; flex-wrap: nowrap }
   .masthead .row :global(.ghost) { flex: 1; width: auto; min-width: 0; padding-inline: 0 }
 }
+
+/* A moving elephant changes dozens of stretches at once, and fading them all slows the drag. */
+.screen.placing :global(:is(.stretch path, .stretches span)) { transition: none }

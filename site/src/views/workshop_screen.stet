@@ -18,6 +18,7 @@ pub view WorkshopScreen() {
 
   <div
     class="screen"
+    class.placing={workshop.is_elephant_selected}
     on.keydown={
       if @listener.press(event, commands.usable) is some(command) { commands.run(command) }
     }
