@@ -2,7 +2,7 @@
 import ./geometry { Mark, Point, length_of, marks_along, room_height, room_width, rounded }
 import ./pen
 import ./placement { Placement }
-import ./pose { Pose, Stance, pivot }
+import ./pose { Pose, Stance, keeps_margin, pivot }
 import ./room { Room }
 import ./tracing { Stretch, marks_per_stretch }
 
@@ -70,8 +70,29 @@ pub fn outline_of(stance: Stance) -> List<Point> {
 
 // It's cut into stretches before it's placed, so it has the same ones at any size.
 pub fn in_pose(pose: Pose) -> Elephant {
+  // No part of it is ever out of the picture, or within 20 pixels of a side.
+  claim keeps_margin(result.body) and keeps_margin(result.ear) and keeps_margin(result.tail)
+
+  // Each stretch keeps its number and its part, and its marks go where the outline does.
+  spec start = as_drawn[Int(pose.stance)]
+  claim result.parts == start.parts and result.stretches.size == start.stretches.size
+  claim every index, stretch in start.stretches {
+    result.stretches[index].marks.map(mark => mark.at)
+      == pose.placement().apply(stretch.marks.map(mark => mark.at))
+  }
+
   drawn = as_drawn[Int(pose.stance)]
   placement = pose.placement()
+  spec outline = placement.apply(outline_of(pose.stance))
+  prove keeps_margin(outline)
+  prove every index, point in placement.apply(drawn.ear) {
+    point == outline[drawn.body.size + index]
+  }
+
+  prove every index, point in placement.apply(drawn.tail) {
+    point == outline[drawn.body.size + drawn.ear.size + index]
+  }
+
   Elephant {
     stretches: drawn.stretches.map(stretch => Stretch { marks: placed(stretch.marks, placement) }),
     parts: drawn.parts,
@@ -85,6 +106,8 @@ pub fn in_pose(pose: Pose) -> Elephant {
 
 // A heading turns and flips with its mark, but keeps its length.
 fn placed(marks: [Mark], placement: Placement) -> List<Mark> {
+  claim result.map(mark => mark.at) == placement.apply(marks.map(mark => mark.at))
+
   places = placement.apply(marks.map(mark => mark.at))
   headings = Placement { ..placement, x: 0, y: 0, size: 100 }.apply(marks.map(mark => mark.heading))
   List.filled_by(marks.size, index => Mark { at: places[index], heading: headings[index] })

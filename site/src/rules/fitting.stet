@@ -70,6 +70,16 @@ pub fn snap(room: Room, id: Int) -> Room? {
 
 // The room with its elephant snapped, or none if that can't do better where it is.
 pub fn snap_elephant(room: Room) -> Room? {
+  claim if result is some(snapped) { elephant.score(snapped) >= elephant.score(room) }
+
+  // It moves that elephant a little, and changes nothing else.
+  claim if result is some(snapped) {
+    snapped.pieces == room.pieces
+      and snapped.pose != room.pose
+      and snapped.pose.stance == room.pose.stance
+      and is_close(room.pose.placement(), snapped.pose.placement())
+  }
+
   picture = room.picture()
   best = climb(room.pose.placement(), placement => match eased(room.pose, placement) {
     some(pose) => fit_of(pose, picture)

@@ -102,6 +102,12 @@ pub data Bounds { left: Int, top: Int, right: Int, bottom: Int }
 pub fn Bounds.around(points: [Point]) -> Bounds {
   claim every point in points { result.has(point) }
 
+  // Each side touches a point.
+  claim points.is_empty() or any point in points { point.x == result.left }
+  claim points.is_empty() or any point in points { point.x == result.right }
+  claim points.is_empty() or any point in points { point.y == result.top }
+  claim points.is_empty() or any point in points { point.y == result.bottom }
+
   first = points.first() else Point { x: 0, y: 0 }
   var bounds = Bounds { left: first.x, top: first.y, right: first.x, bottom: first.y }
   for point in points {

@@ -138,6 +138,13 @@ pub fn Hold.dragged_to(self, point: Point) -> Placement {
 
 // An elephant that wouldn't fit stays as it last did.
 pub fn Subject.place_in(self, edit room: Room, placement: Placement) {
+  // Dragging the elephant never moves the furniture, or the other way round.
+  claim if self is :elephant(_) {
+    room.pieces == old room.pieces
+  } else {
+    room.pose == old room.pose
+  }
+
   match self {
     :piece(piece) => room.place(piece.id, placement)
     :elephant(pose) => room.place_elephant(pose.placed(placement) else return)

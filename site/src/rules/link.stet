@@ -97,3 +97,21 @@ pub proof fn a_piece_survives_packing(kind: Kind, placement: Placement) {
   claim pack(kind, placement).size == piece_size
   claim unpack(pack(kind, placement)) == some((kind, placement))
 }
+
+// Nor does it round the elephant's placing, whatever pieces follow.
+pub proof fn the_elephant_survives_packing(pose: Pose, count: u8, bytes: [u8]) {
+  spec packed = pack_header(pose, count)
+
+  require bytes.starts_with(pack_header(pose, count))
+
+  claim unpack_header(bytes) == some(Header { pose, count, size: packed.size })
+
+  prove every at in 0..packed.size { bytes[at] == packed[at] }
+  if packed.size == placed_header_size {
+    prove bytes[0] % placed_flag == Int(pose.stance) and bytes[0] >= placed_flag
+    prove bytes[4..].be16(0) == u16(pose.x) and bytes[4..].be16(2) == u16(pose.y)
+    prove bytes[4..].be16(4) == u16(pose.turn + 180)
+    prove read_placement(bytes[3], bytes[1], bytes[4..]) == pose.placement()
+    prove Pose.of(pose.stance, pose.placement()) == pose
+  }
+}

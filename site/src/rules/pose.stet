@@ -39,8 +39,23 @@ fn is_inside(stance: Stance, placement: Placement) -> Bool {
   placement.apply(elephant.outline_of(stance)).all(point => room_bounds.has(point, margin: -margin))
 }
 
+// The margin again, in plain numbers.
+pub spec fn keeps_margin(points: [Point]) -> Bool {
+  every point in points { 200 <= point.x <= 9400 and 200 <= point.y <= 6200 }
+}
+
+spec fn fits(stance: Stance, placement: Placement) -> Bool {
+  every offset in (Placement { ..placement, x: 0, y: 0 }).apply(elephant.outline_of(stance)) {
+    200 <= placement.x + offset.x <= 9400 and 200 <= placement.y + offset.y <= 6200
+  }
+}
+
 // It's none if the elephant would be too small or too large, or would cross the margin.
 pub fn Pose.of(stance: Stance, placement: Placement) -> Pose? {
+  claim (result is not none)
+    == (60 <= placement.size <= 140 and keeps_margin(placement.apply(elephant.outline_of(stance))))
+  claim if result is some(pose) { pose.stance == stance and pose.placement() == placement }
+
   size = try Stature.of(placement.size)
   if not is_inside(stance, placement) { return none }
   Pose {
@@ -60,6 +75,23 @@ pub fn Pose.placement(self) -> Placement {
 // The same elephant as near to that placement as it's allowed, or none if no shift would bring it
 // in.
 pub fn Pose.placed(self, wanted: Placement) -> Pose? {
+  spec size = wanted.size.clamp(60, 140)
+  claim if result is some(pose) {
+    pose.stance == @stance
+      and pose.placement() == Placement { ..wanted, x: pose.x, y: pose.y, size }
+  }
+
+  // It's refused only if it fits nowhere, and no place where it fits is nearer, across or down.
+  claim every x: Across {
+    every y: Down {
+      if fits(@stance, Placement { ..wanted, x, y, size }) {
+        result is some(pose)
+          and (pose.x - wanted.x).abs() <= (x - wanted.x).abs()
+          and (pose.y - wanted.y).abs() <= (y - wanted.y).abs()
+      }
+    }
+  }
+
   sized = Placement { ..wanted, size: wanted.size.clamp(smallest_size, largest_size) }
   span = Bounds.around(Placement { ..sized, x: 0, y: 0 }.apply(elephant.outline_of(@stance)))
   (least_x, most_x) = (margin - span.left, room_width - margin - span.right)

@@ -106,8 +106,14 @@ pub fn Room.place(edit self, id: Int, placement: Placement) {
   @pieces[@layer_of(id) else return].placement = placement
 }
 
-// The furniture stays as it is, and so does every line of the picture.
-pub fn Room.place_elephant(edit self, pose: Pose) { @pose = pose }
+pub fn Room.place_elephant(edit self, pose: Pose) {
+  claim @pose == pose
+
+  // The furniture stays as it is, and so does every line of the picture.
+  claim @pieces == old @pieces and @picture() == old @picture()
+
+  @pose = pose
+}
 
 pub fn Room.remove(edit self, id: Int) {
   claim @pose == old @pose

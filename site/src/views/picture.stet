@@ -67,6 +67,7 @@ pub fn point_of(event: PointerEvent) -> Point {
 // The elephant as a wash, with no outline of its own.
 pub view Silhouette(pose: Pose) {
   elephant = in_pose(pose)
+
   <g class="silhouette">
     <path d={pen.svg_path(elephant.body)}/>
     <path d={pen.svg_path(elephant.ear)}/>
