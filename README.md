@@ -23,6 +23,9 @@ nothing is sent anywhere. It works with a mouse, a finger or the keys, which How
     stet prove             # proves its claims
     stet release           # writes the site to site/dist
 
+Whether a save can be read depends on the elephants' drawings and on the code that reads and places
+them, so `stet check` stops a change to those until it's been accepted (`stet doc SCHEMAS`).
+
 It's written in Stet, whose pages are experimental. It has only been tried in Chromium.
 
 ## The rules, and how they're kept
@@ -66,30 +69,43 @@ guide, on a laptop, on a phone in dark mode and with print styles, and at the do
 example room, and on the laptop a second one with every kind of furniture. It would miss a line
 within about 3 pixels of a real one, or one that's as faint as the wallpaper and isn't a stroke.
 
+**The whole elephant is always inside the margin.** No placing can be made, or read from a save or a
+link, unless it passes that test, so the rule is checked on every call. From that it's proved that
+every point of the outline, with ear and tail, is at least 20 pixels inside each side. It's also
+proved that a change is refused only if the elephant would fit nowhere, and that otherwise it gets
+the turn and flip that were asked for, the nearest size from 60 to 140, and the nearest place that
+fits. It keeps its stretches and their parts, and its marks are placed as its outline is. The
+arithmetic of turning and sizing, and the marks' directions, are only tested against a plainer
+version. So is what each key, button and handle asks for, by examples.
+
 These are proved too:
 
+- Placing or dragging the elephant changes no piece, and so no line of the picture. Dragging a piece
+  doesn't change the elephant. Which of the two a press takes hold of is only tested.
 - A room has at most 60 pieces. Adding, moving or removing one leaves the others as they were.
   Restacking puts a piece at the layer that's asked for, or the nearest there is, and keeps the
   others in order. None of these changes the elephant.
-- Snap changes only the place, turn and size of its own piece. A suggestion adds one piece, and
-  keeps the others as they were, in order. Neither changes the elephant.
+- A piece's Snap changes only the place, turn and size of that piece. A suggestion adds one piece,
+  and keeps the others as they were, in order. Neither changes the elephant or its placing. The
+  elephant's Snap changes only its own place, turn and size.
 - The workshop's score is the one that finishing goes by. It asks for the fewest stretches that make
   nine tenths, and offers Finish exactly when the room can be finished. That the page shows those
   answers, and finishes the room that they're about, is only tested.
 - A hunt asks for the trunk, the ear and the tail, leaving out just those with no traced stretch.
   A guess is right exactly when it's within 35 pixels of a mark of that part, traced or not. When
   the ear is sought, so is one inside its shape. That this shape is the ear's is only tested.
-- Packing a piece into a link changes nothing about it. The link as a whole is only tested, as is
-  that one link from the first version still opens.
+- Packing a piece, or the elephant and its placing, into a link changes nothing about it. The link
+  as a whole is only tested, as is that earlier links and saves still open.
 - Every piece is judged, and a room scores 100% for innocence only if none is doubted. Finding the
   doubts is only tested, and how much of a piece shows is an estimate from about 60 points.
 
 These hold because the code checks them on every call, and it's proved that it does:
 
 - A room can be finished, or hunted in, exactly when nine tenths of it are traced.
-- Snap never lowers the number of stretches traced, and goes no further than 30 pixels, 12 degrees
-  and 15 points of size. A suggested piece always raises that number. That they find anything is
-  only tested. In the tests, suggestions alone get each elephant to nine tenths, facing either way.
+- Snap, of a piece or of the elephant, never lowers the number of stretches traced, and goes no
+  further than 30 pixels, 12 degrees and 15 points of size. A suggested piece always raises that
+  number. That they find anything is only tested. In the tests, suggestions alone get each elephant
+  to nine tenths, facing either way, and when it's small, large, on end or upside down.
 
 Everything else is only tested, including dragging, undo, saving, the messages about links and
 saves, the layout and whether a miss is warm or cold.
@@ -102,11 +118,21 @@ saves, the layout and whether a miss is warm or cold.
   margin and slides along it. A turn, size or flip shifts it in by the least distance, or is refused
   if no shift would do. A save or a link whose elephant breaks these limits can't be read.
 - While it's selected, a drag anywhere in the picture moves it, and never the furniture. Escape,
-  Done, selecting a piece or hiding the guide lets go of it.
-- Snap eases it onto the furniture, within a piece's limits, and never lowers the count.
+  Done, selecting a piece or hiding the guide lets go of it. A plain click on a piece selects that
+  piece, and one on the bare wall or floor does nothing.
+- Selecting the elephant or letting go of it ends a drag where it is, and so does a refused change.
+  Escape calls the drag off, as it does a piece's.
+- Snap eases it onto the furniture, within a piece's limits, and never lowers the count. A shift in
+  from the margin counts toward those limits.
 - It keeps its stretches, their numbers and their marks. Distances stay in pixels of the picture at
-  any size, and everything goes by the elephant as it's placed.
-- On a phone, the room and the traced count stay in sight together.
+  any size, and everything goes by the elephant as it's placed. A number keeps its distance from the
+  outline, unless that would push it out of the picture.
+- Flip is the same mirroring as New room's "Face the other way", which starts as the elephant now is.
+- Take this room apart asks first only if there's furniture to lose. Undo brings a placing back.
+- On a phone the traced count is above the room. Held upright, the count, the room and its tools stay
+  on the screen while the furniture lists scroll under them.
+- A link whose elephant hasn't been moved is written as it always was. An older page can't read any
+  other link, and it puts a saved elephant back in the middle.
 
 ## What the brief left open
 
@@ -133,7 +159,7 @@ saves, the layout and whether a miss is warm or cold.
 - A link is scored when it's opened. If its room has less than nine tenths traced, there's no hunt:
   the page gives the count, and offers to take the room apart. Only a link that can't be read is
   said to have been cut short. A saved room is scored afresh too.
-- A link isn't a secret. Someone who decodes it can see which elephant it holds.
+- A link isn't a secret. Someone who decodes it can see which elephant it holds, and where.
 
 ## Where things are
 
