@@ -119,7 +119,7 @@ saves, the layout and whether a miss is warm or cold.
   if no shift would do. A save or a link whose elephant breaks these limits can't be read.
 - While it's selected, a drag anywhere in the picture moves it, and never the furniture. Escape,
   Done, selecting a piece or hiding the guide lets go of it. A plain click on a piece selects that
-  piece, and one on the bare wall or floor does nothing.
+  piece, as does bringing one in from the shelf. A click on the bare wall or floor does nothing.
 - Selecting the elephant or letting go of it ends a drag where it is, and so does a refused change.
   Escape calls the drag off, as it does a piece's.
 - Snap eases it onto the furniture, within a piece's limits, and never lowers the count. A shift in

@@ -112,7 +112,7 @@ pub fn end_drag() {
 pub fn show_carried(place: Placement?) {
   kind = @carried else return
   placement = place else return drop_draft()
-  select(none)
+  deselect()
   begin_draft()
   if edit @draft is some(draft) { draft.add(kind, placement) }
 }

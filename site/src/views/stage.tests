@@ -241,3 +241,15 @@ test "a drag of the elephant gives way to a change from another tab" {
   expect saved_room(tab).pose == Pose { size: 95 }
   expect tab.texts(css("#stance")) == ["95% size, turned 0°"]
 }
+
+test "a piece that's dragged in from the shelf takes the elephant's place as what's selected" {
+  tab = open_with_elephant(Room())
+  tab.hover("Add clock")
+  tab.pointer_down()
+  move_to(tab, 9000.0, 3000.0)
+  move_to(tab, 8000.0, 1500.0)
+  tab.press("shift+left")
+  tab.pointer_up()
+  expect is_about(placed(tab), 8000, 1500) and saved_room(tab).pose == Pose {}
+  expect tab.texts(css(".toolbar h2")) == ["Clock"]
+}
