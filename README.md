@@ -127,10 +127,10 @@ saves, the layout and whether a miss is warm or cold.
 - It keeps its stretches, their numbers and their marks. Distances stay in pixels of the picture at
   any size, and everything goes by the elephant as it's placed. A number keeps its distance from the
   outline, unless that would push it out of the picture.
-- Flip is the same mirroring as New room's "Face the other way", which starts as the elephant now is.
+- Flip is the same mirroring as New room's "Face the other way", which starts as the elephant is.
 - Take this room apart asks first only if there's furniture to lose. Undo brings a placing back.
-- On a phone the traced count is above the room. Held upright, the count, the room and its tools stay
-  on the screen while the furniture lists scroll under them.
+- On a phone the traced count is above the room. Held upright, the count, the room and its tools
+  stay on the screen while the furniture lists scroll under them.
 - A link whose elephant hasn't been moved is written as it always was. An older page can't read any
   other link, and it puts a saved elephant back in the middle.
 

@@ -20,7 +20,7 @@ test "a hint adds one piece, and leaves the others as they were" {
   expect hint.room.pieces.size == 2
 }
 
-test "hints alone trace nine tenths of every elephant, when it's small, large, on end or upside down" {
+test "hints alone trace nine tenths of every elephant: small, large, on end or upside down" {
   set_time_limit(120s)
   (x, y, size, turn) =
     each((2500, 2000, 60, 0), (3300, 3300, 75, 90), (4800, 2900, 130, 0), (4800, 3200, 100, 180))

@@ -22,6 +22,6 @@ strong { margin-inline-start: auto; white-space: nowrap; font-variant-numeric: t
 @media (max-width: 56rem) {
   .tracing { grid-template-columns: auto 1fr auto; align-items: baseline; gap: 0.15rem 0.5rem }
   .tracing header { display: contents }
-  .tracing small { grid-area: 1 / 2; overflow: hidden; white-space: nowrap; text-overflow: ellipsis }
+  .tracing small { grid-area: 1 / 2; overflow: hidden; white-space: nowrap }
   .tracing .stretches { grid-column: 1 / -1; height: 0.35rem }
 }

@@ -1,10 +1,16 @@
-/* With no room for a panel at the side, the count goes above the room, where no finger covers it. */
+/* With no panel at the side, the count goes above the room, where no finger covers it. */
 @media (max-width: 56rem) {
   .screen { --count-height: 2.75rem; display: flex; flex-direction: column; gap: 0.6rem }
   .panel { display: contents }
   .masthead { order: -4 }
-  .count { order: -3; height: var(--count-height); margin-block: -0.25rem -0.6rem; padding-top: 0.25rem }
   .easel { order: -2 }
+
+  .count {
+    order: -3;
+    height: var(--count-height);
+    margin-block: -0.25rem -0.6rem;
+    padding-top: 0.25rem;
+  }
 }
 
 /* On an upright phone, the lists slide under the count, the room and its tools. */
