@@ -8,6 +8,8 @@ challenge a friend to spot it.
   if you're stuck. New room has four elephants, each facing either way.
 - **Choose where it hides.** Move the elephant, or the M key, selects the elephant itself. Move,
   turn, size and flip it as you would a piece, so that it hides small in a corner, or upside down.
+- **Try it without a piece.** The eye beside a piece under In the room hides it or shows it again,
+  like a layer in a drawing program. The V key hides the selected piece.
 - **Keep it innocent.** The page says what looks odd about each piece, such as that it floats,
   leans, or is more elephant than furniture.
 - **Finish.** With nine tenths traced, the guide can go. You get a link that holds the whole room,
@@ -133,6 +135,26 @@ saves, the layout and whether a miss is warm or cold.
   stay on the screen while the furniture lists scroll under them.
 - A link whose elephant hasn't been moved is written as it always was. An older page can't read any
   other link, and it puts a saved elephant back in the middle.
+
+## Hiding a piece
+
+- Hiding or showing a piece never moves or restacks any piece, and never changes the elephant's
+  placing. Hiding a piece and then showing it gives exactly the room that there was before.
+- A hidden piece is out of the picture. It isn't drawn or downloaded, a press goes through it, and
+  the link and the finished screen's Pieces leave it out.
+- So the scores are those of the room without it. It traces nothing and covers nothing. It isn't
+  judged for innocence, and it doesn't hold anything up, crowd anything or furnish a corner. Snap
+  and suggestions don't see it.
+- It's still in the room, with its place, turn, size, flip and layer. It's one of the 60, and it's
+  furniture to lose when Take this room apart asks. Its row is dimmed, says Hidden in place of its
+  score, and can be dragged to another layer.
+- It can't be selected. N skips it, and a click on its row does nothing. The selected piece is let
+  go of when it's hidden, even by Undo, Redo or another tab, and showing a piece never selects it.
+  V does nothing to the elephant.
+- Hiding and showing are each one step for Undo. In the middle of a drag, they end it where it is,
+  and that one step takes back the drag too, as with any edit.
+- The save remembers what's hidden. Earlier saves open with every piece shown, and an older page
+  shows every piece of a newer save.
 
 ## What the brief left open
 
