@@ -21,7 +21,8 @@ const farthest_resize = 15
 const innocence_weight = 0.25
 
 spec fn is_eased(piece: Piece, eased: Piece) -> Bool {
-  eased.id == piece.id and eased.kind == piece.kind and is_close(piece.placement, eased.placement)
+  eased == Piece { ..piece, placement: eased.placement }
+    and is_close(piece.placement, eased.placement)
 }
 
 // Facing the same way, and within 30 pixels, 12 degrees and 15 points of size.
@@ -55,7 +56,9 @@ pub fn snap(room: Room, id: Int) -> Room? {
   piece = room.pieces[layer]
   var others = copy room
   others.remove(id)
-  in_front = room.pieces[layer + 1..].flat_map(nearer => nearer.shapes())
+  in_front = room.pieces[layer + 1..]
+    .filter(nearer => not nearer.is_hidden)
+    .flat_map(nearer => nearer.shapes())
   wanted = open_marks(others).filter(mark => not in_front.any(shape => shape.covers(mark.at)))
 
   if piece.shapes().all(shape => not wanted.any(mark => shape.passes_within(pull, mark.at))) {

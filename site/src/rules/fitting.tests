@@ -30,6 +30,21 @@ test "a piece isn't drawn to stretches that another one traces" {
   expect snap(room, 2) is not none
 }
 
+test "a hidden piece doesn't keep Snap from the stretches that it would cover or trace" {
+  rough = room_with(:arc_lamp, Placement { x: 6260, y: 3400, turn: 6 })
+  alone = snap(rough, 1) else panic("it didn't snap")
+  (kind, placement) = each(
+    (Kind.sofa, Placement { x: 6200, y: 2800, size: 200 }),
+    (Kind.arc_lamp, Placement { x: 6130, y: 3520 }),
+  )
+
+  var room = copy rough
+  room.add(kind, placement)
+  expect snap(room, 1)?.piece(1) != alone.piece(1)
+  room.set_hidden(2, true)
+  expect snap(room, 1)?.shown() == alone.pieces
+}
+
 test "Snap and suggestions aim at just the ink that counts" (kind: Kind, placement: Placement) {
   shapes = Piece { id: 1, kind, placement }.shapes()
   at_reach = (1.0 - F64(tracing.reach) / F64(pull)).powi(2)

@@ -80,9 +80,9 @@ fn handle_at(subject: Subject, offset: Point) -> Point {
   }
 }
 
-// The nearest piece that has a wash under the point, or a line within `slack` of it.
+// The nearest shown piece that has a wash under the point, or a line within `slack` of it.
 pub fn piece_at(room: Room, point: Point, slack: Int) -> Piece? {
-  room.pieces.last_where(piece => is_on(piece, point, slack))
+  room.shown().last_where(piece => is_on(piece, point, slack))
 }
 
 fn is_on(piece: Piece, point: Point, slack: Int) -> Bool {

@@ -23,6 +23,13 @@ test "a press takes the nearest piece, unless the selected one is there too" {
   expect take_hold(room, clock, at(6000, 2000), 150) is none
 }
 
+test "a press goes through a hidden piece" {
+  var room = clock_behind_mirror()
+  room.set_hidden(2, true)
+  expect take_hold(room, none, at(3000, 2000), 150)?.subject == clock
+  expect take_hold(room, none, at(3000, 2700), 150) is none
+}
+
 test "a handle is taken where it's drawn, but never from the middle of the piece" {
   room = clock_behind_mirror()
   expect turn_handle(clock) == at(3000, 1190) and size_handle(clock) == at(3550, 2550)

@@ -102,15 +102,15 @@ pub table impression(innocence: Percent) -> Str {
   else     => "Everyone is staring."
 }
 
-// A verdict on each piece, from the back of the room to the front.
+// A verdict on each piece that's shown, from the back of the room to the front.
 pub fn judge(room: Room) -> List<Verdict> {
-  claim result.size == room.pieces.size
-  claim every layer, piece in room.pieces { result[layer].piece == piece }
+  claim result.size == room.shown().size
+  claim every layer, piece in room.shown() { result[layer].piece == piece }
 
   layout = Layout(room)
   animal = elephant.in_pose(room.pose)
-  List.filled_by(room.pieces.size, layer => {
-    piece = room.pieces[layer]
+  List.filled_by(layout.pieces.size, layer => {
+    piece = layout.pieces[layer]
     doubts = doubts_about_company(layout, layer)
       + doubts_about_stance(piece)
       + doubts_about_exposure(exposure.of(piece, layout.drawn[layer + 1..], animal))

@@ -35,6 +35,14 @@ test "a small thing needs something level under it" {
     == [[], [:misplaced(:surface)]]
 }
 
+test "a hidden piece isn't judged, holds nothing up and furnishes no corner" {
+  var room = Room.furnished([dresser, (:books, at(8600, 2895)), (:clock, at(900, 900))])
+  expect overall(judge(room)) == 85
+  for id in [1, 3] { room.set_hidden(id, true) }
+  expect judge(room).map(verdict => verdict.doubts) == [[:misplaced(:surface)]]
+  expect overall(judge(room)) == 40
+}
+
 test "two piles of books don't hold each other up" {
   expect doubts([(:books, at(8600, 900)), (:books, at(8900, 900))])
     .all(it => it.has(:misplaced(:surface)))

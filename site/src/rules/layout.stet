@@ -16,6 +16,7 @@ const hem = 500
 data Ledge { shapes: List<Shape>, bottom: Int }
 
 pub type Layout {
+  // Just the pieces that are shown, so a layer here is a position among those.
   pub readonly pieces: List<Piece>,
   // The shapes of each piece, and their bounds.
   pub readonly drawn: List<List<Shape>>,
@@ -26,16 +27,17 @@ pub type Layout {
 }
 
 pub fn Layout.new(room: Room) -> Layout {
-  drawn = room.pieces.map(piece => piece.shapes())
-  var layout = Layout { pieces: room.pieces, bounds: drawn.map(shapes => bounds_of(shapes)), drawn }
-  for layer, piece in room.pieces {
+  pieces = room.shown()
+  drawn = pieces.map(piece => piece.shapes())
+  var layout = Layout { pieces, bounds: drawn.map(shapes => bounds_of(shapes)), drawn }
+  for layer, piece in pieces {
     shapes = layout.drawn[layer]
     if can_bear_things(piece.kind) {
       layout.ledges.push(Ledge { shapes, bottom: layout.bounds[layer].bottom })
     }
   }
 
-  for layer, piece in room.pieces {
+  for layer, piece in pieces {
     layout.nearness.push(layout.nearness_of(piece.kind.home, layout.drawn[layer]))
   }
 

@@ -1,6 +1,6 @@
 // Packs a room into the text of a link, and back. The bytes are the stance, whether it's mirrored,
 // the number of pieces, the elephant's placement if it has been moved, and then the pieces from the
-// back to the front.
+// back to the front. Hidden pieces are left out.
 import codec
 import ./furniture { Kind }
 import ./placement { Across, Down, Placement, Scale, Turn }
@@ -16,8 +16,10 @@ const piece_size = 9
 const placed_flag = 128
 
 pub fn encode(room: Room) -> Text {
-  var bytes = pack_header(room.pose, u8(room.pieces.size))
-  for piece in room.pieces { bytes.append(pack(piece.kind, piece.placement)) }
+  shown = room.shown()
+
+  var bytes = pack_header(room.pose, u8(shown.size))
+  for piece in shown { bytes.append(pack(piece.kind, piece.placement)) }
   codec.base64_url(bytes)
 }
 

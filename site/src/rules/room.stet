@@ -9,7 +9,8 @@ import ./shape { Shape }
 // This keeps a room quick to score, and its link short enough to send.
 pub const most_pieces = 60
 
-pub data Piece { key id: Int, kind: Kind, placement: Placement }
+// A hidden piece keeps its place and its layer in the room, but it's no part of the picture.
+pub data Piece { key id: Int, kind: Kind, placement: Placement, is_hidden: Bool = false }
 
 pub fn Piece.shapes(self) -> List<Shape> {
   claim result.size == @kind.drawing().size
@@ -58,27 +59,35 @@ pub fn Room.layer_of(self, id: Int) -> Size? {
 
 pub fn Room.piece(self, id: Int) -> Piece? { @pieces[try @layer_of(id)] }
 
+// The pieces that are in the picture, from the back to the front.
+pub fn Room.shown(self) -> List<Piece> {
+  claim result == @pieces.filter(piece => not piece.is_hidden)
+
+  @pieces.filter(piece => not piece.is_hidden)
+}
+
 spec fn shape_count(pieces: [Piece]) -> Int { pieces.sum(piece => piece.kind.drawing().size) }
 
 // Everything that's drawn and scored. The elephant has no say in it.
 pub fn Room.picture(self) -> List<Shape> {
   claim every shape in result {
-    any piece in @pieces { piece.shapes().has(shape) }
+    any piece in @pieces { not piece.is_hidden and piece.shapes().has(shape) }
   }
 
   claim every piece in @pieces {
-    every shape in piece.shapes() { result.has(shape) }
+    piece.is_hidden or every shape in piece.shapes() { result.has(shape) }
   }
 
   // Each shape comes once, in its drawing's order, after those of all the pieces behind its own.
-  claim result.size == shape_count(@pieces) by { shapes_add_up(@pieces) }
-  claim every layer, piece in @pieces {
-    result[shape_count(@pieces[..layer])..shape_count(@pieces[..layer + 1])] == piece.shapes()
+  spec shown = @shown()
+  claim result.size == shape_count(shown) by { shapes_add_up(shown) }
+  claim every layer, piece in shown {
+    result[shape_count(shown[..layer])..shape_count(shown[..layer + 1])] == piece.shapes()
   } by {
-    shapes_come_in_order(@pieces, layer)
+    shapes_come_in_order(shown, layer)
   }
 
-  @pieces.flat_map(piece => piece.shapes())
+  @shown().flat_map(piece => piece.shapes())
 }
 
 // Puts a piece in front of the rest, and gives its id. A full room is left as it was.
@@ -104,6 +113,10 @@ pub fn Room.place(edit self, id: Int, placement: Placement) {
   }
 
   @pieces[@layer_of(id) else return].placement = placement
+}
+
+pub fn Room.set_hidden(edit self, id: Int, is_hidden: Bool) {
+  @pieces[@layer_of(id) else return].is_hidden = is_hidden
 }
 
 pub fn Room.place_elephant(edit self, pose: Pose) {

@@ -38,3 +38,13 @@ test "the picture has the pieces from the back to the front, and twins twice" {
   books = [Tone.sky, :rose, :gold, :line, :line, :line, :line]
   expect room.picture().map(shape => shape.tone) == books[..] + [Tone.wood, :wood, :wood] + books
 }
+
+test "a hidden piece leaves the picture, but not the room" {
+  start = Room.furnished([(:books, spot), (:shelf, spot.turned_by(9).flipped()), (:cat, spot)])
+  var room = copy start
+  room.set_hidden(2, true)
+  expect room.picture() == Room.furnished([(:books, spot), (:cat, spot)]).picture()
+  expect kinds(room) == [:books, :shelf, :cat]
+  room.set_hidden(2, false)
+  expect room == start
+}

@@ -30,7 +30,7 @@ pub view FinishedScreen(puzzle: Puzzle) {
           aria-label="The finished picture"
         >
           <Backdrop/>
-          <Furniture pieces={puzzle.room.pieces}/>
+          <Furniture pieces={puzzle.room.shown()}/>
         </svg>
       </div>
     </main>
@@ -49,7 +49,7 @@ view Results(puzzle: Puzzle) {
   <dl class="stats results">
     <div><dt>"Traced"</dt><dd>"{elephant.score(puzzle.room)} of {@total}"</dd></div>
     <div><dt>"Innocence"</dt><dd>"{@percent}%"</dd></div>
-    <div><dt>"Pieces"</dt><dd>{puzzle.room.pieces.size}</dd></div>
+    <div><dt>"Pieces"</dt><dd>{puzzle.room.shown().size}</dd></div>
   </dl>
 }
 

@@ -38,7 +38,7 @@ pub view HuntPicture(room: Room, hunt: Hunt, last_miss: Point?, on.guess: Point)
       on.keydown.enter={if not event.repeat { on.guess(@lens) }}
     >
       <Backdrop/>
-      <Furniture pieces={room.pieces}/>
+      <Furniture pieces={room.shown()}/>
       if hunt.is_over() { <Silhouette pose={room.pose}/> }
       if hunt.is_over() or hunt.found > 0 or hunt.squints > 0 {
         <Telltales room={room} hunt={hunt}/>

@@ -79,7 +79,7 @@ pub view Stage() {
       on.pointercancel={if @press?.pointer == event.id { cancel() }}
     >
       <Backdrop/>
-      <Furniture pieces={workshop.room.pieces}/>
+      <Furniture pieces={workshop.room.shown()}/>
       if workshop.shows_guide {
         <Guide elephant={workshop.elephant} credited={workshop.progress.credited}/>
       }

@@ -118,6 +118,31 @@ test "a room that the first version saved is still there, and can be changed and
   expect drawn_kinds(tab) == []
 }
 
+test "a save from before pieces could be hidden opens with all of them shown" {
+  tab = open_tab("/")
+  placement = `{"x":900,"y":5500,"turn":0,"size":100,"is_flipped":false}`
+  tab.store(
+    :unsent,
+    "room",
+    `{"pieces":[{"id":1,"kind":"cat","placement":` + placement + `}],"next_id":2}`,
+  )
+  tab.reload()
+  expect drawn_kinds(tab) == ["cat"]
+}
+
+test "a hidden piece isn't drawn, traces nothing and covers nothing" {
+  var room = room_of([bookcase_by_front_leg, (:sofa, Placement { x: 3200, y: 3900, size: 200 })])
+  expect traced_numbers(open_with(room)) != ["8", "9", "33", "34", "35"]
+
+  room.set_hidden(2, true)
+  tab = open_with(room)
+  expect drawn_kinds(tab) == ["bookcase"] and traced_numbers(tab) == ["8", "9", "33", "34", "35"]
+
+  room.set_hidden(1, true)
+  bare = open_with(room)
+  expect drawn_kinds(bare) == [] and bare.texts(css("#traced, #innocence")) == ["0 of 43"]
+}
+
 test "a damaged save gives an empty room, and a full disk doesn't stop play" {
   tab = open_tab("/")
   tab.store(:unsent, "room", `{"pieces":[{"id":1,"kind":"piano"}]}`)
