@@ -75,6 +75,7 @@ pub fn open_with_elephant(room: Room) -> BrowserTab {
   tab
 }
 
-pub fn is_elephant_selected(tab: BrowserTab) -> Bool {
-  tab.texts(css(".toolbar h2")) == ["Elephant"]
-}
+// The name of what's selected, if anything is.
+pub fn selection(tab: BrowserTab) -> Text? { tab.texts(css(".toolbar h2")).first() }
+
+pub fn is_elephant_selected(tab: BrowserTab) -> Bool { selection(tab) == "Elephant" }

@@ -34,6 +34,10 @@ fn say_full() {
 
 pub fn restack(id: Int, layer: Int) { workshop.change(room => room.restack(id, layer)) }
 
+pub fn set_hidden(id: Int, is_hidden: Bool) {
+  workshop.change(room => room.set_hidden(id, is_hidden))
+}
+
 // The rest act on what's selected, and do nothing if nothing is.
 
 pub fn adjust(adjusted: fn(Placement) -> Placement) {

@@ -4,17 +4,17 @@ import extra/undo
 import ../rules/elephant { in_pose }
 import ../rules/furniture { Kind }
 import ../rules/gesture { Subject }
-import ../rules/innocence { judge, overall }
+import ../rules/innocence { Verdict, judge, overall }
 import ../rules/placement { Placement }
 import ../rules/puzzle { Progress, Puzzle }
 import ../rules/room { Room }
 
 // This area outlasts a crash of the browser. After another tab has changed the room, Undo would
 // erase that tab's work.
-live saved = storage.slot("room", Room(), area: :unsent, on.outside_change: forget_steps())
+live saved = storage.slot("room", Room(), area: :unsent, on.outside_change: follow_other_tab())
 
 // The first version saved the room here. It stands in until the player changes it.
-live first_saved = storage.slot("room", Room(), on.outside_change: forget_steps())
+live first_saved = storage.slot("room", Room(), on.outside_change: follow_other_tab())
 
 // No step is too old to keep, since it may be all that's left of a room that was replaced.
 pub var history = undo.History<Room>.new(Size.max_items())
@@ -55,6 +55,9 @@ pub live progress = Progress.of(@room)
 pub live verdicts = judge(@room)
 pub live innocence = overall(@verdicts)
 
+// A hidden piece has none.
+pub fn verdict_on(id: Int) -> Verdict? { @verdicts.first_where(verdict => verdict.piece.id == id) }
+
 // Once there's a room in the newer slot, even one that's only in memory, neither save is missed.
 live is_save_lost = @saved.found is none and (@saved.is_unreadable or @first_saved.is_unreadable)
 var is_warning_dismissed = false
@@ -67,7 +70,12 @@ pub fn keep(take changed: Room) {
   end_drag()
   if changed == @saved_room { return }
   @history.record(@saved_room)
-  @saved.set(changed)
+  save(changed)
+}
+
+fn save(take room: Room) {
+  @saved.set(room)
+  let_go_if_hidden()
 }
 
 pub fn change(make_change: fn(edit Room)) {
@@ -79,18 +87,19 @@ pub fn change(make_change: fn(edit Room)) {
 pub fn undo_step() {
   drop_draft()
   var earlier = copy @saved_room
-  if @history.undo(edit earlier) { @saved.set(earlier) }
+  if @history.undo(edit earlier) { save(earlier) }
 }
 
 pub fn redo_step() {
   drop_draft()
   var later = copy @saved_room
-  if @history.redo(edit later) { @saved.set(later) }
+  if @history.redo(edit later) { save(later) }
 }
 
-fn forget_steps() {
+fn follow_other_tab() {
   drop_draft()
   @history.clear()
+  let_go_if_hidden()
 }
 
 pub fn begin_draft() { @draft = @saved_room }
@@ -124,10 +133,15 @@ fn change_selection(chosen: Selection) {
   @selection = chosen
 }
 
-// Selecting no piece leaves the elephant selected, if it is.
+// The selection is forgotten, so that showing the piece doesn't select it again.
+fn let_go_if_hidden() {
+  if @selected?.is_hidden == true { deselect() }
+}
+
+// Selecting no piece leaves the elephant selected, if it is. Selecting a hidden one does nothing.
 pub fn select(id: Int?) {
   if id is some(chosen) {
-    change_selection(:piece(chosen))
+    if @room.piece(chosen)?.is_hidden != true { change_selection(:piece(chosen)) }
   } else if not @is_elephant_selected {
     deselect()
   }
@@ -142,9 +156,10 @@ pub fn deselect() { change_selection(:nothing) }
 
 // Goes from the front of the room to the back, and then round again.
 pub fn select_next() {
-  front = @room.pieces.last() else return select(none)
-  layer = @room.pieces.find_where(piece => piece.id == @selected?.id) else return select(front.id)
-  select(if layer == 0 { front.id } else { @room.pieces[layer - 1].id })
+  shown = @room.shown()
+  front = shown.last() else return select(none)
+  layer = shown.find_where(piece => piece.id == @selected?.id) else return select(front.id)
+  select(if layer == 0 { front.id } else { shown[layer - 1].id })
 }
 
 // Puts back what's being dragged, or else leaves nothing selected.

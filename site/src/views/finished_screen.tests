@@ -60,6 +60,43 @@ test "the download has the furniture's lines in order, and no other" {
   }
 }
 
+test "the finished picture, its figures, its link and its download leave out hidden pieces" {
+  // Piece 6 is the clock, and 22 is the palm.
+  var removed = copy parlor
+  for id in [6, 22] { removed.remove(id) }
+  other = open_with(removed)
+  other.click("Finish")
+  other.click("Download it to print")
+  (figures, address) = (other.texts(css(".results dd")), other.value("Link"))
+  file = other.downloads()[0].text()
+  other.close()
+
+  tab = open_with(parlor)
+  for step in ["In the room (26)", "Hide clock", "Hide palm", "Finish"] { tab.click(step) }
+  tab.click("Download it to print")
+  expect_only_furniture(tab, removed)
+  expect tab.texts(css(".results dd")) == figures
+    and figures[0] == "42 of 43"
+    and figures[2] == "24"
+  expect tab.value("Link") == address and tab.downloads().last()?.text() == file
+
+  tab.click("Hunt on this screen")
+  expect tab.is_visible("Where is its trunk?")
+  expect_only_furniture(tab, removed)
+  tab.click("Hide one yourself")
+  tab.click("In the room (26)")
+  expect tab.is_visible("Show clock") and tab.is_visible("Show palm")
+}
+
+test "a room can't be finished on the strength of a hidden piece" {
+  tab = open_with(parlor)
+  tab.click("In the room (26)")
+  tab.click("Hide arc lamp")
+  expect tab.is_disabled("Finish")
+  tab.click("Show arc lamp")
+  expect tab.is_enabled("Finish")
+}
+
 test "the guide can be hidden for a look at any time" {
   tab = open_tab("/")
   tab.click("Show the guide")

@@ -1,12 +1,14 @@
 // The pieces that are in the room, from the front to the back, with what's suspicious about each.
+import icons { Icon }
 import extra/sortable { Sortable }
 import ../rules/innocence { Verdict }
+import ../rules/room { Piece }
 import ../state/editing
 import ../state/workshop
 import ./picture { Thumbnail }
 
 pub view Inventory() {
-  live front_first = workshop.verdicts.reversed()
+  live front_first = workshop.room.pieces.reversed()
 
   if @front_first.is_empty() {
     <p class="empty">"There's nothing in the room yet, except the obvious."</p>
@@ -15,28 +17,54 @@ pub view Inventory() {
     <Sortable
       class="inventory"
       items={@front_first}
-      id={verdict => verdict.piece.id}
-      name={verdict => verdict.piece.kind.title()}
+      id={piece => piece.id}
+      name={piece => piece.kind.title()}
       label="Pieces, from the front to the back"
       on.move={editing.restack(value.id, @front_first.size - 1 - value.to.index)}
     >
-      view row(verdict) { <Entry verdict={verdict}/> }
+      view row(piece) {
+        <Entry piece={piece}/>
+        <Eye piece={piece}/>
+      }
     </Sortable>
   }
 }
 
-view Entry(verdict: Verdict) {
+// A hidden piece's button isn't `disabled`, since its row couldn't then be dragged by it.
+view Entry(piece: Piece) {
+  live verdict = workshop.verdict_on(piece.id)
+
   <button
     class="plain entry"
-    aria-pressed={workshop.selected?.id == verdict.piece.id}
-    on.click={workshop.select(verdict.piece.id)}
+    aria-pressed={workshop.selected?.id == piece.id}
+    aria-disabled={piece.is_hidden}
+    on.click={workshop.select(piece.id)}
   >
-    <span class="swatch"><Thumbnail kind={verdict.piece.kind}/></span>
+    <span class="swatch"><Thumbnail kind={piece.kind}/></span>
     <span class="words">
-      <span>{verdict.piece.kind.title()}</span>
-      <Remarks verdict={verdict}/>
+      <span>{piece.kind.title()}</span>
+      if @verdict is some(verdict) {
+        <Remarks verdict={verdict}/>
+      } else {
+        <small class="remarks">"Hidden"</small>
+      }
     </span>
-    <span class="number">"{verdict.innocence()}%"</span>
+    if @verdict is some(verdict) { <span class="number">"{verdict.innocence()}%"</span> }
+  </button>
+}
+
+// A press here never lifts the row, so a click that slips a few pixels still counts.
+view Eye(piece: Piece) {
+  live verb = if piece.is_hidden { "Show" } else { "Hide" }
+
+  <button
+    class="ghost icon eye"
+    aria-label="{@verb} {piece.kind.label}"
+    data-tip={@verb}
+    on.pointerdown={event.stop_propagation()}
+    on.click={editing.set_hidden(piece.id, not piece.is_hidden)}
+  >
+    <Icon name={if piece.is_hidden { icons.eye_off } else { icons.eye }}/>
   </button>
 }
 

@@ -1,5 +1,8 @@
-import test_tabs { css, open_tab }
-import ../helpers { drawn_kinds, open_with, placed, room_of }
+import test_tabs { BrowserTab, css, open_tab, wait }
+import ../helpers {
+  click_at, drawn_kinds, expect_only_furniture, open_with, placed, room_of, saved_room, selection,
+}
+import ../rules/example { parlor }
 import ../rules/placement { Placement }
 
 with test_tabs
@@ -63,4 +66,175 @@ test "a piece that's dropped at the end of the list goes to the very back" {
   tab.press("down")
   tab.press("space")
   expect drawn_kinds(tab) == ["cat", "sofa", "clock"]
+}
+
+// The first screen's finished room, taken apart, with its list open.
+fn open_parlor() -> BrowserTab {
+  tab = open_tab("/")
+  tab.click("hunt in a finished room")
+  tab.click("Give up")
+  tab.click("Take this room apart")
+  tab.click("In the room (26)")
+  tab
+}
+
+fn row_names(tab: BrowserTab) -> List<Text> { tab.texts(css(".entry .words > span")) }
+
+fn dimmed_rows(tab: BrowserTab) -> List<Text> {
+  tab.texts(css(".entry[aria-disabled=true] .words > *"))
+}
+
+// Puts the pointer on a row's name, even if the row is dimmed.
+fn point_at_row(tab: BrowserTab, name: Str) {
+  tab.point_at(css(".entry", showing: name), 80.0, 15.0)
+}
+
+test "a hidden piece can't be seen or pressed, but keeps its row, and comes back as it was" {
+  tab = open_parlor()
+  names = row_names(tab)
+  tab.click("Hide clock")
+  click_at(tab, 700.0, 1100.0)
+  expect not drawn_kinds(tab).has("clock") and selection(tab) is none
+  expect tab.is_visible("In the room (26)") and tab.texts(css("#traced")) == ["42 of 43"]
+  expect row_names(tab) == names and dimmed_rows(tab) == ["Clock", "Hidden"]
+  expect tab.count(css(".entry .number")) == 25
+
+  tab.click("Show clock")
+  tab.click("Show the guide")
+  expect_only_furniture(tab, parlor)
+  expect saved_room(tab) == parlor and dimmed_rows(tab) == []
+  click_at(tab, 700.0, 1100.0)
+  expect tab.texts(css(".toolbar h2, #stance")) == ["Clock", "90% size, turned 0°"]
+}
+
+test "N and a click pass over a hidden piece's row, but it can be dragged to another layer" {
+  tab = open_parlor()
+  tab.resize(1280, 800)
+  tab.click("Hide cushion")
+  for name in ["Pouffe", "Cat", "Armchair"] {
+    tab.press("n")
+    expect selection(tab) == name
+  }
+
+  point_at_row(tab, "Cushion")
+  tab.pointer_down()
+  tab.pointer_up()
+  expect selection(tab) == "Armchair"
+
+  // The armchair's row slides up as it's passed, so this aims from the row below it.
+  tab.pointer_down()
+  for y in [-40.0, -25.0] {
+    tab.point_at(css(".entry", showing: "Palm"), 80.0, y)
+    wait(200ms)
+  }
+
+  tab.pointer_up()
+  expect row_names(tab)[..5] == ["Pouffe", "Cat", "Armchair", "Cushion", "Palm"]
+  expect dimmed_rows(tab) == ["Cushion", "Hidden"] and selection(tab) == "Armchair"
+
+  tab.click("Show cushion")
+  expect drawn_kinds(tab)[22..24] == ["cushion", "armchair"]
+  expect placed(tab, layer: 22) == Placement { x: 1050, y: 5100, turn: -12, size: 75 }
+}
+
+test "hiding is one step for Undo, and outlasts a reload" {
+  tab = open_parlor()
+  tab.click("Hide clock")
+  tab.click("Hide palm")
+  tab.click("Undo")
+  expect dimmed_rows(tab) == ["Clock", "Hidden"] and drawn_kinds(tab).has("palm")
+  tab.click("Redo")
+  tab.reload()
+  tab.click("In the room (26)")
+  expect dimmed_rows(tab) == ["Palm", "Hidden", "Clock", "Hidden"] and drawn_kinds(tab).size == 24
+
+  tab.click("Show clock")
+  tab.click("Show palm")
+  expect saved_room(tab) == parlor
+  tab.click("Undo")
+  expect dimmed_rows(tab) == ["Palm", "Hidden"]
+}
+
+test "a hidden piece is one of the 60, and can be shown in a full room" {
+  set_time_limit(120s)
+  tab = open_parlor()
+  tab.click("Hide palm")
+  tab.click("Furniture")
+  for _ in 26..60 { tab.press_in("Add book pile", "enter") }
+  expect not tab.is_visible("The room is full at 60 pieces. Remove one first.")
+  tab.press_in("Add book pile", "enter")
+  expect tab.is_visible("The room is full at 60 pieces. Remove one first.")
+  expect tab.count(css(".piece")) == 59
+
+  tab.click("In the room (60)")
+  tab.click("Show palm")
+  expect tab.is_visible("In the room (60)") and tab.count(css(".piece")) == 60
+}
+
+fn open_list() -> BrowserTab {
+  tab = open_with(odd_room)
+  tab.click("In the room (3)")
+  tab
+}
+
+test "another piece's eye, or its row while it's hidden, leaves the selection alone" {
+  (key, name) = each(("n", "Cat"), ("m", "Elephant"))
+  tab = open_list()
+  tab.press(key)
+  tab.click("Hide clock")
+  point_at_row(tab, "Clock")
+  tab.pointer_down()
+  tab.pointer_up()
+  tab.click("Show clock")
+  expect selection(tab) == name and saved_room(tab) == odd_room
+}
+
+test "however the selected piece is hidden, it's let go of, and showing it doesn't select it" {
+  tab = open_list()
+  other = open_tab("/")
+  other.click("In the room (3)")
+  tab.click("Hide cat")
+  way = each("its eye", "Undo", "Redo", "another tab")
+  tab.click(if way == "Redo" { "Undo" } else { "Show cat" })
+  tab.press("n")
+  expect selection(tab) == "Cat"
+
+  match way {
+    "its eye" => tab.click("Hide cat")
+    "another tab" => other.click("Hide cat")
+    else => tab.click(way)
+  }
+
+  expect selection(tab) is none and tab.count(css(".selection")) == 0
+  tab.click("Show cat")
+  expect selection(tab) is none and drawn_kinds(tab) == ["sofa", "clock", "cat"]
+}
+
+test "with every piece hidden, the rows stay, and there's nothing to select or to suspect" {
+  tab = open_list()
+  for name in ["sofa", "clock", "cat"] { tab.click("Hide {name}") }
+  tab.press("n")
+  expect selection(tab) is none and row_names(tab) == ["Cat", "Clock", "Sofa"]
+  expect tab.texts(css("#impression, #innocence, #corners")) == ["No furniture to suspect yet."]
+}
+
+test "on a phone the eye is as large as a fingertip, and works however long the finger rests" {
+  tab = open_list()
+  tab.resize(360, 740)
+  eye = tab.bounding_box("Hide cat")
+  expect eye.width >= 44.0 and eye.height >= 44.0
+
+  tab.finger_down("Hide cat", 3.0, 3.0)
+  wait(each(0ms, 1s))
+  tab.finger_up()
+  expect drawn_kinds(tab) == ["sofa", "clock"] and selection(tab) is none
+}
+
+test "a click that slips on the eye hides the piece, and doesn't drag its row" {
+  tab = open_list()
+  tab.point_at("Hide cat", 15.0, 15.0)
+  tab.pointer_down()
+  tab.point_at("Hide cat", 25.0, 25.0)
+  tab.pointer_up()
+  expect dimmed_rows(tab) == ["Cat", "Hidden"]
 }

@@ -18,7 +18,7 @@ pub view Toolbar() {
         <div class="swatch"><Thumbnail kind={piece.kind}/></div>
         <div>
           <Name title={piece.kind.title()} placement={piece.placement}/>
-          if workshop.verdicts.first_where(it => it.piece.id == piece.id) is some(verdict) {
+          if workshop.verdict_on(piece.id) is some(verdict) {
             <Remarks verdict={verdict}/>
           }
         </div>
@@ -41,7 +41,7 @@ pub view Toolbar() {
         <PlacingTools snap_tip="Ease it onto the furniture"/>
         <button class="done" on.click={workshop.deselect()}>"Done"</button>
       </div>
-    } else if workshop.room.pieces.is_empty() {
+    } else if workshop.room.shown().is_empty() {
       <p>
         "Choose a piece of furniture, and lay one of its edges along the faint elephant."
         <br/>
