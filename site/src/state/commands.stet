@@ -33,6 +33,7 @@ pub table Command | label: Str              | keys: Str     | needs: Need {
   to_back         | "Send to the back"      | "["           | :piece
   to_front        | "Bring to the front"    | "]"           | :piece
   duplicate       | "Duplicate"             | "d"           | :piece
+  hide            | "Hide"                  | "v"           | :piece
   remove          | "Remove"                | "backspace"   | :piece
   let_go          | "Let go"                | "escape"      | :selection
   undo            | "Undo"                  | "mod+z"       | :nothing
@@ -100,6 +101,7 @@ pub fn run(command: Command) {
     :to_back => editing.restack(workshop.selected?.id else return, 0)
     :to_front => editing.restack(workshop.selected?.id else return, most_pieces)
     :duplicate => editing.duplicate()
+    :hide => editing.set_hidden(workshop.selected?.id else return, true)
     :remove => editing.remove()
     :let_go => workshop.let_go()
     :undo => workshop.undo_step()

@@ -23,6 +23,12 @@ pub view Help(on.close) {
         "Press Done to go back to the furniture."
       </li>
       <li>
+        <strong>"Try it without a piece. "</strong>
+        "Under In the room, press the " <Icon name={icons.eye}/> " eye beside a piece to hide it, "
+        "and again to show it. V hides the selected piece. A hidden piece keeps its place, but "
+        "it's left out of the picture, the scores and the link."
+      </li>
+      <li>
         <strong>"Keep it innocent. "</strong>
         "Furniture draws attention if it floats, leans, cuts through its neighbor, is an odd "
         "size, is buried or heaped up, or comes in "

@@ -238,3 +238,10 @@ test "a click that slips on the eye hides the piece, and doesn't drag its row" {
   tab.pointer_up()
   expect dimmed_rows(tab) == ["Cat", "Hidden"]
 }
+
+test "How to play explains the eye, and lists its key" {
+  tab = open_tab("/")
+  tab.click("How to play")
+  expect tab.has_text(css("dialog ol"), "eye beside a piece to hide it")
+  expect tab.has_text(css("dialog dl"), "Hide")
+}

@@ -1,9 +1,10 @@
 import test_tabs { BrowserTab, css, open_tab }
 import ../rules/geometry { Point }
 import ../helpers {
-  bookcase_by_front_leg, click_at, move_to, open_with, placed, press_at, room_of, traced_numbers,
-  is_elephant_selected, open_with_elephant, saved_room,
+  bookcase_by_front_leg, click_at, drawn_kinds, is_elephant_selected, move_to, open_with,
+  open_with_elephant, placed, press_at, press_times, room_of, saved_room, selection, traced_numbers,
 }
+import ../rules/example { parlor }
 import ../rules/placement { Placement }
 import ../rules/pose { Pose }
 import ../rules/room { Room }
@@ -252,4 +253,65 @@ test "a piece that's dragged in from the shelf takes the elephant's place as wha
   tab.pointer_up()
   expect is_about(placed(tab), 8000, 1500) and saved_room(tab).pose == Pose {}
   expect tab.texts(css(".toolbar h2")) == ["Clock"]
+}
+
+test "V hides the selected piece, so that a click gets at the one under it" {
+  tab = open_with(parlor)
+  click_at(tab, 1050.0, 5100.0)
+  expect selection(tab) == "Cushion"
+  tab.press("v")
+  expect not drawn_kinds(tab).has("cushion") and selection(tab) is none
+  click_at(tab, 1050.0, 5100.0)
+  expect selection(tab) == "Armchair"
+
+  tab.click("In the room (26)")
+  tab.click("Show cushion")
+  expect selection(tab) == "Armchair"
+  click_at(tab, 1050.0, 5100.0)
+  expect tab.texts(css(".toolbar h2, #stance")) == ["Cushion", "75% size, turned -12°"]
+}
+
+test "V in the middle of a drag hides the piece where it is, in one step" {
+  tab = open_with(parlor)
+  tab.click("In the room (26)")
+  press_at(tab, 700.0, 1100.0)
+  move_to(tab, 900.0, 600.0)
+  tab.press("v")
+  hidden = saved_room(tab)
+  move_to(tab, 3000.0, 3000.0)
+  tab.pointer_up()
+  expect saved_room(tab) == hidden and not drawn_kinds(tab).has("clock") and selection(tab) is none
+
+  tab.click("Show clock")
+  expect drawn_kinds(tab)[5] == "clock" and is_about(placed(tab, layer: 5), 900, 600)
+  press_times(tab, "ctrl+z", 2)
+  expect saved_room(tab) == parlor
+}
+
+test "an eye ends the drag of another piece, or of the elephant, where it is" {
+  is_elephant = each(false, true)
+  var room = room_of([bookcase_by_front_leg, (:clock, clock_spot)])
+  is_hidden = each(false, true)
+  room.set_hidden(2, is_hidden)
+  tab = if is_elephant { open_with_elephant(room) } else { open_with(room) }
+  tab.click("In the room (2)")
+  press_at(tab, 3000.0, 3000.0)
+  move_to(tab, 3500.0, 2800.0)
+  tab.press_in(if is_hidden { "Show clock" } else { "Hide clock" }, "enter")
+  move_to(tab, 4500.0, 2500.0)
+  tab.pointer_up()
+  expect drawn_kinds(tab).has("clock") == is_hidden
+  if is_elephant {
+    expect is_about(saved_room(tab).pose.placement(), 5300, 3000)
+  } else {
+    expect is_about(placed(tab), 3700, 3700)
+  }
+}
+
+test "V does nothing to the elephant, or with nothing selected" {
+  is_elephant = each(false, true)
+  tab = if is_elephant { open_with_elephant(parlor) } else { open_with(parlor) }
+  tab.press("v")
+  expect saved_room(tab) == parlor and tab.is_disabled("Undo")
+  expect is_elephant_selected(tab) == is_elephant and tab.count(css(".guide")) == 1
 }

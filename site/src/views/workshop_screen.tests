@@ -165,7 +165,7 @@ test "a stretch is drawn on the outline, with its number outside" {
 }
 
 // Undo is here twice, so that the room often comes back to where it can be finished.
-const keys = ["n", "shift+left", "[", "]", "backspace", "ctrl+z", "ctrl+z", "ctrl+shift+z"]
+const keys = ["n", "shift+left", "[", "]", "backspace", "v", "ctrl+z", "ctrl+z", "ctrl+shift+z"]
 
 test "after random keys, the picture, the score and Finish are those of the saved room" {
   set_time_limit(120s)
@@ -180,7 +180,7 @@ test "after random keys, the picture, the score and Finish are those of the save
   for _ in 0..12 {
     tab.press(keys[rng.below(keys.size)])
     room = saved_room(tab)
-    expect drawn_kinds(tab) == room.pieces.map(piece => Text(piece.kind.name))
+    expect drawn_kinds(tab) == room.shown().map(piece => Text(piece.kind.name))
     expect traced_numbers(tab) == elephant.credited(room).map(number => "{number}")
     expect tab.is_enabled("Finish") == (Puzzle.of(room) is not none)
   }
