@@ -88,7 +88,14 @@ fn lay_against(mark: Mark, edit rng: Rng) -> Piece? {
 fn at_several_depths(room: Room, piece: Piece) -> List<Hint> {
   claim every hint in result { only_adds_a_piece(room, hint) }
 
-  [3, 2, 1, 0].filter_map(thirds => at_layer(room, piece, room.pieces.size * thirds / 3))
+  [3, 2, 1, 0].filter_map(thirds => at_layer(room, piece, layer_at(room, thirds)))
+}
+
+// The layer that has this many thirds of the shown pieces behind it.
+fn layer_at(room: Room, thirds: Int) -> Size {
+  shown = room.shown()
+  next = shown.get(shown.size * thirds / 3) else return room.pieces.size
+  room.layer_of(next.id) else panic("a shown piece isn't in the room")
 }
 
 fn at_layer(room: Room, piece: Piece, layer: Int) -> Hint? {

@@ -1,3 +1,4 @@
+import ./example { parlor }
 import ./pose { Pose, Stance }
 import ./puzzle { Puzzle }
 
@@ -33,4 +34,17 @@ test "hints alone trace nine tenths of every elephant: small, large, on end or u
 
   expect room.pose == pose
     and elephant.score(room) * 10 >= elephant.in_pose(pose).stretches.size * 9
+}
+
+test "a suggestion is the one that the room would get without its hidden pieces" {
+  set_time_limit(120s)
+  var hidden = copy parlor, removed = copy parlor
+  for piece in each(parlor.pieces[..13], parlor.pieces[13..]) {
+    hidden.set_hidden(piece.id, true)
+    removed.remove(piece.id)
+  }
+
+  seed = each(0..6)
+  hint = find(hidden, seed) else panic("there was no hint")
+  expect hint.room.shown() == find(removed, seed)?.room.pieces
 }
