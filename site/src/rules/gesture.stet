@@ -82,6 +82,10 @@ fn handle_at(subject: Subject, offset: Point) -> Point {
 
 // The nearest shown piece that has a wash under the point, or a line within `slack` of it.
 pub fn piece_at(room: Room, point: Point, slack: Int) -> Piece? {
+  claim if result is some(piece) { room.pieces.has(piece) and not piece.is_hidden }
+  claim (result is none)
+    == every piece in room.pieces { piece.is_hidden or not is_on(piece, point, slack) }
+
   room.shown().last_where(piece => is_on(piece, point, slack))
 }
 

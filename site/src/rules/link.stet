@@ -94,6 +94,12 @@ fn read_placement(size: u8, flipped: u8, place_and_turn: [u8]) -> Placement? {
   }
 }
 
+// A link gives away nothing about a hidden piece, even that there is one.
+pub proof fn a_link_holds_only_what_shows(room: Room, other: Room) {
+  require room.pose == other.pose, room.shown() == other.shown()
+  claim encode(room) == encode(other)
+}
+
 // Packing rounds nothing, so an edge that just counted for the player counts for the friend too.
 pub proof fn a_piece_survives_packing(kind: Kind, placement: Placement) {
   claim pack(kind, placement).size == piece_size

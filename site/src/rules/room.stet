@@ -61,6 +61,9 @@ pub fn Room.piece(self, id: Int) -> Piece? { @pieces[try @layer_of(id)] }
 
 // The pieces that are in the picture, from the back to the front.
 pub fn Room.shown(self) -> List<Piece> {
+  claim every piece in @pieces { result.has(piece) != piece.is_hidden }
+
+  // The picture's order rests on this.
   claim result == @pieces.filter(piece => not piece.is_hidden)
 
   @pieces.filter(piece => not piece.is_hidden)
@@ -76,6 +79,11 @@ pub fn Room.picture(self) -> List<Shape> {
 
   claim every piece in @pieces {
     piece.is_hidden or every shape in piece.shapes() { result.has(shape) }
+  } by {
+    prove piece.is_hidden or @shown().has(piece)
+    prove every drawn in @shown() {
+      every shape in drawn.shapes() { result.has(shape) }
+    }
   }
 
   // Each shape comes once, in its drawing's order, after those of all the pieces behind its own.
@@ -116,6 +124,12 @@ pub fn Room.place(edit self, id: Int, placement: Placement) {
 }
 
 pub fn Room.set_hidden(edit self, id: Int, is_hidden: Bool) {
+  // No piece is moved or restacked, and the elephant stays where it is.
+  claim identical(self, Room { ..old self, pieces: @pieces }) and @pieces.size == old @pieces.size
+  claim every layer, piece in old @pieces {
+    @pieces[layer] == if piece.id == id { Piece { ..piece, is_hidden } } else { piece }
+  }
+
   @pieces[@layer_of(id) else return].is_hidden = is_hidden
 }
 
@@ -168,6 +182,30 @@ pub fn Room.free_spot(self, kind: Kind) -> Placement {
 
   x = max(1300 + @pieces.size * 3 % 8 * 900, 200 + kind.frame().width() / 2)
   Placement { x: 0, y: 0 }.moved_to(Point { x, y })
+}
+
+spec fn with_hidden(room: Room, id: Int, is_hidden: Bool) -> Room {
+  var changed = copy room
+  changed.set_hidden(id, is_hidden)
+  changed
+}
+
+spec fn with_removed(room: Room, id: Int) -> Room {
+  var changed = copy room
+  changed.remove(id)
+  changed
+}
+
+// Hiding loses nothing.
+pub proof fn showing_undoes_hiding(room: Room, id: Int) {
+  require room.piece(id)?.is_hidden == false
+  claim identical(with_hidden(with_hidden(room, id, true), id, false), room)
+}
+
+// A hidden piece leaves no line behind, and covers none of the others'.
+pub proof fn hiding_looks_like_removing(room: Room, id: Int) {
+  claim with_hidden(room, id, true).shown() == with_removed(room, id).shown()
+  claim with_hidden(room, id, true).picture() == with_removed(room, id).picture()
 }
 
 proof fn shapes_add_up(pieces: [Piece]) {
