@@ -12,8 +12,8 @@ challenge a friend to spot it.
   like a layer in a drawing program. The V key hides the selected piece.
 - **Keep it innocent.** The page says what looks odd about each piece, such as that it floats,
   leans, or is more elephant than furniture.
-- **Finish.** With nine tenths traced, the guide can go. You get a link that holds the whole room,
-  and a picture to print.
+- **Finish.** With nine tenths traced, the guide can go. You get a link that holds all that's
+  shown, and a picture to print.
 - **Hunt.** Your friend is asked for the trunk, the ear and the tail, and may squint three times.
 
 The first screen links to a finished room to hunt in. Your own room is saved in the browser, and
@@ -55,8 +55,9 @@ the score is the count of the stretches that are traced. That no two numbers are
 the outline is tested, for every elephant.
 
 **The finished picture has no line that doesn't belong to an object.** It's proved that the list of
-shapes which is scored and printed is each piece's drawing, once, from the back piece to the front
-one, and nothing else. The wallpaper and the floor are washes with no outline.
+shapes which is scored and printed is the drawing of each piece that isn't hidden, once, from the
+back piece to the front one, and nothing else. The wallpaper and the floor are washes with no
+outline.
 
 Even the answer adds no line: it's a wash, and the furniture's own ink, bolder and in another color.
 That ink is drawn in dashes. It's proved that each dash lies on an edge which follows a traced
@@ -87,6 +88,11 @@ These are proved too:
 - A room has at most 60 pieces. Adding, moving or removing one leaves the others as they were.
   Restacking puts a piece at the layer that's asked for, or the nearest there is, and keeps the
   others in order. None of these changes the elephant.
+- Hiding or showing a piece changes nothing else about it, any other piece, their order or the
+  elephant. Hiding a shown piece and then showing it gives the very same room. Hiding a piece gives
+  the same picture and the same link as removing it, and the search for the piece under a press
+  never finds a hidden one. What the eye and V ask for, that a hidden piece can't be selected, and
+  that it has no say in innocence, Snap or suggestions, are only tested.
 - A piece's Snap changes only the place, turn and size of that piece. A suggestion adds one piece,
   and keeps the others as they were, in order. Neither changes the elephant or its placing. The
   elephant's Snap changes only its own place, turn and size.
@@ -98,8 +104,9 @@ These are proved too:
   the ear is sought, so is one inside its shape. That this shape is the ear's is only tested.
 - Packing a piece, or the elephant and its placing, into a link changes nothing about it. The link
   as a whole is only tested, as is that earlier links and saves still open.
-- Every piece is judged, and a room scores 100% for innocence only if none is doubted. Finding the
-  doubts is only tested, and how much of a piece shows is an estimate from about 60 points.
+- Every piece that isn't hidden is judged, and a room scores 100% for innocence only if none is
+  doubted. Finding the doubts is only tested, and how much of a piece shows is an estimate from
+  about 60 points.
 
 These hold because the code checks them on every call, and it's proved that it does:
 

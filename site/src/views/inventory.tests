@@ -245,3 +245,10 @@ test "How to play explains the eye, and lists its key" {
   expect tab.has_text(css("dialog ol"), "eye beside a piece to hide it")
   expect tab.has_text(css("dialog dl"), "Hide")
 }
+
+test "a room whose pieces are all hidden isn't replaced without asking" {
+  tab = open_list()
+  for name in ["sofa", "clock", "cat"] { tab.click("Hide {name}") }
+  for step in ["hunt in a finished room", "Give up", "Take this room apart"] { tab.click(step) }
+  expect tab.is_visible("Replace your room?") and saved_room(tab).pieces.size == 3
+}
