@@ -32,81 +32,84 @@ It's written in Stet, whose pages are experimental. It has only been tried in Ch
 
 ## The rules, and how they're kept
 
-The picture is 960 by 640 pixels at full size. Each stretch of the elephant is checked at six marks.
-The proofs say nothing about a call that panics, as one would on coordinates large enough to
+The picture is 960 by 640 pixels at full size. A piece is drawn as *shapes*, each of them one stroke
+of the pen, made of short straight *edges*. A *wash* is flat color, and a shape that's filled with
+one covers what's behind it. The elephant's outline is cut into numbered *stretches*, and each is
+checked at six points, its *marks*.
+
+**The proofs cover the rules, and not the page that uses them.** It's only tested that each key,
+button and drag asks for the right change, and that the page shows, saves and downloads the result.
+The proofs also say nothing about a call that panics, as one would on numbers large enough to
 overflow.
 
 **Only visible edges that agree with the outline in position and direction count.** It's proved that
-a stretch is credited exactly when at least five of its marks are followed. A mark is followed
-exactly when some edge runs within 19.8 degrees of it and is part of a line, and that edge's nearest
-point is within 6 pixels, inside the picture, and covered by no nearer shape. That point is proved
-to be on the edge. That it's the nearest one, and what a shape covers, are only tested, against
-plainer versions. Placing a drawing and cutting the outline into marks are only tested too.
+a stretch is traced exactly when at least five of its marks are followed, and that an edge follows a
+mark exactly when all of these hold:
 
-**Dots and corners don't count.** It's proved that an edge is part of a line exactly when it's in an
-unbroken run of its own stroke, at least 5 pixels long, all of which keeps within those 19.8 degrees
-of the mark. A run is measured along the stroke as it's placed and sized, with each edge rounded
-down to a millionth of a pixel. It goes on round the join of a closed stroke, but takes no edge
-twice, and the rest of it may be further off or hidden. The score, Finish, links and the hunt's
-colored ink are proved to go by this rule. That Snap and suggestions aim by it is only tested.
+- It runs within 19.8 degrees of the outline's direction there.
+- Its nearest point is within 6 pixels of the mark, inside the picture, and covered by no nearer
+  shape.
+- It's part of a line, so dots and corners don't count. That means an unbroken run of its own
+  stroke, at least 5 pixels long, all within those 19.8 degrees. The run is measured as the piece is
+  sized, and may go on round a closed stroke, once. The rest of it may be further off, or covered.
+
+The score, Finish, whether a link's room can be hunted in, and the hunt's colored ink are proved to
+go by this rule. That Snap and suggestions aim by it is only tested. So is the geometry under it:
+which point of an edge is nearest, what a shape covers, turning and sizing a drawing, and where the
+marks lie and point on the outline.
 
 **Each numbered stretch is credited once.** It's proved that no number is credited twice, and that
 the score is the count of the stretches that are traced. That no two numbers are the same part of
 the outline is tested, for every elephant.
 
-**The finished picture has no line that doesn't belong to an object.** It's proved that the list of
-shapes which is scored and printed is the drawing of each piece that isn't hidden, once, from the
-back piece to the front one, and nothing else. The wallpaper and the floor are washes with no
-outline.
+**The finished picture has no line that doesn't belong to an object.** It's proved that a room's
+picture is the shapes of each piece that isn't hidden, once, from the back piece to the front one,
+and nothing else. The wallpaper and the floor are washes with no outline.
 
-Even the answer adds no line: it's a wash, and the furniture's own ink, bolder and in another color.
-That ink is drawn in dashes. It's proved that each dash lies on an edge which follows a traced
-stretch, and is kept only if its ends and its middle can be seen. The two pixels or so between those
-points aren't looked at. That the dashes are so short, and that there are any, is only tested.
+Even the hunt's answer adds no line. It's a wash, and short dashes that color the furniture's own
+ink. It's proved that each dash lies on an edge which follows a traced stretch, and that its ends
+and its middle can be seen. It's only tested that there are any dashes, that they stop where the
+edge leaves the elephant, and that they're short enough for those three points to do.
 
-**No proof says what a view draws, or what the styles make of it.** Page tests read the shapes back,
-path by path. Then test/picture.py compares Chromium's pixels with a plain painting of those shapes:
-hidden edges mustn't show, visible ones must, and no other line may appear, in the picture or just
-outside it. It looks at the hunt, the answer, the finished picture and the workshop without its
-guide, on a laptop, on a phone in dark mode and with print styles, and at the download. It uses the
-example room, and on the laptop a second one with every kind of furniture. It would miss a line
-within about 3 pixels of a real one, or one that's as faint as the wallpaper and isn't a stroke.
+What reaches the screen and the download is only tested. Page tests read the shapes back, path by
+path. Then test/picture.py compares Chromium's pixels with a plain painting of those shapes: covered
+edges mustn't show, visible ones must, and no other line may appear, in the picture or just outside
+it. It looks at the hunt, the answer, the finished picture and the workshop without its guide, on a
+laptop, on a phone in dark mode and with print styles, and at the download. It uses the example
+room, and on the laptop a second one with every kind of furniture. Neither has a hidden piece. It
+would miss a line within about 3 pixels of a real one, or one that's as faint as the wallpaper and
+isn't a stroke.
 
-**The whole elephant is always inside the margin.** No placing can be made, or read from a save or a
-link, unless it passes that test, so the rule is checked on every call. From that it's proved that
-every point of the outline, with ear and tail, is at least 20 pixels inside each side. It's also
-proved that a change is refused only if the elephant would fit nowhere, and that otherwise it gets
-the turn and flip that were asked for, the nearest size from 60 to 140, and the nearest place that
-fits. It keeps its stretches and their parts, and its marks are placed as its outline is. The
-arithmetic of turning and sizing, and the marks' directions, are only tested against a plainer
-version. So is what each key, button and handle asks for, by examples.
+**The whole elephant is always inside the margin.** That's checked on every call that places it,
+even from a save or a link. From that it's proved that the outline, with ear and tail, is at least
+20 pixels inside each side. It's also proved that a change is refused only if the elephant would fit
+nowhere. Otherwise it gets the turn and flip that were asked for, the nearest size from 60 to 140,
+and the nearest place that fits. It keeps its stretches, and their marks move with it. That the
+outline which is drawn stays on those marks is only tested.
 
 These are proved too:
 
-- Placing or dragging the elephant changes no piece, and so no line of the picture. Dragging a piece
-  doesn't change the elephant. Which of the two a press takes hold of is only tested.
+- Placing the elephant changes no piece, and so no line of the picture.
 - A room has at most 60 pieces. Adding, moving or removing one leaves the others as they were.
   Restacking puts a piece at the layer that's asked for, or the nearest there is, and keeps the
   others in order. None of these changes the elephant.
-- Hiding or showing a piece changes nothing else about it, any other piece, their order or the
-  elephant. Hiding a shown piece and then showing it gives the very same room. Hiding a piece gives
-  the same picture and the same link as removing it, and the search for the piece under a press
-  never finds a hidden one. What the eye and V ask for, that a hidden piece can't be selected, and
-  that it has no say in innocence, Snap or suggestions, are only tested.
-- A piece's Snap changes only the place, turn and size of that piece. A suggestion adds one piece,
-  and keeps the others as they were, in order. Neither changes the elephant or its placing. The
-  elephant's Snap changes only its own place, turn and size.
+- Hiding or showing a piece changes nothing else in the room, and hiding it and then showing it
+  gives the very same room. Hiding it gives the same picture and the same link as removing it, and
+  the search for the piece under a press never finds it. That it can't be selected, and has no say
+  in innocence, Snap or suggestions, is only tested.
+- Snap changes only the place, turn and size of the piece or the elephant that's snapped. A
+  suggestion adds one piece, and leaves the elephant and the other pieces as they were, in order.
 - The workshop's score is the one that finishing goes by. It asks for the fewest stretches that make
-  nine tenths, and offers Finish exactly when the room can be finished. That the page shows those
-  answers, and finishes the room that they're about, is only tested.
-- A hunt asks for the trunk, the ear and the tail, leaving out just those with no traced stretch.
-  A guess is right exactly when it's within 35 pixels of a mark of that part, traced or not. When
-  the ear is sought, so is one inside its shape. That this shape is the ear's is only tested.
+  nine tenths, and offers Finish exactly when the room can be finished.
+- A hunt's parts to find are the trunk, the ear and the tail, less any with no traced stretch. A
+  guess is right exactly when it's within 35 pixels of a mark of the part, traced or not. For the
+  ear, so is a guess inside it. The ear's shape is only tested. So is that the question names the
+  part which is being judged, and that the hunt lasts until all are found or the friend gives up.
 - Packing a piece, or the elephant and its placing, into a link changes nothing about it. The link
   as a whole is only tested, as is that earlier links and saves still open.
-- Every piece that isn't hidden is judged, and a room scores 100% for innocence only if none is
-  doubted. Finding the doubts is only tested, and how much of a piece shows is an estimate from
-  about 60 points.
+- Every piece that isn't hidden is judged, and a room scores 100% for innocence only if nothing odd
+  is found about any of them. Finding what's odd is only tested, and how much of a piece shows is an
+  estimate from about 60 points.
 
 These hold because the code checks them on every call, and it's proved that it does:
 
