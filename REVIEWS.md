@@ -51,3 +51,77 @@ Places are in pixels. To open a link, put it after the page's address.
 5. **Should letting go of the mouse select something after V?** Press on the example's cushion
    without moving, press V, and let go. The armchair behind it is now selected, so the next key
    changes the armchair.
+
+## 2027-01-09, at 59be1a4
+
+Three small bugs, two in innocence and one in a phone's layout. I saw no panic and no work lost
+without warning. The bug and the questions above are still open.
+
+I tried the built page in Chromium, mostly where the review above didn't go:
+
+- Pieces that stand on the wrong part of another, or are drawn in front of a nearer one.
+- Storage that's full or refused, and a second tab that only looks. A failed save was announced, and
+  the room and Undo were kept.
+- Back during "Replace your room?", keys while a row is dragged, a second mouse button during a
+  drag, a hunt by the keys alone, Caps Lock, other layouts' keys, and high contrast.
+- Links with a query, escapes or stray punctuation.
+- Suggestions alone for five placed elephants, three of them aslant. Each reached nine tenths, and
+  its finished figures and its link's drawing matched the workshop's.
+- Snap after 40 nudges of the example's pieces and five of its elephant. Each came back to at least
+  40 of 43.
+
+I didn't check the count against a model, so tracing's exact limits are still untried on the page.
+Places are in pixels, and pieces are listed from the back. Open a link, and take its room apart.
+
+### Bugs
+
+**1. A rug or a wall piece that cuts through a nearer piece "looks right at home".**
+
+- Input: a floor lamp at (800, 450), and a rug at (700, 530): `#hunt=AAACBGQAH0ARlAC0FWQAG1gUtAC0`.
+  The lamp stands in front of the rug, but the rug is drawn across its pole and cuts it in two. A
+  new piece comes in at the front, so adding a rug late is enough.
+- Right answer: "It's cutting through the floor lamp", and 60%. README.md takes 40 for "cutting
+  through a nearer piece", and the page does say so of a rug that's drawn over an armchair.
+- What it did: both rows say "It looks right at home" and 100%.
+- It does the same for a painting at (120, 370) over a floor lamp at (120, 380)
+  (`#hunt=AAACBGQABLAO2AC0EmQABLAOdAC0`), and for a wall mirror over the flowers of a vase that
+  stands on a table (`#hunt=AAADDWQAH0AR-AC0GmQAH0AMTgC0EFAAIGwKKAC0`).
+
+**2. A teapot can stand on the sun in the window.**
+
+- Input: a window at (400, 200) at 135%, and a teapot at (370, 130):
+  `#hunt=AAACCocAD6AH0AC0G2QADnQFFAC0`. The teapot hangs in the top pane, just over the sun and far
+  above the sill. Unlike in the first review's bug, nothing is covered by another piece.
+- Right answer: "It's standing on thin air", and 60%. README.md says that the page tells you when a
+  piece floats.
+- What it did: "It looks right at home" and 100%.
+- It does the same for a teapot at (150, 395), stuck to the shut middle drawer of a dresser at
+  (150, 400) (`#hunt=AAACDmQABdwPoAC0G2QABdwPbgC0`).
+
+**3. On a short upright phone, the count and the room scroll away.**
+
+- Input: a touch screen whose page is 375 by 553, as a small phone's is between the browser's bars.
+  Take the example apart, open In the room, and scroll until the list is in view.
+- Right answer: README.md says "Held upright, the count, the room and its tools stay on the screen
+  while the furniture lists scroll under them". They do at 375 by 563, and at 360 by 560.
+- What it did: the count and the top half of the room are off the screen, so pressing an eye shows
+  neither the new count nor a piece such as the clock going. It's the same at 375 by 562, and at 320
+  by 454 nearly all of the room is gone.
+
+### For the owner to decide
+
+1. **Should a press on the elephant's tail be "Cold"?** In the example, when asked for the trunk,
+   press the tail at (740, 360). It says "Cold. Try somewhere else", as it does 2 pixels outside the
+   front leg, at (386, 480). Just inside, at (390, 480), it says "That's elephant, but not its
+   trunk". So a friend who has spotted one of its real lines can be told that there's nothing there.
+2. **Should Back on the finished screen return to the workshop?** It looks like a page of its own,
+   but Back skips the workshop. In a room that was begun on that visit, it leaves the site. The room
+   is saved, but Undo lasts only until the page is left, and it may hold a replaced room.
+3. **Should Undo select a piece that the player never chose?** Take the example apart, start a new
+   room, add a cat, and press Undo twice. The example is back with its rug selected, so Backspace
+   removes the rug.
+4. **Should a link survive a full stop after it?** With `.`, `)` or `%20` on its end, as a message
+   might leave it, the example's link says that it "may have been cut short", though it's all there.
+5. **Should [ and ] work where they need AltGr or Option, as on a German keyboard?** They did
+   nothing when I sent them with Ctrl and Alt, or with Alt. I simulated those keys, and a real
+   keyboard may differ. The toolbar's buttons do the same jobs.
