@@ -89,6 +89,33 @@ test "a link that's damaged says so, and has no room to take apart" {
   expect tab.count(css(".guide")) == 1
 }
 
+test "a whole link opens with a message's punctuation on its end" {
+  ending = each(".", ")", "%20", "!", "%22", ").%20", "%2E%5d%3E", "%E2%80%9D", "%C2%A0%C2%BB")
+  tab = open_tab("/#hunt={link.encode(parlor)}{ending}")
+  expect tab.is_visible("Where is its trunk?")
+  tab.click("Give up")
+  tab.click("Take this room apart")
+  tab.click("In the room (26)")
+  expect tab.texts(css("#traced, #innocence")) == ["42 of 43", "99%"]
+  expect tab.count(css(".entry .warning")) == 1
+  expect tab.count(css(".entry:has(.warning)", showing: "Arc lamp")) == 1
+  expect saved_room(tab) == parlor
+}
+
+test "punctuation on its end doesn't mend a link that's cut short or too long" {
+  whole = link.encode(parlor)
+  code = each(whole[..whole.size - 8], "{whole}AAAA", "{whole}.AAAA", "{whole}%", "{whole}(")
+  tab = open_tab("/#hunt={code}{each("", ".")}")
+  expect tab.has_text(css("main"), "may have been cut short")
+}
+
+test "punctuation on its end doesn't keep an unfinished room from being taken apart" {
+  tab = open_tab("/#hunt=AAACBGQAH0ARlAC0FWQAG1gUtAC0.")
+  expect tab.has_text(css("main"), "Its furniture traces 0 of 43 stretches")
+  tab.click("Take this room apart")
+  expect drawn_kinds(tab) == ["floor_lamp", "rug"]
+}
+
 test "a link with too little elephant in it gives its count, and no hunt" {
   (code, count, more) = each(
     (one_short, "38 of 43", 1),
