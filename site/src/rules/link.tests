@@ -46,6 +46,44 @@ test "a link that's cut short anywhere is refused" {
   for length in 0..code.size { expect decode(code[..length]) is none }
 }
 
+// What a message may leave after a link: spaces, each language's quotation marks, and punctuation.
+const strays = `. , ; : ! ? ) ] > " ' “ ” „ ‘ ’ « »`.split(' ').list()
+  + ["\u{201a}", "\u{2039}", "\u{203a}", "\u{300d}", "\u{300f}", "\u{301e}", "\u{ff02}"]
+  + [" ", "\t", "\n", "\u{a0}", "\u{202f}", "\u{3000}"]
+
+fn run_of_strays(choices: [u8]) -> Text {
+  choices.map(choice => strays[choice % strays.size]).join("")
+}
+
+test "whatever a message leaves on a link, it opens its own room if it's whole, and else none" (
+  pose: Pose,
+  pieces: List<(Kind, Placement)>,
+  choices: List<u8>,
+) {
+  var room = Room(pose)
+  for (kind, placement) in pieces { room.add(kind, placement) }
+  (code, ending) = (encode(room), run_of_strays(choices))
+  expect decode(code + ending) == room
+  for length in 0..code.size { expect decode(code[..length] + ending) is none }
+}
+
+test "each stray mark is ignored at a link's very end, and nowhere else" {
+  stray = each(strays)
+  code = encode(example.parlor)
+  expect decode(code + stray) == example.parlor
+
+  // Base64 itself may be broken into lines.
+  if stray != "\n" {
+    for at in 0..code.size { expect decode(code[..at] + stray + code[at..]) is none }
+  }
+}
+
+test "a link's own last character is never taken for punctuation" {
+  placement = Placement { x: 0, y: 0, turn: each(0..64) }
+  room = Room.furnished([(:cat, placement)])
+  expect decode(encode(room)) == room and decode(encode(room) + ".") == room
+}
+
 test "a link holds a full room, and no more" {
   (count, is_valid) = each((60, true), (61, false))
   piece = pack(:cat, Placement { x: 0, y: 0 })
