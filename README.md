@@ -191,6 +191,8 @@ saves, the layout and whether a miss is warm or cold.
 - A link is scored when it's opened. If its room has less than nine tenths traced, there's no hunt:
   the page gives the count, and offers to take the room apart. Only a link that can't be read is
   said to have been cut short. A saved room is scored afresh too.
+- Any run of spaces, quotation marks and `. , ; : ! ? ) ] >` at the very end of a link is ignored,
+  plain or escaped, since messages often leave those there. It never mends a link that's cut short.
 - A link isn't a secret. Someone who decodes it can see which elephant it holds, and where.
 
 ## Where things are

@@ -2,6 +2,7 @@
 // the number of pieces, the elephant's placement if it has been moved, and then the pieces from the
 // back to the front. Hidden pieces are left out.
 import codec
+import unicode
 import ./furniture { Kind }
 import ./placement { Across, Down, Placement, Scale, Turn }
 import ./pose { Pose, Stance }
@@ -25,7 +26,7 @@ pub fn encode(room: Room) -> Text {
 
 // It's none for a link that has been cut short, or holds anything that a room can't.
 pub fn decode(code: Str) -> Room? {
-  bytes = try codec.from_base64(code)
+  bytes = try codec.from_base64(unicode.split_suffix_where(code, is_stray).0)
   header = try unpack_header(bytes)
   if bytes.size != header.size + Int(header.count) * piece_size { return none }
 
@@ -36,6 +37,20 @@ pub fn decode(code: Str) -> Room? {
   }
 
   room
+}
+
+// What a message may leave on the end of a link. None of it is base64, so no room is lost with it.
+fn is_stray(mark: Char) -> Bool {
+  mark.is_space()
+    or is_quotation_mark(mark)
+    or mark is '.' | ',' | ';' | ':' | '!' | '?' | ')' | ']' | '>'
+}
+
+// These are the characters that Unicode gives the property Quotation_Mark.
+fn is_quotation_mark(mark: Char) -> Bool {
+  mark is '"' | '\'' | '«' | '»' | '\u{2018}'..='\u{201f}' | '\u{2039}' | '\u{203a}' | '\u{2e42}'
+    | '\u{300c}'..='\u{300f}' | '\u{301d}'..='\u{301f}' | '\u{fe41}'..='\u{fe44}' | '\u{ff02}'
+    | '\u{ff07}' | '\u{ff62}' | '\u{ff63}'
 }
 
 fn flag(is_on: Bool) -> u8 {
