@@ -88,6 +88,20 @@ test "the finished picture, its figures, its link and its download leave out hid
   expect tab.is_visible("Show clock") and tab.is_visible("Show palm")
 }
 
+test "the finished screen says how many hidden pieces its link leaves out" {
+  (hidden, promise, pieces) = each(
+    ("clock palm", "This link leaves out 2 hidden pieces.", "24"),
+    ("clock", "This link leaves out 1 hidden piece.", "25"),
+    ("", "The whole room is in this link.", "26"),
+  )
+  tab = open_with(parlor)
+  tab.click("In the room (26)")
+  for label in hidden.words() { tab.click("Hide {label}") }
+  tab.click("Finish")
+  expect tab.texts(css(".card p")) == ["{promise} It opens on the hunt, with no guide."]
+  expect tab.texts(css(".results dd"))[2] == pieces
+}
+
 test "a room can't be finished on the strength of a hidden piece" {
   tab = open_with(parlor)
   tab.click("In the room (26)")
