@@ -6,6 +6,7 @@ import ../rules/example { parlor }
 import ../rules/link
 import ../rules/pen
 import ../rules/placement { Placement }
+import ../rules/puzzle { Puzzle }
 
 with test_tabs
 
@@ -100,6 +101,23 @@ test "the finished screen says how many hidden pieces its link leaves out" {
   tab.click("Finish")
   expect tab.texts(css(".card p")) == ["{promise} It opens on the hunt, with no guide."]
   expect tab.texts(css(".results dd"))[2] == pieces
+}
+
+test "what's said of the link agrees with the room that comes back from it" (choices: List<u8>) {
+  set_time_limit(120s)
+  var room = copy parlor
+  for choice in choices[..min(choices.size, 20)] {
+    id = parlor.pieces[choice % 26].id
+    room.set_hidden(id, true)
+    if Puzzle.of(room) is none { room.set_hidden(id, false) }
+  }
+
+  tab = open_with(room)
+  tab.click("Finish")
+  kept = link.decode(tab.value("Link").cut('=').1 else "") else panic("the link was refused")
+  lost = room.pieces.size - kept.pieces.size
+  expect tab.screen().contains("whole room") == (kept == room)
+  expect tab.screen().contains("leaves out {lost} hidden") == (kept != room)
 }
 
 test "a room can't be finished on the strength of a hidden piece" {
