@@ -151,7 +151,8 @@ saves, the layout and whether a miss is warm or cold.
 - Hiding or showing a piece never moves or restacks any piece, and never changes the elephant's
   placing. Hiding a piece and then showing it gives exactly the room that there was before.
 - A hidden piece is out of the picture. It isn't drawn or downloaded, a press goes through it, and
-  the link and the finished screen's Pieces leave it out.
+  the link and the finished screen's Pieces leave it out. That screen says how many hidden pieces
+  the link leaves out.
 - So the scores are those of the room without it. It traces nothing and covers nothing. It isn't
   judged for innocence, and it doesn't hold anything up, crowd anything or furnish a corner. Snap
   and suggestions don't see it.

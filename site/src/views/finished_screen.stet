@@ -60,7 +60,7 @@ view Challenge(puzzle: Puzzle) {
 
   <section class="card stack">
     <h2>"Challenge a friend"</h2>
-    <p class="muted">"The whole room is in this link. It opens on the hunt, with no guide."</p>
+    <p class="muted">"{about_link(puzzle)} It opens on the hunt, with no guide."</p>
     <input id="link" aria-label="Link" readonly value={@address}/>
     <button class="primary" on.click={copy_link(@address)}>
       <Icon name={icons.link}/>"Copy the link"
@@ -68,6 +68,12 @@ view Challenge(puzzle: Puzzle) {
     <a class="button" href="#hunt={@code}"><Icon name={icons.search}/>"Hunt on this screen"</a>
     <button on.click={download(puzzle)}><Icon name={icons.download}/>"Download it to print"</button>
   </section>
+}
+
+fn about_link(puzzle: Puzzle) -> Text {
+  hidden = puzzle.room.pieces.count(piece => piece.is_hidden)
+  if hidden == 0 { return "The whole room is in this link." }
+  "This link leaves out {hidden.with_noun("hidden piece", "hidden pieces")}."
 }
 
 action copy_link(address: Text) {

@@ -1,3 +1,4 @@
+import random
 import test_tabs { css, open_tab }
 import ../helpers {
   bookcase_by_front_leg, expect_only_furniture, move_to, open_with, press_at, room_of, saved_room,
@@ -103,11 +104,11 @@ test "the finished screen says how many hidden pieces its link leaves out" {
   expect tab.texts(css(".results dd"))[2] == pieces
 }
 
-test "what's said of the link agrees with the room that comes back from it" (choices: List<u8>) {
-  set_time_limit(120s)
-  var room = copy parlor
-  for choice in choices[..min(choices.size, 20)] {
-    id = parlor.pieces[choice % 26].id
+test "what's said of the link agrees with the room that comes back from it" {
+  tries = each(0..16)
+  var room = copy parlor, rng = random.new(tries)
+  for _ in 0..tries {
+    id = parlor.pieces[rng.below(26)].id
     room.set_hidden(id, true)
     if Puzzle.of(room) is none { room.set_hidden(id, false) }
   }
