@@ -36,6 +36,45 @@ test "each piece is listed with its doubts, and the room gets their average" {
   expect (tab.attribute(css(".gauge div"), "style") else "").contains("70%")
 }
 
+// Takes apart the room in this link, and opens its list.
+fn open_list_of(code: Str) -> BrowserTab {
+  tab = open_tab("/#hunt={code}")
+  tab.click("Take this room apart")
+  tab.click("In the room ({drawn_kinds(tab).size})")
+  tab
+}
+
+// Each row's remarks and score, from the front to the back.
+fn rows(tab: BrowserTab) -> List<Text> { tab.texts(css(".entry :is(.remarks, .number)")) }
+
+const at_home: List<Text> = ["It looks right at home.", "100%"]
+const on_thin_air: List<Text> = ["It's standing on thin air.", "60%"]
+
+test "a teapot stands on a sill or a dresser's top, but not on the sun or a drawer" {
+  (code, x, y) =
+    each(("AAACCocAD6AH0AC0G2QADnQFFAC0", 3700, 2920), ("AAACDmQABdwPoAC0G2QABdwPbgC0", 1500, 2790))
+  tab = open_list_of(code)
+  expect rows(tab) == on_thin_air + at_home
+
+  var room = saved_room(tab)
+  room.place(2, Placement { x, y })
+  mended = open_with(room)
+  mended.click("In the room (2)")
+  expect rows(mended) == at_home + at_home
+}
+
+test "a teapot doesn't stand on a shelf that's behind a curtain" {
+  tab = open_list_of("AAADFEYAB9AH0AC0CIcAB9AJxAC0G2QAB9AGDgC0")
+  expect rows(tab)[..2] == on_thin_air
+  tab.click("Hide curtain")
+  expect rows(tab) == at_home + ["Hidden"] + at_home
+
+  tab.click("Show curtain")
+  tab.click(css(".entry", showing: "Curtain"))
+  tab.click("Send to the back")
+  expect rows(tab) == at_home + at_home + at_home
+}
+
 test "a piece can be chosen from the list, and mending it raises the score" {
   tab = open_with(odd_room)
   tab.click("In the room (3)")
