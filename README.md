@@ -167,6 +167,18 @@ saves, the layout and whether a miss is warm or cold.
 - The save remembers what's hidden. Earlier saves open with every piece shown, and an older page
   shows every piece of a newer save.
 
+## What stands where
+
+- The wall meets the floor 440 pixels down. A wall piece may hang 50 pixels over the floor, so it's
+  sliding off the wall once its lowest point is past 490.
+- Off the floor, a thing such as a teapot stands only on a seat, a shelf, a sill, or the top of a
+  table, dresser, bookcase, pouffe or book pile. A bookcase's three shelves count too. The middle of
+  the thing's foot has to be within 12 pixels of that surface, and above the bottom of the piece
+  that has it. That piece may be turned by up to 19 degrees.
+- It doesn't stand there if a third piece, stacked between the two, covers the spot. That's one
+  point, 4 pixels under the surface where it's nearest the foot, so a neighbor on the same shelf
+  doesn't count unless it's sunk that far. Which of the two is in front makes no difference.
+
 ## What the brief left open
 
 - "Nearly all" is nine stretches in ten. Innocence is a score to be proud of, and doesn't stop you

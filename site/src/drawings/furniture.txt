@@ -3,7 +3,11 @@
 #     [both] TONE [WIDTH] PATH
 #
 # "both" draws the path's mirror image too. With a width, the path is the middle of a tube.
-# rules/pen.stet describes the paths.
+# rules/pen.stet describes the paths. A line of the form
+#
+#     ledge PATH
+#
+# isn't drawn. Each of its edges is a seat, a shelf, a sill or a top, on which things can stand.
 
 [sofa]
 rose M -150 -70 V -122 C -150 -142 -120 -140 -95 -146 C -60 -156 -40 -176 0 -176 C 40 -176 60 -156 95 -146 C 120 -140 150 -142 150 -122 V -70 Z
@@ -14,6 +18,7 @@ rose R -150 -52 300 30 4
 both paper R 0 -80 132 28 11
 both rose M 130 -22 V -92 C 126 -122 174 -124 172 -96 C 171 -86 164 -82 160 -80 V -22 Z
 both line O 150 -98 6 6
+ledge M -130 -80 H 130
 
 [armchair]
 both sky M 46 -190 C 76 -204 88 -170 80 -140 C 76 -122 66 -112 66 -96 H 46 Z
@@ -25,6 +30,7 @@ sky R -62 -54 124 28 4
 paper R -52 -80 104 26 11
 both sky M 50 -26 V -92 C 48 -118 88 -118 86 -96 C 85 -86 78 -82 75 -80 V -26 Z
 both line O 67 -96 5 5
+ledge M -50 -80 H 50
 
 [wicker_chair]
 gold M -42 -78 C -70 -100 -94 -126 -94 -166 C -94 -218 -52 -254 0 -254 C 52 -254 94 -218 94 -166 C 94 -126 70 -100 42 -78 Z
@@ -35,6 +41,7 @@ gold M -46 -70 Q -24 -36 -48 0 H 48 Q 24 -36 46 -70 Z
 both line M 22 -68 Q 10 -36 24 0
 gold R -38 -40 76 8 3
 rose R -56 -88 112 22 10
+ledge M -56 -88 H 56
 
 [rocking_chair]
 wood 6 M -40 -76 L -52 -12
@@ -47,12 +54,14 @@ wood 7 M -53 -122 C -20 -116 20 -126 44 -122 C 62 -118 58 -100 46 -100
 rose R -42 -94 92 14 7
 wood R -50 -82 106 9 4
 wood 8 M -96 -34 C -56 6 44 8 92 -28
+ledge M -42 -94 H 50
 
 [pouffe]
 both wood M 26 -14 L 30 0 H 37 L 39 -14 Z
 rose M -44 -12 C -58 -24 -58 -50 -44 -60 C -24 -72 24 -72 44 -60 C 58 -50 58 -24 44 -12 Z
 both line M 4 -60 C 18 -54 22 -30 16 -12 M 8 -62 C 38 -58 44 -30 34 -12
 paper O 0 -62 6 3
+ledge M -40 -65 H 40
 
 [cushion]
 gold M -38 -76 Q 0 -66 38 -76 Q 30 -38 38 0 Q 0 -10 -38 0 Q -30 -38 -38 -76 Z
@@ -66,12 +75,14 @@ line M 0 -88 V -2
 paper M -74 -122 Q 0 -84 74 -122 Z
 line M -74 -122 Q 0 -60 74 -122
 paper O 0 -125 76 9
+ledge M -76 -125 H 76
 
 [side_table]
 both wood 7 M 0 -36 C 24 -42 22 -8 44 -4
 wood M -5 -108 C -3 -90 -16 -66 -12 -52 C -10 -44 -5 -44 -7 -28 H 7 C 5 -44 10 -44 12 -52 C 16 -66 3 -90 5 -108 Z
 wood R -16 -112 32 8 2
 wood R -56 -120 112 9 4
+ledge M -56 -120 H 56
 
 [drawers]
 both wood M 50 -16 L 54 0 H 66 L 70 -16 Z
@@ -79,6 +90,7 @@ wood R -72 -180 144 172 2
 paper R -61 -168 122 44 3 R -61 -116 122 44 3 R -61 -64 122 44 3
 both gold O 32 -146 5 5 O 32 -94 5 5 O 32 -42 5 5
 wood R -78 -189 156 10 3
+ledge M -78 -189 H 78
 
 [bookcase]
 wood R -70 -300 140 300 0
@@ -91,6 +103,7 @@ sky M -40 -160 C -56 -176 -40 -186 -37 -198 H -25 C -22 -186 -6 -176 -22 -160 Z
 both wood R 2 -82 58 70 2
 both gold O 12 -50 3 3
 wood R -76 -308 152 10 3
+ledge M -76 -308 H 76 M -60 -228 H 60 M -60 -160 H 60 M -60 -92 H 60
 
 [floor_lamp]
 gold 5 M 0 -12 V -236
@@ -156,6 +169,7 @@ gold O -20 -116 8 8
 paper 5 M 0 -186 V -16
 paper 5 M -66 -84 H 66
 wood R -84 -10 168 10 3
+ledge M -84 -10 H 84
 
 [mirror]
 gold O 0 0 62 80
@@ -189,6 +203,7 @@ both sky M 38 32 L 6 35 L 24 63 Z
 [shelf]
 both wood M 44 0 V 30 Q 48 8 64 0 Z
 wood R -82 -10 164 10 2
+ledge M -82 -10 H 82
 
 [rug]
 rose O 0 0 250 50
@@ -238,6 +253,7 @@ sky R -40 -16 80 16 2
 rose R -32 -29 70 13 2
 gold R -37 -43 64 14 2
 line M -28 -16 V 0 M 28 -16 V 0 M -14 -22 H 20 M -27 -43 V -29
+ledge M -37 -43 H 27
 
 [cat]
 gold 8 M 16 -6 C 44 -4 58 -18 54 -42 C 52 -54 54 -62 62 -66

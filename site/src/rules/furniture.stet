@@ -1,7 +1,7 @@
 // The kinds of furniture, and what a visitor would expect of each.
 import json { Json }
 import ./artwork
-import ./geometry { Bounds }
+import ./geometry { Bounds, Edge }
 import ./shape { Shape, bounds_of }
 
 // Where a thing belongs. What goes on a `surface` may stand on the floor or on other furniture.
@@ -46,10 +46,15 @@ pub table Kind  | label: Str       | home: Home | lean: Int {
 
 pub Kind is Json
 
-const drawings = Kind.all.map(kind => artwork.drawing_of(kind.name))
+const drawings = Kind.all.map(kind => artwork.of(kind.name).shapes)
 
 // The shapes of one at its usual size, upright, with its middle at the origin.
 pub fn Kind.drawing(self) -> read List<Shape> { drawings[Int(self)] }
+
+const ledges = Kind.all.map(kind => artwork.of(kind.name).ledges)
+
+// Where in its drawing things can stand: its seat, its shelves, its sill or its top.
+pub fn Kind.ledges(self) -> read List<Edge> { ledges[Int(self)] }
 
 const frames = drawings.map(drawing => bounds_of(drawing))
 

@@ -57,7 +57,7 @@ fn shortlist(room: Room, wanted: [Mark], seed: Int) -> List<Piece> {
   var rng = random.new(seed), rated = List<(F64, Piece)>()
   for _ in 0..tries {
     piece = lay_against(wanted[rng.below(wanted.size)], edit rng) else continue
-    is_at_home = layout.is_at_home(piece.kind.home, piece.shapes())
+    is_at_home = layout.is_at_home(piece.kind.home, piece.shapes(), layout.pieces.size)
     rated.push(
       (fitting.merit(piece, wanted) - (if is_at_home { 0.0 } else { misplaced_cost }), piece)
     )

@@ -122,7 +122,10 @@ fn doubts_about_company(layout: Layout, layer: Size) -> List<Doubt> {
   kind = layout.pieces[layer].kind
 
   var doubts = List<Doubt>()
-  if not layout.is_at_home(kind.home, layout.drawn[layer]) { doubts.push(:misplaced(kind.home)) }
+  if not layout.is_at_home(kind.home, layout.drawn[layer], layer) {
+    doubts.push(:misplaced(kind.home))
+  }
+
   if layout.cut_through_by(layer) is some(other) { doubts.push(:cutting_through(other)) }
   if layout.is_in_heap(layer) { doubts.push(:heaped) }
   if layout.pieces[..layer].count(other => other.kind == kind) >= most_alike {

@@ -1,8 +1,7 @@
 // Reads a flat picture as a room: what stands on what, and which piece is nearer.
-import ./direction
 import ./exposure
 import ./furniture { Home, Kind }
-import ./geometry { Bounds, Mark, Point, floor_line }
+import ./geometry { Bounds, Edge, Point, floor_line }
 import ./room { Piece, Room }
 import ./shape { Shape, bounds_of }
 
@@ -12,8 +11,14 @@ const slack = 120
 // A curtain may hang a little way down over the floor.
 const hem = 500
 
-// A piece that things can stand on, and how far down the room it reaches.
-data Ledge { shapes: List<Shape>, bottom: Int }
+// Things slide off a piece that's turned by more degrees than this.
+const steepest_ledge = 19
+
+// A ledge is looked for this far under its edge, so that what else stands on it doesn't hide it.
+const ledge_depth = 40
+
+// An edge that things can stand on, and the layer of the piece that has it.
+data Ledge { edge: Edge, layer: Size }
 
 pub type Layout {
   // Just the pieces that are shown, so a layer here is a position among those.
@@ -31,30 +36,24 @@ pub fn Layout.new(room: Room) -> Layout {
   drawn = pieces.map(piece => piece.shapes())
   var layout = Layout { pieces, bounds: drawn.map(shapes => bounds_of(shapes)), drawn }
   for layer, piece in pieces {
-    shapes = layout.drawn[layer]
-    if can_bear_things(piece.kind) {
-      layout.ledges.push(Ledge { shapes, bottom: layout.bounds[layer].bottom })
+    if piece.placement.turn.abs() > steepest_ledge { continue }
+    for ledge in piece.kind.ledges() {
+      ends = piece.placement.apply([ledge.from, ledge.to])
+      layout.ledges.push(Ledge { edge: Edge { from: ends[0], to: ends[1] }, layer })
     }
   }
 
-  for layer, piece in pieces {
-    layout.nearness.push(layout.nearness_of(piece.kind.home, layout.drawn[layer]))
-  }
+  for layer in 0..pieces.size { layout.nearness.push(layout.nearness_of(layer)) }
 
   layout
 }
 
-fn can_bear_things(kind: Kind) -> Bool {
-  kind is :sofa | :armchair | :wicker_chair | :rocking_chair | :pouffe | :tea_table | :side_table
-    | :drawers | :bookcase | :shelf | :window | :books
-}
-
-// Whether a thing with these shapes is where it belongs.
-pub fn Layout.is_at_home(self, home: Home, shapes: [Shape]) -> Bool {
+// Whether a thing with these shapes, at this layer, is where it belongs.
+pub fn Layout.is_at_home(self, home: Home, shapes: [Shape], layer: Size) -> Bool {
   bounds = bounds_of(shapes)
   match home {
     :floor => bounds.bottom >= floor_line
-    :surface => bounds.bottom >= floor_line or @has_ledge_under(shapes)
+    :surface => bounds.bottom >= floor_line or @bearer_of(shapes, layer) is not none
     :wall => bounds.bottom <= floor_line + hem
     :ceiling => bounds.top <= slack
     :underfoot => bounds.top >= floor_line - slack
@@ -98,30 +97,34 @@ fn Layout.covers(self, layer: Size, point: Point) -> Bool {
 
 // The wall is behind a rug, and a rug is under whatever stands on the floor. There, the piece that
 // reaches lower is nearer. Anything that's off the floor could be at any depth.
-fn Layout.nearness_of(self, home: Home, shapes: [Shape]) -> Int? {
-  bottom = bounds_of(shapes).bottom
-  match home {
+fn Layout.nearness_of(self, layer: Size) -> Int? {
+  bottom = @bounds[layer].bottom
+  match @pieces[layer].kind.home {
     :wall => 0
     :underfoot => floor_line / 2
     :floor if bottom >= floor_line => bottom
-    :surface if bottom >= floor_line and not @has_ledge_under(shapes) => bottom
+    :surface if bottom >= floor_line and @bearer_of(@drawn[layer], layer) is none => bottom
     else => none
   }
 }
 
-fn Layout.has_ledge_under(self, shapes: [Shape]) -> Bool {
+// The layer of the piece that a thing with these shapes stands on. Of two, it's the one in front.
+fn Layout.bearer_of(self, shapes: [Shape], layer: Size) -> Size? {
   bottom = bounds_of(shapes).bottom
   sole = shapes.flat_map(shape => shape.points.filter(point => point.y >= bottom - 20))
   foot = Point { x: Bounds.around(sole).middle().x, y: bottom }
-  @ledges.any(ledge => ledge.bears(foot))
+  @ledges.last_where(ledge => @bears(ledge, foot, layer))?.layer
 }
 
-// It needs a level edge at the foot. It also has to reach lower, or a pile would bear itself.
-fn Ledge.bears(self, foot: Point) -> Bool {
-  level = Mark { at: foot, heading: Point { x: 1, y: 0 } }
-  @bottom > foot.y and @shapes.any(shape => {
-    shape.bounds.has(foot, margin: slack) and shape.edges().any(edge => {
-      direction.is_parallel(level, edge) and edge.nearest_to(foot).is_within(slack, foot)
-    })
-  })
+// Whether the ledge bears the foot of a thing at this layer. Its piece has to reach lower than the
+// foot, or two piles could bear each other.
+fn Layout.bears(self, ledge: Ledge, foot: Point, layer: Size) -> Bool {
+  spot = ledge.edge.nearest_to(foot)
+  if @bounds[ledge.layer].bottom <= foot.y or not spot.is_within(slack, foot) { return false }
+
+  for between in min(layer, ledge.layer) + 1..max(layer, ledge.layer) {
+    if @covers(between, Point { ..spot, y: spot.y + ledge_depth }) { return false }
+  }
+
+  true
 }

@@ -78,6 +78,20 @@ test "off the floor, a thing stands on no other part of any piece, or on one tha
   }
 }
 
+test "a thing may stand in front of another on the same shelf" {
+  // The shelf's top is at 2200, and the pile is sunk 3 pixels into it.
+  shelf = (Kind.shelf, Placement { x: 4800, y: 2400 })
+  books = (Kind.books, Placement { x: 4800, y: 2015 })
+  expect not is_on_thin_air([shelf, books, teapot_on(Point { x: 4900, y: 2200 })])
+}
+
+test "a foot may be 12 pixels from a surface, which may be turned 19 degrees" {
+  (gap, turn, stands) = each((120, 0, true), (121, 0, false), (0, 19, true), (0, -20, false))
+  placement = Placement { x: 4800, y: 2400, turn }
+  foot = surfaces_of(:shelf, placement)[0].point_at(1, 2).minus(Point { x: 0, y: gap })
+  expect is_on_thin_air([(:shelf, placement), teapot_on(foot)]) != stands
+}
+
 test "a surface bears nothing through a piece that's stacked between the two" {
   (kind, left, right, y) = each(surfaces)
   spot = Point { x: 4800 + (left + right) * 5, y: 2400 + y * 10 }
