@@ -75,6 +75,21 @@ test "a teapot doesn't stand on a shelf that's behind a curtain" {
   expect rows(tab) == at_home + at_home + at_home
 }
 
+test "a rug, a painting or a mirror cuts through a thin piece that's nearer, until it's sent back" {
+  (code, cutter, nearer, others) = each(
+    ("AAACBGQAH0ARlAC0FWQAG1gUtAC0", "Rug", "floor lamp", at_home),
+    ("AAACBGQABLAO2AC0EmQABLAOdAC0", "Painting", "floor lamp", at_home),
+    ("AAADDWQAH0AR-AC0GmQAH0AMTgC0EFAAIGwKKAC0", "Mirror", "vase", at_home + at_home),
+  )
+  tab = open_list_of(code)
+  expect rows(tab)[..2] == ["It's cutting through the {nearer}.", "60%"]
+  expect rows(tab)[2..] == others
+
+  tab.click(css(".entry", showing: cutter))
+  tab.click("Send to the back")
+  expect rows(tab) == others + at_home
+}
+
 test "a piece can be chosen from the list, and mending it raises the score" {
   tab = open_with(odd_room)
   tab.click("In the room (3)")
