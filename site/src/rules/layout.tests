@@ -1,6 +1,6 @@
-// What stands on what, as the player is told it.
+// What stands on what, and what cuts through what, as the player is told it.
 import random { Rng }
-import ./geometry { Edge }
+import ./geometry { Edge, length_of, marks_along, rounded }
 import ./innocence { Doubt }
 import ./placement { Placement }
 
@@ -108,4 +108,98 @@ test "a surface bears nothing through a piece that's stacked between the two" {
   var room = Room.furnished([bearer, cover, teapot])
   room.set_hidden(2, true)
   expect not innocence.judge(room)[1].doubts.has(:misplaced(:surface))
+}
+
+fn piece_of(placed: (Kind, Placement)) -> Piece {
+  Piece { id: 1, kind: placed.0, placement: placed.1 }
+}
+
+// The percentage of one piece's lines that the other's washes lie over, tried every 3 pixels.
+fn overlap(lined: Piece, washed: Piece) -> Int {
+  (lines, washes) = (lined.shapes(), washed.shapes())
+
+  var total = 0, covered = 0
+  for layer, shape in lines {
+    for mark in marks_along(shape.points, rounded(length_of(shape.points) / 30.0)) {
+      if lines[layer + 1..].any(own => own.covers(mark.at)) { continue }
+      total += 1
+      if washes.any(wash => wash.covers(mark.at)) { covered += 1 }
+    }
+  }
+
+  covered * 100 / total
+}
+
+// A piece that's upright, with the middle of its base at this place.
+fn standing(kind: Kind, x: Int, y: Int, size: Int = 100) -> (Kind, Placement) {
+  bottom = kind.frame().bottom
+  base =
+    Bounds.around(kind.drawing().flat_map(shape => shape.points).filter(it => it.y > bottom - 10))
+  (kind, Placement { x: x - base.middle().x * size / 100, y: y - bottom * size / 100, size })
+}
+
+fn cuts(pieces: [(Kind, Placement)]) -> List<Doubt> {
+  innocence.judge(Room.furnished(pieces))
+    .flat_map(verdict => verdict.doubts.filter(doubt => doubt is :cutting_through(_)))
+}
+
+test "a piece that hides a fifth of any nearer one cuts through it, and none does from behind" {
+  kind = each(Kind.all.filter(it => it.home is :floor | :surface))
+  is_on_table = kind.home == :surface and each(false, true)
+  side_table = standing(:side_table, 4800, 6300)
+  farther_kinds = Kind.all.filter(it => it.home is :wall | :underfoot | :floor)
+
+  var rng = random.new(Int(kind)), hiding = 0
+  for _ in 0..60 {
+    nearer = standing(kind, 4800, if is_on_table { 5107 } else { 5400 }, rng.between(50, 150))
+    farther_kind = farther_kinds[rng.below(farther_kinds.size)]
+    farther = standing(farther_kind, rng.between(3900, 5700), rng.between(4400, 5250))
+
+    // Of two pieces that are cut, the one at the back is named, so the table comes second.
+    in_front = if is_on_table { [nearer, side_table][..] } else { [nearer][..] }
+    expect cuts([farther] + in_front).is_empty()
+
+    found = cuts(in_front + [farther])
+    hidden = overlap(piece_of(nearer), piece_of(farther))
+    if hidden >= 20 {
+      expect found == [:cutting_through(kind)]
+      hiding += 1
+    } else if hidden < 3 and overlap(piece_of(farther), piece_of(nearer)) < 3 {
+      expect not found.has(:cutting_through(kind))
+    }
+  }
+
+  expect hiding >= 3
+}
+
+test "a thing is as near as the furniture that it stands on, however it's piled up" {
+  // The table's top is at 4207, and the pile's is at 3777. A lamp's shade overlaps the vase.
+  side_table = standing(:side_table, 4800, 5400)
+  pile = [side_table, standing(:books, 4800, 4207), standing(:vase, 4800, 3777)]
+  farther = standing(:floor_lamp, 5250, 5200)
+  nearer = standing(:floor_lamp, 5250, 5600)
+  expect cuts([farther] + pile).is_empty() and cuts(pile + [nearer]).is_empty()
+  expect cuts(pile[..2] + [farther, pile[2]]).is_empty()
+  expect cuts(pile + [farther]).has(:cutting_through(:vase))
+  expect doubts_about(:vase, pile[..2] + [nearer, pile[2]]).has(:cutting_through(:floor_lamp))
+}
+
+test "a thing on a shelf is as near as the wall" {
+  shelf = (Kind.shelf, Placement { x: 4800, y: 2400 })
+  teapot = teapot_on(Point { x: 4800, y: 2200 })
+  expect cuts([shelf, teapot, (:clock, Placement { x: 4800, y: 1600 })]).is_empty()
+  expect doubts_about(:teapot, [standing(:floor_lamp, 4800, 4500), shelf, teapot])
+    .has(:cutting_through(:floor_lamp))
+}
+
+test "a vase stays on its table, though a window's sill is drawn across its foot" {
+  on_table = [standing(:vase, 4800, 4207), standing(:side_table, 4800, 5400)]
+  expect cuts(on_table + [standing(:window, 5500, 4307)]) == [:cutting_through(:vase)]
+}
+
+test "a little overlap passes" {
+  // A rug that's half as deep hides half as much of the pole.
+  (size, expected) = each((50, 0), (100, 1))
+  rug = (Kind.rug, Placement { x: 8000, y: 5300, size })
+  expect cuts([(:floor_lamp, Placement { x: 8000, y: 4500 }), rug]).size == expected
 }
