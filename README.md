@@ -178,6 +178,13 @@ saves, the layout and whether a miss is warm or cold.
 - It doesn't stand there if a third piece, stacked between the two, covers the spot. That's one
   point, 4 pixels under the surface where it's nearest the foot, so a neighbor on the same shelf
   doesn't count unless it's sunk that far. Which of the two is in front makes no difference.
+- The wall is behind a rug, and a rug is behind whatever stands on the floor. There, a piece is
+  nearer if it reaches more than 12 pixels lower. A thing that stands on furniture is as near as
+  that furniture, so one on a shelf is as near as the wall. A pendant, and anything that floats,
+  could be at any depth.
+- A piece that's drawn over a nearer one is cutting through it if more than a tenth of either one's
+  lines lie on the other's washes. Up to a tenth passes, as when a small rug crosses a lamp's pole.
+  That's estimated from about 60 points of each. Of several nearer pieces, the backmost is named.
 
 ## What the brief left open
 

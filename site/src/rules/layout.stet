@@ -26,6 +26,8 @@ pub type Layout {
   // The shapes of each piece, and their bounds.
   pub readonly drawn: List<List<Shape>>,
   bounds: List<Bounds>,
+  // Points that are spread evenly over each piece's lines.
+  ink: List<List<Point>>,
   ledges: List<Ledge> = [],
   // How far forward each piece is, where the picture settles that.
   nearness: List<Int?> = [],
@@ -34,7 +36,8 @@ pub type Layout {
 pub fn Layout.new(room: Room) -> Layout {
   pieces = room.shown()
   drawn = pieces.map(piece => piece.shapes())
-  var layout = Layout { pieces, bounds: drawn.map(shapes => bounds_of(shapes)), drawn }
+  ink = pieces.map(piece => exposure.ink_of(piece))
+  var layout = Layout { pieces, ink, bounds: drawn.map(shapes => bounds_of(shapes)), drawn }
   for layer, piece in pieces {
     if piece.placement.turn.abs() > steepest_ledge { continue }
     for ledge in piece.kind.ledges() {
@@ -44,7 +47,6 @@ pub fn Layout.new(room: Room) -> Layout {
   }
 
   for layer in 0..pieces.size { layout.nearness.push(layout.nearness_of(layer)) }
-
   layout
 }
 
@@ -63,21 +65,26 @@ pub fn Layout.is_at_home(self, home: Home, shapes: [Shape], layer: Size) -> Bool
 // The kind of a piece that this one is drawn over, although that one stands nearer.
 pub fn Layout.cut_through_by(self, layer: Size) -> Kind? {
   own = try @nearness[layer]
-  ink = exposure.ink_of(@pieces[layer])
   for behind in 0..layer {
     other = @nearness[behind] else continue
     if other <= own + slack { continue }
-    overlap = ink.count(point => @covers(behind, point))
-    if overlap * 10 > ink.size { return @pieces[behind].kind }
+
+    // Either piece may be much the thinner or the smaller, so it's measured on both.
+    if @overlaps(layer, behind) or @overlaps(behind, layer) { return @pieces[behind].kind }
   }
 
   none
 }
 
+// Whether more than a tenth of this layer's ink is where the other has a wash.
+fn Layout.overlaps(self, layer: Size, other: Size) -> Bool {
+  @ink[layer].count(point => @covers(other, point)) * 10 > @ink[layer].size
+}
+
 // Whether a third of the piece's ink is where two other pieces are too. Rugs don't count, since
 // everything stands on those.
 pub fn Layout.is_in_heap(self, layer: Size) -> Bool {
-  ink = exposure.ink_of(@pieces[layer])
+  ink = @ink[layer]
 
   var depths = List.filled(ink.size, 0)
   for other, piece in @pieces {
@@ -96,24 +103,31 @@ fn Layout.covers(self, layer: Size, point: Point) -> Bool {
 }
 
 // The wall is behind a rug, and a rug is under whatever stands on the floor. There, the piece that
-// reaches lower is nearer. Anything that's off the floor could be at any depth.
+// reaches lower is nearer. A thing is as near as what it stands on, and anything else that's off
+// the floor could be at any depth.
 fn Layout.nearness_of(self, layer: Size) -> Int? {
-  bottom = @bounds[layer].bottom
-  match @pieces[layer].kind.home {
+  (home, bottom) = (@pieces[layer].kind.home, @bounds[layer].bottom)
+  if home == :surface and @bearer_of(@drawn[layer], layer) is some(bearer) {
+    return @nearness_of(bearer)
+  }
+
+  match home {
     :wall => 0
     :underfoot => floor_line / 2
-    :floor if bottom >= floor_line => bottom
-    :surface if bottom >= floor_line and @bearer_of(@drawn[layer], layer) is none => bottom
+    :floor | :surface if bottom >= floor_line => bottom
     else => none
   }
 }
 
-// The layer of the piece that a thing with these shapes stands on. Of two, it's the one in front.
+// The layer of the piece that a thing with these shapes stands on. Of several, it's the closest in
+// the stack, looking behind the thing first.
 fn Layout.bearer_of(self, shapes: [Shape], layer: Size) -> Size? {
   bottom = bounds_of(shapes).bottom
   sole = shapes.flat_map(shape => shape.points.filter(point => point.y >= bottom - 20))
   foot = Point { x: Bounds.around(sole).middle().x, y: bottom }
-  @ledges.last_where(ledge => @bears(ledge, foot, layer))?.layer
+  @ledges
+    .filter(ledge => @bears(ledge, foot, layer))
+    .min_by(ledge => (ledge.layer > layer, (ledge.layer - layer).abs()))?.layer
 }
 
 // Whether the ledge bears the foot of a thing at this layer. Its piece has to reach lower than the
