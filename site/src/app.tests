@@ -42,6 +42,30 @@ test "on a phone the room and the count stay in sight, however far the page is s
   }
 }
 
+// The count, the room and its tools are whole, one under the other. It gives where they end.
+fn expect_easel_in_sight(tab: BrowserTab, height: Int) -> F64 {
+  var bottom = 0.0
+  for part in ["#traced", ".room", ".toolbar"] {
+    box = tab.bounding_box(css(part))
+    expect box.y >= bottom
+    bottom = box.y + box.height
+  }
+
+  expect bottom <= F64(height)
+  bottom
+}
+
+test "on a short phone, a press on an eye shows the new count and the room" {
+  (width, height) = each((375, 553), (375, 562), (320, 454))
+  tab = open_with(parlor)
+  tab.resize(width, height)
+  tab.click("In the room (26)")
+  tab.click("Hide window")
+  expect tab.texts(css("#traced")) == ["39 of 43"]
+  row = tab.bounding_box(css(".inventory li", showing: "Hidden"))
+  expect row.y >= expect_easel_in_sight(tab, height) and row.y + row.height <= F64(height)
+}
+
 test "random use breaks nothing" {
   set_time_limit(120s)
   tab = if each(false, true) { open_with(parlor) } else { open_tab("/") }
