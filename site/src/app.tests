@@ -1,6 +1,8 @@
 import test_tabs { BrowserTab, css, open_tab }
-import ./helpers { open_with }
+import ./helpers { open_with, room_of }
 import ./rules/example { parlor }
+import ./rules/furniture { Kind }
+import ./rules/placement { Placement }
 
 with test_tabs
 
@@ -55,15 +57,55 @@ fn expect_easel_in_sight(tab: BrowserTab, height: Int) -> F64 {
   bottom
 }
 
+// A step scrolls only until the middle of its target shows, so the wheel brings in the rest.
+fn scroll_to(tab: BrowserTab, row: Str, height: Int) {
+  tab.hover(row)
+  (box, list) = (tab.bounding_box(row), tab.bounding_box(css(".drawer")))
+  tab.scroll_by(row, 0.0, (box.y + box.height - min(F64(height), list.y + list.height)).ceil())
+}
+
 test "on a short phone, a press on an eye shows the new count and the room" {
   (width, height) = each((375, 553), (375, 562), (320, 454))
   tab = open_with(parlor)
   tab.resize(width, height)
   tab.click("In the room (26)")
+  scroll_to(tab, css(".inventory li", showing: "Window"), height)
   tab.click("Hide window")
   expect tab.texts(css("#traced")) == ["39 of 43"]
   row = tab.bounding_box(css(".inventory li", showing: "Hidden"))
   expect row.y >= expect_easel_in_sight(tab, height) and row.y + row.height <= F64(height)
+}
+
+// There's so much to say about each of these that the rows and the tools are at their tallest.
+const oddest_room =
+  room_of(List.filled(6, (Kind.rocking_chair, Placement { x: 4800, y: 2000, turn: 40, size: 200 })))
+
+fn expect_a_whole_row(tab: BrowserTab, height: Int) {
+  list = tab.bounding_box(css(".drawer"))
+  top = max(expect_easel_in_sight(tab, height), list.y)
+  bottom = min(F64(height), list.y + list.height)
+  expect tab.bounding_boxes(css(".inventory li"))
+    .any(row => row.y >= top - 0.5 and row.y + row.height <= bottom + 0.5)
+}
+
+test "every upright phone keeps the count, the room, its tools and a whole row in sight" {
+  set_time_limit(120s)
+  tab = open_with(each(parlor, oddest_room))
+  (width, heights) =
+    each((320, [454, 480, 577]), (384, [454, 577]), (395, [593]), (576, [577, 641, 870]))
+  tab.click(css("[role=tab]", showing: "In the room"))
+  for height in heights {
+    tab.resize(width, height)
+    tab.click(css(".inventory li:nth-child(3) .entry"))
+    scroll_to(tab, css(".inventory li:nth-child(3)"), height)
+    expect_a_whole_row(tab, height)
+
+    // It's the same at the very end of the list and the page.
+    tab.click(css(".inventory li:last-child .entry"))
+    for part in [".inventory li:last-child", ".room"] { tab.scroll_by(css(part), 0.0, 2000.0) }
+    expect_a_whole_row(tab, height)
+    expect not tab.overflows_horizontally(css("html"))
+  }
 }
 
 test "random use breaks nothing" {
