@@ -142,7 +142,10 @@ saves, the layout and whether a miss is warm or cold.
 - Flip is the same mirroring as New room's "Face the other way", which starts as the elephant is.
 - Take this room apart asks first only if there's furniture to lose. Undo brings a placing back.
 - On a phone the traced count is above the room. Held upright, the count, the room and its tools
-  stay on the screen while the furniture lists scroll under them.
+  stay on the screen while the furniture lists scroll under them. That holds down to a page of 320
+  by 454, at the usual size of text, and leaves space for a whole row of the list. On a page up to
+  640 high the room shrinks if it must, a row's remarks stop at three lines, and the selected
+  piece's scroll. Up to 592 high, or on a squarer page, the innocence score comes before the lists.
 - A link whose elephant hasn't been moved is written as it always was. An older page can't read any
   other link, and it puts a saved elephant back in the middle.
 
