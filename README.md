@@ -95,8 +95,8 @@ These are proved too:
   others in order. None of these changes the elephant.
 - Hiding or showing a piece changes nothing else in the room, and hiding it and then showing it
   gives the very same room. Hiding it gives the same picture and the same link as removing it, and
-  the search for the piece under a press never finds it. That it can't be selected, and has no say
-  in innocence, Snap or suggestions, is only tested.
+  the search for the piece under a press never finds it. It has no say in any piece's innocence.
+  That it can't be selected, and has no say in Snap or suggestions, is only tested.
 - Snap changes only the place, turn and size of the piece or the elephant that's snapped. A
   suggestion adds one piece, and leaves the elephant and the other pieces as they were, in order.
 - The workshop's score is the one that finishing goes by. It asks for the fewest stretches that make

@@ -52,7 +52,7 @@ pub fn find(room: Room, seed: Int) -> Hint? {
 }
 
 fn shortlist(room: Room, wanted: [Mark], seed: Int) -> List<Piece> {
-  layout = Layout(room)
+  layout = Layout(room.shown())
 
   var rng = random.new(seed), rated = List<(F64, Piece)>()
   for _ in 0..tries {

@@ -107,7 +107,7 @@ pub fn judge(room: Room) -> List<Verdict> {
   claim result.size == room.shown().size
   claim every layer, piece in room.shown() { result[layer].piece == piece }
 
-  layout = Layout(room)
+  layout = Layout(room.shown())
   animal = elephant.in_pose(room.pose)
   List.filled_by(layout.pieces.size, layer => {
     piece = layout.pieces[layer]
@@ -116,6 +116,12 @@ pub fn judge(room: Room) -> List<Verdict> {
       + doubts_about_exposure(exposure.of(piece, layout.drawn[layer + 1..], animal))
     Verdict { piece, doubts }
   })
+}
+
+// A hidden piece holds nothing up, covers no ledge and is cut through by nothing.
+pub proof fn a_hidden_piece_has_no_say(room: Room, other: Room) {
+  require room.pose == other.pose, room.shown() == other.shown()
+  claim judge(room) == judge(other)
 }
 
 fn doubts_about_company(layout: Layout, layer: Size) -> List<Doubt> {

@@ -2,7 +2,7 @@
 import ./exposure
 import ./furniture { Home, Kind }
 import ./geometry { Bounds, Edge, Point, floor_line }
-import ./room { Piece, Room }
+import ./room { Piece }
 import ./shape { Shape, bounds_of }
 
 // A gap of up to this much still looks like touching.
@@ -33,8 +33,7 @@ pub type Layout {
   nearness: List<Int?> = [],
 }
 
-pub fn Layout.new(room: Room) -> Layout {
-  pieces = room.shown()
+pub fn Layout.new(take pieces: List<Piece>) -> Layout {
   drawn = pieces.map(piece => piece.shapes())
   ink = pieces.map(piece => exposure.ink_of(piece))
   var layout = Layout { pieces, ink, bounds: drawn.map(shapes => bounds_of(shapes)), drawn }

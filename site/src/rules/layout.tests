@@ -3,6 +3,7 @@ import random { Rng }
 import ./geometry { Edge, length_of, marks_along, rounded }
 import ./innocence { Doubt }
 import ./placement { Placement }
+import ./room { Room }
 
 fn doubts_about(kind: Kind, pieces: [(Kind, Placement)]) -> List<Doubt> {
   verdict = innocence.judge(Room.furnished(pieces)).first_where(it => it.piece.kind == kind)
