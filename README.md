@@ -211,11 +211,20 @@ saves, the layout and whether a miss is warm or cold.
   that's announced, and a readable first one stands in.
 - An edit or Finish, in the middle of a drag, ends the drag where it is. Escape calls it off.
 - A friend isn't asked for a part that has no traced stretch.
+- A guess goes by the 35 pixels at any size, so one in the middle of a wide trunk can miss. One
+  that's on the tail, or just outside a leg, can be cold when the trunk is asked for.
+- Back on the finished screen doesn't return to the workshop, as Keep arranging does.
+- Undo through New room may leave a piece of the old room selected. Letting go of a plain press
+  after V selects the piece that's then under the pointer.
+- A piece grows by = or the number pad's +, and not by Shift and =. The keys [ and ] do nothing with
+  AltGr or Option.
 - A link is scored when it's opened. If its room has less than nine tenths traced, there's no hunt:
   the page gives the count, and offers to take the room apart. Only a link that can't be read is
   said to have been cut short. A saved room is scored afresh too.
 - Any run of spaces, quotation marks and `. , ; : ! ? ) ] >` at the very end of a link is ignored,
   plain or escaped, since messages often leave those there. It never mends a link that's cut short.
+  A link has no checksum, though, and `-`, `_`, `+` and `/` are among its own characters. So if one
+  of those takes the place of a lost last character, it may be read as the last piece's turn.
 - A link isn't a secret. Someone who decodes it can see which elephant it holds, and where.
 
 ## Where things are

@@ -1,5 +1,8 @@
 # Reviews
 
+The bugs in both reviews below have been fixed, and the owner has answered their questions.
+README.md has the rules as they now stand.
+
 ## 2027-01-09, at 863f026
 
 One small bug, in innocence. I saw no wrong count, no panic and no work lost without warning, apart

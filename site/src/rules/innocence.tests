@@ -26,6 +26,12 @@ test "each kind has a place where it belongs" {
   expect doubts([(:rug, at(8600, 4500))]) == [[:misplaced(:underfoot)]]
 }
 
+test "a wall piece may hang 50 pixels over the floor" {
+  // The clock is 92 pixels high.
+  expect doubts([(:clock, at(8600, 4440))]) == [[]]
+  expect doubts([(:clock, at(8600, 4441))]) == [[:misplaced(:wall)]]
+}
+
 test "a small thing needs something level under it" {
   // The pile is 43 pixels high.
   expect doubts([dresser, (:books, at(8600, 2895))]) == [[], []]

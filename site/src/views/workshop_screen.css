@@ -25,7 +25,8 @@
 }
 
 /* A short one keeps space under them for a row. The 16rem is all but the room, at its tallest. */
-@media screen and (max-width: 36rem) and (28.375rem <= height <= 40rem) and (orientation: portrait) {
+@media screen and (max-width: 36rem) and (28.375rem <= height <= 40rem)
+  and (orientation: portrait) {
   .easel :global(.frame) { width: min(100%, (100svh - 16rem) * 1.5); margin-inline: auto }
   .easel :global(.subject) { max-height: 3.8rem; overflow-y: auto; align-items: safe center }
 
