@@ -1,8 +1,9 @@
 import test_tabs { BrowserTab, css, open_tab }
-import ./helpers { open_with, room_of }
+import ./helpers { open_with }
 import ./rules/example { parlor }
 import ./rules/furniture { Kind }
 import ./rules/placement { Placement }
+import ./rules/room { Room }
 
 with test_tabs
 
@@ -26,26 +27,8 @@ test "the room and its tools fit a laptop's window" {
   expect tools.y + tools.height <= 680.0
 }
 
-fn expect_room_and_count_in_sight(tab: BrowserTab) {
-  (count, room) = (tab.bounding_box(css("#traced")), tab.bounding_box(css(".room")))
-  expect count.y >= 0.0 and count.y + count.height <= room.y and room.y + room.height <= 664.0
-}
-
-test "on a phone the room and the count stay in sight, however far the page is scrolled" {
-  tab = open_with(parlor)
-  tab.resize(390, 664)
-  for step in ["Move the elephant", "Smaller", "Add armchair", "In the room (27)", "Furniture"] {
-    tab.click(step)
-    expect_room_and_count_in_sight(tab)
-    tab.scroll_by(css("html"), 0.0, 2000.0)
-    expect tab.bounding_box(css(".masthead")).y < -100.0
-    expect_room_and_count_in_sight(tab)
-    expect not tab.overflows_horizontally(css("html"))
-  }
-}
-
 // The count, the room and its tools are whole, one under the other. It gives where they end.
-fn expect_easel_in_sight(tab: BrowserTab, height: Int) -> F64 {
+fn expect_easel_in_sight(tab: BrowserTab, height: Int) -> ignorable F64 {
   var bottom = 0.0
   for part in ["#traced", ".room", ".toolbar"] {
     box = tab.bounding_box(css(part))
@@ -55,6 +38,19 @@ fn expect_easel_in_sight(tab: BrowserTab, height: Int) -> F64 {
 
   expect bottom <= F64(height)
   bottom
+}
+
+test "on a phone the room and the count stay in sight, however far the page is scrolled" {
+  tab = open_with(parlor)
+  tab.resize(390, 664)
+  for step in ["Move the elephant", "Smaller", "Add armchair", "In the room (27)", "Furniture"] {
+    tab.click(step)
+    expect_easel_in_sight(tab, 664)
+    tab.scroll_by(css("html"), 0.0, 2000.0)
+    expect tab.bounding_box(css(".masthead")).y < -100.0
+    expect_easel_in_sight(tab, 664)
+    expect not tab.overflows_horizontally(css("html"))
+  }
 }
 
 // A step scrolls only until the middle of its target shows, so the wheel brings in the rest.
@@ -77,8 +73,9 @@ test "on a short phone, a press on an eye shows the new count and the room" {
 }
 
 // There's so much to say about each of these that the rows and the tools are at their tallest.
-const oddest_room =
-  room_of(List.filled(6, (Kind.rocking_chair, Placement { x: 4800, y: 2000, turn: 40, size: 200 })))
+const oddest_room = Room.furnished(
+  List.filled(6, (Kind.rocking_chair, Placement { x: 4800, y: 2000, turn: 40, size: 200 }))
+)
 
 fn expect_a_whole_row(tab: BrowserTab, height: Int) {
   list = tab.bounding_box(css(".drawer"))

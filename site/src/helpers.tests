@@ -2,6 +2,7 @@
 import json
 import test_tabs { BrowserTab, css, open_tab }
 import ./rules/furniture { Kind }
+import ./rules/link
 import ./rules/pen
 import ./rules/placement { Placement }
 import ./rules/room { Room }
@@ -10,8 +11,6 @@ import ./rules/room { Room }
 // which is stretches 8 and 9, and its right side up the front leg, which is 33 to 35.
 pub const bookcase_by_front_leg = (Kind.bookcase, Placement { x: 3200, y: 3900 })
 
-pub fn room_of(pieces: [(Kind, Placement)]) -> Room { Room.furnished(pieces) }
-
 // Opens the page as someone who left this room there.
 pub fn open_with(room: Room) -> BrowserTab {
   tab = open_tab("/")
@@ -19,6 +18,23 @@ pub fn open_with(room: Room) -> BrowserTab {
   tab.reload()
   tab
 }
+
+// The same, with the list of its pieces open.
+pub fn open_list(room: Room) -> BrowserTab {
+  tab = open_with(room)
+  tab.click("In the room ({room.pieces.size})")
+  tab
+}
+
+// The code of the link that the finished screen shows.
+pub fn link_code(tab: BrowserTab) -> Text {
+  address = tab.value("Link")
+  (page, some(code)) = address.cut_text("/#hunt=") else panic("it isn't a link to a hunt")
+  expect page.starts_with("http")
+  code
+}
+
+pub fn room_in(code: Str) -> Room { link.decode(code) else panic("the link was refused") }
 
 pub fn saved_room(tab: BrowserTab) -> Room {
   text = tab.stored(:unsent, "room") else return Room()
@@ -76,6 +92,15 @@ pub fn open_with_elephant(room: Room) -> BrowserTab {
 }
 
 // The name of what's selected, if anything is.
-pub fn selection(tab: BrowserTab) -> Text? { tab.texts(css(".toolbar h2")).first() }
+pub fn selected_name(tab: BrowserTab) -> Text? { only_text(tab, ".toolbar h2") }
 
-pub fn is_elephant_selected(tab: BrowserTab) -> Bool { selection(tab) == "Elephant" }
+// What the toolbar says beside that name.
+pub fn size_and_turn(tab: BrowserTab) -> Text? { only_text(tab, "#stance") }
+
+fn only_text(tab: BrowserTab, selector: Str) -> Text? {
+  texts = tab.texts(css(selector))
+  expect texts.size <= 1
+  texts.first()
+}
+
+pub fn is_elephant_selected(tab: BrowserTab) -> Bool { selected_name(tab) == "Elephant" }

@@ -2,14 +2,8 @@ import ./example { parlor }
 import ./furniture { Kind }
 import ./tracing
 
-fn room_with(kind: Kind, placement: Placement) -> Room {
-  var room = Room()
-  room.add(kind, placement)
-  room
-}
-
 test "a piece that's nearly on the outline is eased onto it, and stays upright" {
-  rough = room_with(:arc_lamp, Placement { x: 6260, y: 3400, turn: 6 })
+  rough = Room.furnished([(:arc_lamp, Placement { x: 6260, y: 3400, turn: 6 })])
   snapped = snap(rough, 1) else panic("it didn't snap")
   expect elephant.score(rough) <= 2
   expect elephant.credited(snapped) == [16, 17, 18, 19, 20, 21, 22]
@@ -17,13 +11,13 @@ test "a piece that's nearly on the outline is eased onto it, and stays upright" 
 }
 
 test "a piece that's far from the elephant is left alone" {
-  expect snap(room_with(:clock, Placement { x: 8800, y: 800 }), 1) is none
-  expect snap(room_with(:clock, Placement { x: 8800, y: 800, turn: 15 }), 1) is none
+  expect snap(Room.furnished([(:clock, Placement { x: 8800, y: 800 })]), 1) is none
+  expect snap(Room.furnished([(:clock, Placement { x: 8800, y: 800, turn: 15 })]), 1) is none
   expect snap(Room(), 1) is none
 }
 
 test "a piece isn't drawn to stretches that another one traces" {
-  var room = room_with(:arc_lamp, Placement { x: 6130, y: 3520 })
+  var room = Room.furnished([(:arc_lamp, Placement { x: 6130, y: 3520 })])
   room.add(:books, Placement { x: 6200, y: 1500 })
   expect snap(room, 2) is none
   room.remove(1)
@@ -31,7 +25,7 @@ test "a piece isn't drawn to stretches that another one traces" {
 }
 
 test "a hidden piece doesn't keep Snap from the stretches that it would cover or trace" {
-  rough = room_with(:arc_lamp, Placement { x: 6260, y: 3400, turn: 6 })
+  rough = Room.furnished([(:arc_lamp, Placement { x: 6260, y: 3400, turn: 6 })])
   alone = snap(rough, 1) else panic("it didn't snap")
   (kind, placement) = each(
     (Kind.sofa, Placement { x: 6200, y: 2800, size: 200 }),
@@ -76,7 +70,7 @@ test "an elephant that's a little out of place, turn or size is eased back onto 
 
 test "an elephant isn't snapped to a fit that traces less, or to furniture that's far off" {
   expect snap_elephant(parlor) is none
-  expect snap_elephant(room_with(:clock, Placement { x: 8800, y: 800 })) is none
+  expect snap_elephant(Room.furnished([(:clock, Placement { x: 8800, y: 800 })])) is none
   expect snap_elephant(Room()) is none
 }
 

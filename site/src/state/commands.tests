@@ -1,6 +1,6 @@
 import json
 import test_tabs { BrowserTab, css, open_tab }
-import ../helpers { move_to, open_with, placed, press_at, room_of, saved_room }
+import ../helpers { move_to, open_with, placed, press_at, saved_room, selected_name }
 import ../rules/furniture { Kind }
 import ../rules/placement { Placement }
 import ../rules/room { Room }
@@ -14,7 +14,7 @@ fn drag_and_run(tab: BrowserTab, command: Command, is_from_shelf: Bool, drops_fi
   tab.store(
     :unsent,
     "room",
-    json.encode(if is_from_shelf { room_of([cat]) } else { room_of([cat, lamp]) }),
+    json.encode(if is_from_shelf { Room.furnished([cat]) } else { Room.furnished([cat, lamp]) }),
   )
 
   // The last command may have selected the elephant, which would take the drag.
@@ -30,7 +30,7 @@ fn drag_and_run(tab: BrowserTab, command: Command, is_from_shelf: Bool, drops_fi
   }
 
   if drops_first { tab.pointer_up() } else if is_from_shelf { tab.press("n") }
-  expect tab.texts(css(".toolbar h2")) == ["Arc lamp"]
+  expect selected_name(tab) == "Arc lamp"
   tab.press(command.keys)
   if not drops_first { tab.pointer_up() }
 
@@ -55,7 +55,7 @@ test "a key in the middle of a drag does what it would just after the drop" {
 // Where each of the listed keys would put this piece.
 fn after_each_key(kind: Kind, placement: Placement) -> List<Placement> {
   Command.all.filter(it => it.needs != :nothing and it != :remove).map(command => {
-    tab = open_with(room_of([(kind, placement)]))
+    tab = open_with(Room.furnished([(kind, placement)]))
     tab.press("n")
     tab.press(command.keys)
     placed(tab)

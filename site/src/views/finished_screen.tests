@@ -1,18 +1,19 @@
 import random
 import test_tabs { css, open_tab }
 import ../helpers {
-  bookcase_by_front_leg, expect_only_furniture, move_to, open_with, press_at, room_of, saved_room,
+  bookcase_by_front_leg, expect_only_furniture, link_code, move_to, open_list, open_with, press_at,
+  room_in, saved_room,
 }
 import ../rules/example { parlor }
-import ../rules/link
 import ../rules/pen
 import ../rules/placement { Placement }
 import ../rules/puzzle { Puzzle }
+import ../rules/room { Room }
 
 with test_tabs
 
 test "a room can't be finished until nine tenths are traced" {
-  tab = open_with(room_of([bookcase_by_front_leg]))
+  tab = open_with(Room.furnished([bookcase_by_front_leg]))
   expect tab.is_disabled("Finish")
   expect tab.texts(css("#to-go")) == ["Trace 34 more to finish."]
 }
@@ -46,8 +47,7 @@ test "the link that's copied is the one that's shown, and holds the room" {
   tab.click("Finish")
   tab.click("Copy the link")
   expect tab.copied() == tab.value("Link")
-  (page, code) = tab.value("Link").cut_text("/#hunt=")
-  expect page.starts_with("http") and link.decode(code else "") == parlor
+  expect room_in(link_code(tab)) == parlor
 }
 
 test "the download has the furniture's lines in order, and no other" {
@@ -73,8 +73,8 @@ test "the finished picture, its figures, its link and its download leave out hid
   file = other.downloads()[0].text()
   other.close()
 
-  tab = open_with(parlor)
-  for step in ["In the room (26)", "Hide clock", "Hide palm", "Finish"] { tab.click(step) }
+  tab = open_list(parlor)
+  for step in ["Hide clock", "Hide palm", "Finish"] { tab.click(step) }
   tab.click("Download it to print")
   expect_only_furniture(tab, removed)
   expect tab.texts(css(".results dd")) == figures
@@ -96,8 +96,7 @@ test "the finished screen says how many hidden pieces its link leaves out" {
     ("clock", "This link leaves out 1 hidden piece.", "25"),
     ("", "The whole room is in this link.", "26"),
   )
-  tab = open_with(parlor)
-  tab.click("In the room (26)")
+  tab = open_list(parlor)
   for label in hidden.words() { tab.click("Hide {label}") }
   tab.click("Finish")
   expect tab.texts(css(".card p")) == ["{promise} It opens on the hunt, with no guide."]
@@ -115,15 +114,14 @@ test "what's said of the link agrees with the room that comes back from it" {
 
   tab = open_with(room)
   tab.click("Finish")
-  kept = link.decode(tab.value("Link").cut('=').1 else "") else panic("the link was refused")
+  kept = room_in(link_code(tab))
   lost = room.pieces.size - kept.pieces.size
   expect tab.screen().contains("whole room") == (kept == room)
   expect tab.screen().contains("leaves out {lost} hidden") == (kept != room)
 }
 
 test "a room can't be finished on the strength of a hidden piece" {
-  tab = open_with(parlor)
-  tab.click("In the room (26)")
+  tab = open_list(parlor)
   tab.click("Hide arc lamp")
   expect tab.is_disabled("Finish")
   tab.click("Show arc lamp")

@@ -1,8 +1,8 @@
 import codec
 import test_tabs { BrowserTab, css, open_tab }
 import ../helpers {
-  bookcase_by_front_leg, click_at, drawn_kinds, expect_only_furniture, open_with, room_of,
-  press_times, saved_room, traced_numbers,
+  bookcase_by_front_leg, click_at, drawn_kinds, expect_only_furniture, link_code, open_with,
+  press_times, room_in, saved_room, size_and_turn, traced_numbers,
 }
 import ../rules/example { parlor }
 import ../rules/placement { Placement }
@@ -17,7 +17,7 @@ fn words(tab: BrowserTab) -> List<Text> { tab.texts(css("#question, #feedback"))
 test "a friend's link opens on the same picture, with nothing that gives it away" {
   maker = open_with(parlor)
   maker.click("Finish")
-  friend = open_tab("/#{maker.value("Link").cut('#').1 else ""}", browser: "friend")
+  friend = open_tab("/#hunt={link_code(maker)}", browser: "friend")
   expect_only_furniture(friend, parlor)
   expect words(friend) == ["Where is its trunk?", "Click or tap it in the picture."]
   expect saved_room(friend) == Room()
@@ -119,7 +119,7 @@ test "punctuation on its end doesn't keep an unfinished room from being taken ap
 test "a link with too little elephant in it gives its count, and no hunt" {
   (code, count, more) = each(
     (one_short, "38 of 43", 1),
-    (link.encode(room_of([bookcase_by_front_leg])), "5 of 43", 34),
+    (link.encode(Room.furnished([bookcase_by_front_leg])), "5 of 43", 34),
     (link.encode(Room(Pose { stance: :tumbling })), "0 of 38", 35),
   )
   tab = open_tab("/#hunt={code}")
@@ -172,7 +172,7 @@ test "a newcomer can hunt in the example, and then take it apart" {
 }
 
 test "taking a room apart asks before it replaces the player's own" {
-  tab = open_with(room_of([bookcase_by_front_leg]))
+  tab = open_with(Room.furnished([bookcase_by_front_leg]))
   tab.visit("/#hunt={link.encode(parlor)}")
   tab.click("Give up")
   tab.click("Take this room apart")
@@ -230,7 +230,7 @@ const in_the_corner =
 const cornered = Pose { x: 7000, y: 4200, turn: 40, size: 60 }
 
 fn cornered_room() -> Room {
-  var room = link.decode(in_the_corner) else panic("the link was refused")
+  var room = room_in(in_the_corner)
   room.place_elephant(cornered)
   room
 }
@@ -249,7 +249,7 @@ test "an old link's room is finished by moving its elephant, and a reload keeps 
   tab.reload()
   tab.click("Move the elephant")
   expect traced_numbers(tab) == traced and tab.is_enabled("Finish")
-  expect tab.texts(css("#stance")) == ["60% size, turned 40°"]
+  expect size_and_turn(tab) == "60% size, turned 40°"
 }
 
 test "a friend hunts the elephant as it was placed, and can take it apart as it was" {
@@ -258,7 +258,7 @@ test "a friend hunts the elephant as it was placed, and can take it apart as it 
   traced = traced_numbers(maker)
   maker.click("Finish")
   expect_only_furniture(maker, cornered_room())
-  tab = open_tab("/#{maker.value("Link").cut('#').1 else ""}", browser: "friend")
+  tab = open_tab("/#hunt={link_code(maker)}", browser: "friend")
   expect_only_furniture(tab, cornered_room())
   expect tab.attribute(css(".lens"), "cx") == "4800" and tab.attribute(css(".lens"), "cy") == "3200"
 

@@ -1,13 +1,15 @@
 import test_tabs { BrowserTab, css, open_tab, wait }
 import ../helpers {
-  click_at, drawn_kinds, expect_only_furniture, open_with, placed, room_of, saved_room, selection,
+  click_at, drawn_kinds, expect_only_furniture, open_list, open_with, placed, room_in, saved_room,
+  selected_name, size_and_turn,
 }
 import ../rules/example { parlor }
 import ../rules/placement { Placement }
+import ../rules/room { Room }
 
 with test_tabs
 
-const odd_room = room_of([
+const odd_room = Room.furnished([
   (:sofa, Placement { x: 7700, y: 1000, turn: 12 }),
   (:clock, Placement { x: 1000, y: 1000, size: 60 }),
   (:cat, Placement { x: 1000, y: 5600 }),
@@ -21,8 +23,7 @@ test "an empty room has no score for innocence, and nothing to list" {
 }
 
 test "each piece is listed with its doubts, and the room gets their average" {
-  tab = open_with(odd_room)
-  tab.click("In the room (3)")
+  tab = open_list(odd_room)
   expect tab.texts(css(".entry .number")) == ["100%", "85%", "40%"]
   expect tab.texts(css(".entry .remarks")) == [
     "It looks right at home.",
@@ -36,14 +37,6 @@ test "each piece is listed with its doubts, and the room gets their average" {
   expect (tab.attribute(css(".gauge div"), "style") else "").contains("70%")
 }
 
-// Takes apart the room in this link, and opens its list.
-fn open_list_of(code: Str) -> BrowserTab {
-  tab = open_tab("/#hunt={code}")
-  tab.click("Take this room apart")
-  tab.click("In the room ({drawn_kinds(tab).size})")
-  tab
-}
-
 // Each row's remarks and score, from the front to the back.
 fn rows(tab: BrowserTab) -> List<Text> { tab.texts(css(".entry :is(.remarks, .number)")) }
 
@@ -53,18 +46,16 @@ const on_thin_air: List<Text> = ["It's standing on thin air.", "60%"]
 test "a teapot stands on a sill or a dresser's top, but not on the sun or a drawer" {
   (code, x, y) =
     each(("AAACCocAD6AH0AC0G2QADnQFFAC0", 3700, 2920), ("AAACDmQABdwPoAC0G2QABdwPbgC0", 1500, 2790))
-  tab = open_list_of(code)
+  tab = open_list(room_in(code))
   expect rows(tab) == on_thin_air + at_home
 
   var room = saved_room(tab)
   room.place(2, Placement { x, y })
-  mended = open_with(room)
-  mended.click("In the room (2)")
-  expect rows(mended) == at_home + at_home
+  expect rows(open_list(room)) == at_home + at_home
 }
 
 test "a teapot doesn't stand on a shelf that's behind a curtain" {
-  tab = open_list_of("AAADFEYAB9AH0AC0CIcAB9AJxAC0G2QAB9AGDgC0")
+  tab = open_list(room_in("AAADFEYAB9AH0AC0CIcAB9AJxAC0G2QAB9AGDgC0"))
   expect rows(tab)[..2] == on_thin_air
   tab.click("Hide curtain")
   expect rows(tab) == at_home + ["Hidden"] + at_home
@@ -81,7 +72,7 @@ test "a rug, a painting or a mirror cuts through a thin piece that's nearer, unt
     ("AAACBGQABLAO2AC0EmQABLAOdAC0", "Painting", "floor lamp", at_home),
     ("AAADDWQAH0AR-AC0GmQAH0AMTgC0EFAAIGwKKAC0", "Mirror", "vase", at_home + at_home),
   )
-  tab = open_list_of(code)
+  tab = open_list(room_in(code))
   expect rows(tab)[..2] == ["It's cutting through the {nearer}.", "60%"]
   expect rows(tab)[2..] == others
 
@@ -91,8 +82,7 @@ test "a rug, a painting or a mirror cuts through a thin piece that's nearer, unt
 }
 
 test "a piece can be chosen from the list, and mending it raises the score" {
-  tab = open_with(odd_room)
-  tab.click("In the room (3)")
+  tab = open_list(odd_room)
   tab.click(css(".entry", showing: "Clock"))
   expect tab.texts(css(".toolbar .remarks")) == ["It's oddly small."]
   tab.click("Larger")
@@ -113,23 +103,12 @@ test "the list restacks by the keys, which don't nudge the selected piece meanwh
 }
 
 test "a piece that's dropped at the end of the list goes to the very back" {
-  tab = open_with(odd_room)
-  tab.click("In the room (3)")
+  tab = open_list(odd_room)
   tab.press_in("Move Cat", "space")
   tab.press("down")
   tab.press("down")
   tab.press("space")
   expect drawn_kinds(tab) == ["cat", "sofa", "clock"]
-}
-
-// The first screen's finished room, taken apart, with its list open.
-fn open_parlor() -> BrowserTab {
-  tab = open_tab("/")
-  tab.click("hunt in a finished room")
-  tab.click("Give up")
-  tab.click("Take this room apart")
-  tab.click("In the room (26)")
-  tab
 }
 
 fn row_names(tab: BrowserTab) -> List<Text> { tab.texts(css(".entry .words > span")) }
@@ -144,11 +123,11 @@ fn point_at_row(tab: BrowserTab, name: Str) {
 }
 
 test "a hidden piece can't be seen or pressed, but keeps its row, and comes back as it was" {
-  tab = open_parlor()
+  tab = open_list(parlor)
   names = row_names(tab)
   tab.click("Hide clock")
   click_at(tab, 700.0, 1100.0)
-  expect not drawn_kinds(tab).has("clock") and selection(tab) is none
+  expect not drawn_kinds(tab).has("clock") and selected_name(tab) is none
   expect tab.is_visible("In the room (26)") and tab.texts(css("#traced")) == ["42 of 43"]
   expect row_names(tab) == names and dimmed_rows(tab) == ["Clock", "Hidden"]
   expect tab.count(css(".entry .number")) == 25
@@ -158,22 +137,22 @@ test "a hidden piece can't be seen or pressed, but keeps its row, and comes back
   expect_only_furniture(tab, parlor)
   expect saved_room(tab) == parlor and dimmed_rows(tab) == []
   click_at(tab, 700.0, 1100.0)
-  expect tab.texts(css(".toolbar h2, #stance")) == ["Clock", "90% size, turned 0°"]
+  expect selected_name(tab) == "Clock" and size_and_turn(tab) == "90% size, turned 0°"
 }
 
 test "N and a click pass over a hidden piece's row, but it can be dragged to another layer" {
-  tab = open_parlor()
+  tab = open_list(parlor)
   tab.resize(1280, 800)
   tab.click("Hide cushion")
   for name in ["Pouffe", "Cat", "Armchair"] {
     tab.press("n")
-    expect selection(tab) == name
+    expect selected_name(tab) == name
   }
 
   point_at_row(tab, "Cushion")
   tab.pointer_down()
   tab.pointer_up()
-  expect selection(tab) == "Armchair"
+  expect selected_name(tab) == "Armchair"
 
   // The armchair's row slides up as it's passed, so this aims from the row below it.
   tab.pointer_down()
@@ -184,7 +163,7 @@ test "N and a click pass over a hidden piece's row, but it can be dragged to ano
 
   tab.pointer_up()
   expect row_names(tab)[..5] == ["Pouffe", "Cat", "Armchair", "Cushion", "Palm"]
-  expect dimmed_rows(tab) == ["Cushion", "Hidden"] and selection(tab) == "Armchair"
+  expect dimmed_rows(tab) == ["Cushion", "Hidden"] and selected_name(tab) == "Armchair"
 
   tab.click("Show cushion")
   expect drawn_kinds(tab)[22..24] == ["cushion", "armchair"]
@@ -192,7 +171,7 @@ test "N and a click pass over a hidden piece's row, but it can be dragged to ano
 }
 
 test "hiding is one step for Undo, and outlasts a reload" {
-  tab = open_parlor()
+  tab = open_list(parlor)
   tab.click("Hide clock")
   tab.click("Hide palm")
   tab.click("Undo")
@@ -211,7 +190,7 @@ test "hiding is one step for Undo, and outlasts a reload" {
 
 test "a hidden piece is one of the 60, and can be shown in a full room" {
   set_time_limit(120s)
-  tab = open_parlor()
+  tab = open_list(parlor)
   tab.click("Hide palm")
   tab.click("Furniture")
   for _ in 26..60 { tab.press_in("Add book pile", "enter") }
@@ -225,33 +204,27 @@ test "a hidden piece is one of the 60, and can be shown in a full room" {
   expect tab.is_visible("In the room (60)") and tab.count(css(".piece")) == 60
 }
 
-fn open_list() -> BrowserTab {
-  tab = open_with(odd_room)
-  tab.click("In the room (3)")
-  tab
-}
-
 test "another piece's eye, or its row while it's hidden, leaves the selection alone" {
   (key, name) = each(("n", "Cat"), ("m", "Elephant"))
-  tab = open_list()
+  tab = open_list(odd_room)
   tab.press(key)
   tab.click("Hide clock")
   point_at_row(tab, "Clock")
   tab.pointer_down()
   tab.pointer_up()
   tab.click("Show clock")
-  expect selection(tab) == name and saved_room(tab) == odd_room
+  expect selected_name(tab) == name and saved_room(tab) == odd_room
 }
 
 test "however the selected piece is hidden, it's let go of, and showing it doesn't select it" {
-  tab = open_list()
+  tab = open_list(odd_room)
   other = open_tab("/")
   other.click("In the room (3)")
   tab.click("Hide cat")
   way = each("its eye", "Undo", "Redo", "another tab")
   tab.click(if way == "Redo" { "Undo" } else { "Show cat" })
   tab.press("n")
-  expect selection(tab) == "Cat"
+  expect selected_name(tab) == "Cat"
 
   match way {
     "its eye" => tab.click("Hide cat")
@@ -259,21 +232,21 @@ test "however the selected piece is hidden, it's let go of, and showing it doesn
     else => tab.click(way)
   }
 
-  expect selection(tab) is none and tab.count(css(".selection")) == 0
+  expect selected_name(tab) is none and tab.count(css(".selection")) == 0
   tab.click("Show cat")
-  expect selection(tab) is none and drawn_kinds(tab) == ["sofa", "clock", "cat"]
+  expect selected_name(tab) is none and drawn_kinds(tab) == ["sofa", "clock", "cat"]
 }
 
 test "with every piece hidden, the rows stay, and there's nothing to select or to suspect" {
-  tab = open_list()
+  tab = open_list(odd_room)
   for name in ["sofa", "clock", "cat"] { tab.click("Hide {name}") }
   tab.press("n")
-  expect selection(tab) is none and row_names(tab) == ["Cat", "Clock", "Sofa"]
+  expect selected_name(tab) is none and row_names(tab) == ["Cat", "Clock", "Sofa"]
   expect tab.texts(css("#impression, #innocence, #corners")) == ["No furniture to suspect yet."]
 }
 
 test "on a phone the eye is as large as a fingertip, and works however long the finger rests" {
-  tab = open_list()
+  tab = open_list(odd_room)
   tab.resize(360, 740)
   eye = tab.bounding_box("Hide cat")
   expect eye.width >= 44.0 and eye.height >= 44.0
@@ -281,11 +254,11 @@ test "on a phone the eye is as large as a fingertip, and works however long the 
   tab.finger_down("Hide cat", 3.0, 3.0)
   wait(each(0ms, 1s))
   tab.finger_up()
-  expect drawn_kinds(tab) == ["sofa", "clock"] and selection(tab) is none
+  expect drawn_kinds(tab) == ["sofa", "clock"] and selected_name(tab) is none
 }
 
 test "a click that slips on the eye hides the piece, and doesn't drag its row" {
-  tab = open_list()
+  tab = open_list(odd_room)
   tab.point_at("Hide cat", 15.0, 15.0)
   tab.pointer_down()
   tab.point_at("Hide cat", 25.0, 25.0)
@@ -301,7 +274,7 @@ test "How to play explains the eye, and lists its key" {
 }
 
 test "a room whose pieces are all hidden isn't replaced without asking" {
-  tab = open_list()
+  tab = open_list(odd_room)
   for name in ["sofa", "clock", "cat"] { tab.click("Hide {name}") }
   for step in ["hunt in a finished room", "Give up", "Take this room apart"] { tab.click(step) }
   expect tab.is_visible("Replace your room?") and saved_room(tab).pieces.size == 3

@@ -1,6 +1,6 @@
 import json
 import test_tabs { BrowserTab, css, open_tab, wait }
-import ../helpers { bookcase_by_front_leg, drawn_kinds, room_of }
+import ../helpers { bookcase_by_front_leg, drawn_kinds }
 import ../rules/pose { Pose }
 import ../rules/room { Room }
 
@@ -44,7 +44,7 @@ test "the warning is about the newest save that there is" {
 }
 
 test "a save is unreadable if it's blank, cut short, or holds what a room can't" {
-  whole = json.encode(room_of([bookcase_by_front_leg]))
+  whole = json.encode(Room.furnished([bookcase_by_front_leg]))
   text = each(Text(""), Text(whole[..whole.size - 1]), whole.replace("bookcase", "piano"))
   expect is_warned(open_with_saves(text, none))
 }

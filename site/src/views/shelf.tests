@@ -1,5 +1,7 @@
 import test_tabs { BrowserTab, css, open_tab }
-import ../helpers { drawn_kinds, move_to, open_with, placed, saved_room, traced_numbers }
+import ../helpers {
+  drawn_kinds, move_to, open_with, placed, saved_room, selected_name, traced_numbers,
+}
 import ../rules/example { parlor }
 import ../rules/geometry { Point }
 
@@ -18,7 +20,7 @@ test "a piece that's dragged in is scored on the way, and lands where it's let g
   tab = carry_arc_lamp_into_room()
   expect traced_numbers(tab).has("18") and saved_room(tab).pieces.is_empty()
   tab.pointer_up()
-  expect drawn_kinds(tab) == ["arc_lamp"] and tab.texts(css(".toolbar h2")) == ["Arc lamp"]
+  expect drawn_kinds(tab) == ["arc_lamp"] and selected_name(tab) == "Arc lamp"
   expect placed(tab).middle().is_within(16, Point { x: 6110, y: 3520 })
 }
 

@@ -1,8 +1,9 @@
 import test_tabs { BrowserTab, css, open_tab }
 import ../rules/geometry { Point }
 import ../helpers {
-  bookcase_by_front_leg, click_at, drawn_kinds, is_elephant_selected, move_to, open_with,
-  open_with_elephant, placed, press_at, press_times, room_of, saved_room, selection, traced_numbers,
+  bookcase_by_front_leg, click_at, drawn_kinds, is_elephant_selected, move_to, open_list, open_with,
+  open_with_elephant, placed, press_at, press_times, saved_room, selected_name, size_and_turn,
+  traced_numbers,
 }
 import ../rules/example { parlor }
 import ../rules/placement { Placement }
@@ -13,7 +14,7 @@ with test_tabs
 
 const clock_spot = Placement { x: 8000, y: 1500 }
 
-fn open_with_clock() -> BrowserTab { open_with(room_of([(:clock, clock_spot)])) }
+fn open_with_clock() -> BrowserTab { open_with(Room.furnished([(:clock, clock_spot)])) }
 
 // A pointer lands on a whole pixel of the screen, which is about 11 of the room's units.
 fn is_about(placement: Placement, x: Int, y: Int) -> Bool {
@@ -21,7 +22,7 @@ fn is_about(placement: Placement, x: Int, y: Int) -> Bool {
 }
 
 test "the score follows a drag, which is saved as one step when it ends" {
-  tab = open_with(room_of([bookcase_by_front_leg]))
+  tab = open_with(Room.furnished([bookcase_by_front_leg]))
   press_at(tab, 3000.0, 3000.0)
   move_to(tab, 2000.0, 3000.0)
   move_to(tab, 1000.0, 1500.0)
@@ -69,7 +70,7 @@ test "a piece that's dragged out of the room stops at the wall" {
 }
 
 test "an interrupted touch puts the piece back, and the next one works" {
-  tab = open_with(room_of([bookcase_by_front_leg]))
+  tab = open_with(Room.furnished([bookcase_by_front_leg]))
   tab.finger_down(css(".room"), 3000.0, 3000.0)
   tab.finger_move(css(".room"), 1000.0, 1500.0)
   tab.cancel_touch()
@@ -104,7 +105,7 @@ test "a drag gives way to a change from another tab" {
 }
 
 test "a drag that's cut off by leaving the screen is forgotten" {
-  tab = open_with(room_of([bookcase_by_front_leg]))
+  tab = open_with(Room.furnished([bookcase_by_front_leg]))
   tab.visit("/#hunt=")
   tab.click("Hide one yourself")
   tab.finger_down(css(".room"), 3000.0, 3000.0)
@@ -121,7 +122,7 @@ test "a drag that's cut off by leaving the screen is forgotten" {
 }
 
 test "while the elephant is selected, a drag moves it from anywhere, and the scores follow" {
-  room = room_of([bookcase_by_front_leg])
+  room = Room.furnished([bookcase_by_front_leg])
   tab = open_with_elephant(room)
   expect tab.texts(css("#traced")) == ["5 of 43"]
 
@@ -150,11 +151,11 @@ test "a dragged elephant slides along the margin, and a flip there shifts it in"
 }
 
 test "a click on a piece selects it in place of the elephant, but one on the wall changes nothing" {
-  tab = open_with_elephant(room_of([(:clock, clock_spot)]))
+  tab = open_with_elephant(Room.furnished([(:clock, clock_spot)]))
   click_at(tab, 500.0, 500.0)
   expect is_elephant_selected(tab)
   click_at(tab, 8000.0, 1500.0)
-  expect tab.texts(css(".toolbar h2")) == ["Clock"] and tab.is_disabled("Undo")
+  expect selected_name(tab) == "Clock" and tab.is_disabled("Undo")
 }
 
 // Drags a handle of the selection by way of these points, which are measured from where it starts.
@@ -183,13 +184,13 @@ test "the elephant's handles turn it and size it about its own point" {
 test "a handle stays at the last turn or size that fitted" {
   tab = open_with_elephant(Room(Pose { y: 3120, size: 140 }))
   drag_handle(tab, 1, [(225.0, -15.0), (1500.0, 0.0)])
-  expect tab.texts(css("#stance")) == ["140% size, turned 5°"]
+  expect size_and_turn(tab) == "140% size, turned 5°"
   expect (saved_room(tab).pose.y - 2880).abs() <= 10
 
   // On end, it's 566 pixels tall at its usual size. The size handle is at (2510, 5910).
   on_end = open_with_elephant(Room(Pose { turn: 90, y: 3300 }))
   drag_handle(on_end, 2, [(-115.0, 135.0), (-700.0, 800.0)])
-  expect on_end.texts(css("#stance")) == ["105% size, turned 90°"]
+  expect size_and_turn(on_end) == "105% size, turned 90°"
 }
 
 test "Escape in the middle of a drag puts the elephant back, and leaves it selected" {
@@ -240,7 +241,7 @@ test "a drag of the elephant gives way to a change from another tab" {
   move_to(tab, 6000.0, 3200.0)
   tab.pointer_up()
   expect saved_room(tab).pose == Pose { size: 95 }
-  expect tab.texts(css("#stance")) == ["95% size, turned 0°"]
+  expect size_and_turn(tab) == "95% size, turned 0°"
 }
 
 test "a piece that's dragged in from the shelf takes the elephant's place as what's selected" {
@@ -252,35 +253,36 @@ test "a piece that's dragged in from the shelf takes the elephant's place as wha
   tab.press("shift+left")
   tab.pointer_up()
   expect is_about(placed(tab), 8000, 1500) and saved_room(tab).pose == Pose {}
-  expect tab.texts(css(".toolbar h2")) == ["Clock"]
+  expect selected_name(tab) == "Clock"
 }
 
 test "V hides the selected piece, so that a click gets at the one under it" {
   tab = open_with(parlor)
   click_at(tab, 1050.0, 5100.0)
-  expect selection(tab) == "Cushion"
+  expect selected_name(tab) == "Cushion"
   tab.press("v")
-  expect not drawn_kinds(tab).has("cushion") and selection(tab) is none
+  expect not drawn_kinds(tab).has("cushion") and selected_name(tab) is none
   click_at(tab, 1050.0, 5100.0)
-  expect selection(tab) == "Armchair"
+  expect selected_name(tab) == "Armchair"
 
   tab.click("In the room (26)")
   tab.click("Show cushion")
-  expect selection(tab) == "Armchair"
+  expect selected_name(tab) == "Armchair"
   click_at(tab, 1050.0, 5100.0)
-  expect tab.texts(css(".toolbar h2, #stance")) == ["Cushion", "75% size, turned -12°"]
+  expect selected_name(tab) == "Cushion" and size_and_turn(tab) == "75% size, turned -12°"
 }
 
 test "V in the middle of a drag hides the piece where it is, in one step" {
-  tab = open_with(parlor)
-  tab.click("In the room (26)")
+  tab = open_list(parlor)
   press_at(tab, 700.0, 1100.0)
   move_to(tab, 900.0, 600.0)
   tab.press("v")
   hidden = saved_room(tab)
   move_to(tab, 3000.0, 3000.0)
   tab.pointer_up()
-  expect saved_room(tab) == hidden and not drawn_kinds(tab).has("clock") and selection(tab) is none
+  expect saved_room(tab) == hidden
+    and not drawn_kinds(tab).has("clock")
+    and selected_name(tab) is none
 
   tab.click("Show clock")
   expect drawn_kinds(tab)[5] == "clock" and is_about(placed(tab, layer: 5), 900, 600)
@@ -290,7 +292,7 @@ test "V in the middle of a drag hides the piece where it is, in one step" {
 
 test "an eye ends the drag of another piece, or of the elephant, where it is" {
   is_elephant = each(false, true)
-  var room = room_of([bookcase_by_front_leg, (:clock, clock_spot)])
+  var room = Room.furnished([bookcase_by_front_leg, (:clock, clock_spot)])
   is_hidden = each(false, true)
   room.set_hidden(2, is_hidden)
   tab = if is_elephant { open_with_elephant(room) } else { open_with(room) }

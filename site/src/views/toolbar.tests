@@ -1,7 +1,7 @@
 import test_tabs { BrowserTab, css, open_tab }
 import ../helpers {
-  bookcase_by_front_leg, drawn_kinds, move_to, open_with, placed, press_at, room_of, traced_numbers,
-  is_elephant_selected, open_with_elephant, press_times, saved_room,
+  bookcase_by_front_leg, drawn_kinds, is_elephant_selected, move_to, open_with, open_with_elephant,
+  placed, press_at, press_times, saved_room, selected_name, size_and_turn, traced_numbers,
 }
 import ../rules/example { parlor }
 import ../rules/placement { Placement }
@@ -13,7 +13,7 @@ with test_tabs
 const spot = Placement { x: 8000, y: 1500, turn: 10 }
 
 fn open_with_selected_cat() -> BrowserTab {
-  tab = open_with(room_of([(:cat, spot)]))
+  tab = open_with(Room.furnished([(:cat, spot)]))
   tab.press("n")
   tab
 }
@@ -29,7 +29,7 @@ test "a button and its key change the piece in the same way" {
   tab = open_with_selected_cat()
   tab.click(label)
   expect placed(tab) == expected
-  expect tab.texts(css("#stance")) == ["{expected.size}% size, turned {expected.turn}°"]
+  expect size_and_turn(tab) == "{expected.size}% size, turned {expected.turn}°"
   tab.press("ctrl+z")
   expect placed(tab) == spot
   tab.press(key)
@@ -45,7 +45,7 @@ test "the arrows nudge a piece, and go further with Shift" {
 }
 
 test "a piece in front hides a traced edge, until it's sent to the back" {
-  tab = open_with(room_of([
+  tab = open_with(Room.furnished([
     bookcase_by_front_leg,
     (:rug, Placement { x: 3900, y: 4400, size: 200 }),
   ]))
@@ -58,7 +58,7 @@ test "a piece in front hides a traced edge, until it's sent to the back" {
 }
 
 test "Snap traces what a piece was close to, or says why it can't" {
-  tab = open_with(room_of([(:arc_lamp, Placement { x: 6280, y: 3380 }), (:cat, spot)]))
+  tab = open_with(Room.furnished([(:arc_lamp, Placement { x: 6280, y: 3380 }), (:cat, spot)]))
   expect traced_numbers(tab) == []
   tab.press("n")
   tab.click("Snap")
@@ -80,18 +80,18 @@ test "a duplicate is selected, and removing twice removes only that one" {
 }
 
 test "N goes through the pieces from the front, and Escape lets go" {
-  tab = open_with(room_of([(:sofa, spot), (:cat, spot)]))
+  tab = open_with(Room.furnished([(:sofa, spot), (:cat, spot)]))
   for name in ["Cat", "Sofa", "Cat"] {
     tab.press("n")
-    expect tab.texts(css(".toolbar h2")) == [name]
+    expect selected_name(tab) == name
   }
 
   tab.press("escape")
-  expect tab.count(css(".toolbar h2")) == 0
+  expect selected_name(tab) is none
 }
 
 test "Escape in the middle of a drag puts the piece back for good" {
-  tab = open_with(room_of([bookcase_by_front_leg]))
+  tab = open_with(Room.furnished([bookcase_by_front_leg]))
   press_at(tab, 3000.0, 3000.0)
   move_to(tab, 1000.0, 1500.0)
   tab.press("escape")
@@ -101,7 +101,7 @@ test "Escape in the middle of a drag puts the piece back for good" {
 }
 
 test "a piece that's removed in the middle of a drag stays removed" {
-  tab = open_with(room_of([bookcase_by_front_leg]))
+  tab = open_with(Room.furnished([bookcase_by_front_leg]))
   press_at(tab, 3000.0, 3000.0)
   move_to(tab, 1000.0, 1500.0)
   tab.press("delete")
@@ -111,7 +111,7 @@ test "a piece that's removed in the middle of a drag stays removed" {
 }
 
 test "a piece that's sent to the back in the middle of a drag stays where it was dragged" {
-  tab = open_with(room_of([(:cat, spot), bookcase_by_front_leg]))
+  tab = open_with(Room.furnished([(:cat, spot), bookcase_by_front_leg]))
   press_at(tab, 3000.0, 3000.0)
   move_to(tab, 1000.0, 1500.0)
   tab.press("[")
@@ -134,12 +134,12 @@ test "Move the elephant selects it in place of any piece, and shows the guide" {
   tab = open_with_selected_cat()
   tab.press("g")
   if each(false, true) { tab.press("m") } else { tab.click("Move the elephant") }
-  expect tab.texts(css(".toolbar h2, #stance")) == ["Elephant", "100% size, turned 0°"]
+  expect selected_name(tab) == "Elephant" and size_and_turn(tab) == "100% size, turned 0°"
   expect tab.count(css(".guide")) == 1 and tab.is_disabled("Undo")
 }
 
 test "Escape, Done, selecting a piece and hiding the guide each let go of the elephant" {
-  tab = open_with_elephant(room_of([(:cat, spot)]))
+  tab = open_with_elephant(Room.furnished([(:cat, spot)]))
   match each("escape", "Done", "n", "g", "Add sofa", "Suggest a piece") {
     "escape" => tab.press("escape")
     "n" => tab.press("n")
@@ -223,7 +223,7 @@ test "a size or a turn shifts the elephant in, or else the page says that it wou
   expect saved_room(tab).pose == Pose { size: 135 }
 
   for _ in 0..20 { tab.click("Smaller") }
-  expect tab.texts(css("#stance")) == ["60% size, turned 0°"]
+  expect size_and_turn(tab) == "60% size, turned 0°"
 }
 
 test "the guide and the count follow the elephant as it's flipped away from a shelf" {
@@ -233,7 +233,7 @@ test "the guide and the count follow the elephant as it's flipped away from a sh
   expect traced_numbers(tab) == ["32"] and tab.texts(css("#traced")) == ["1 of 43"]
   expect tab.attribute(css(".traced text"), "x") == "3330"
   tab.click("Flip")
-  expect tab.texts(css("#stance, #traced")) == ["60% size, turned -90°", "0 of 43"]
+  expect size_and_turn(tab) == "60% size, turned -90°" and tab.texts(css("#traced")) == ["0 of 43"]
   expect tab.attribute(css(".stretch:nth-of-type(32) text"), "x") == "6270"
   expect saved_room(tab).pieces == room.pieces
 }

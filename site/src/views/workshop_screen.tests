@@ -2,12 +2,11 @@ import json
 import random
 import test_tabs { css, open_blank_tab, open_tab }
 import ../helpers {
-  bookcase_by_front_leg, drawn_kinds, move_to, open_with, press_at, room_of, saved_room,
+  bookcase_by_front_leg, drawn_kinds, link_code, move_to, open_with, press_at, room_in, saved_room,
   traced_numbers,
 }
 import ../rules/elephant
 import ../rules/example { parlor }
-import ../rules/link
 import ../rules/pen
 import ../rules/placement { Placement }
 import ../rules/puzzle { Puzzle }
@@ -36,7 +35,7 @@ test "furniture is added in front, can be undone and redone, and outlasts a relo
 
 test "the guide and the score show the stretches that a piece traces, once each" {
   copies = each(1, 3)
-  tab = open_with(room_of(List.filled(copies, bookcase_by_front_leg)))
+  tab = open_with(Room.furnished(List.filled(copies, bookcase_by_front_leg)))
   expect traced_numbers(tab) == ["8", "9", "33", "34", "35"]
   expect tab.texts(css("#traced")) == ["5 of 43"]
   expect tab.count(css(".stretches .traced")) == 5
@@ -44,7 +43,7 @@ test "the guide and the score show the stretches that a piece traces, once each"
 }
 
 test "a room that was saved with a stretch of buttons keeps its pieces, and loses the stretch" {
-  room = room_of([(:armchair, Placement { x: 2526, y: 4147, size: 50, turn: -177 })])
+  room = Room.furnished([(:armchair, Placement { x: 2526, y: 4147, size: 50, turn: -177 })])
   tab = open_with(room)
   expect tab.texts(css("#traced")) == ["0 of 43"] and traced_numbers(tab) == []
   expect tab.attribute(css(".piece > :first-child"), "d") == pen.svg_path(room.picture()[0].points)
@@ -53,7 +52,7 @@ test "a room that was saved with a stretch of buttons keeps its pieces, and lose
 }
 
 test "a suggested piece traces more, is selected, and can be undone" {
-  tab = open_with(room_of([bookcase_by_front_leg]))
+  tab = open_with(Room.furnished([bookcase_by_front_leg]))
   tab.click("Suggest a piece")
   expect traced_numbers(tab).size > 5 and drawn_kinds(tab).size == 2
   expect tab.count(css(".selection")) == 1
@@ -62,7 +61,7 @@ test "a suggested piece traces more, is selected, and can be undone" {
 }
 
 test "a new room has the chosen elephant and no furniture, and Undo brings the old one back" {
-  tab = open_with(room_of([bookcase_by_front_leg]))
+  tab = open_with(Room.furnished([bookcase_by_front_leg]))
   tab.click("New room")
   expect tab.has_text(css("dialog"), "until you leave the page, or change the room in another tab")
   tab.click("Cancel")
@@ -78,7 +77,7 @@ test "a new room has the chosen elephant and no furniture, and Undo brings the o
 
 test "Undo still brings the old room back after an arrow key has been held for seven seconds" {
   set_time_limit(120s)
-  tab = open_with(room_of([bookcase_by_front_leg]))
+  tab = open_with(Room.furnished([bookcase_by_front_leg]))
   tab.click("New room")
   tab.click("Sitting")
   tab.press_in("Add cat", "enter")
@@ -90,7 +89,7 @@ test "Undo still brings the old room back after an arrow key has been held for s
 }
 
 test "a full room says so, and takes no more" {
-  tab = open_with(room_of(List.filled(60, (:books, Placement { x: 500, y: 6000 }))))
+  tab = open_with(Room.furnished(List.filled(60, (:books, Placement { x: 500, y: 6000 }))))
   tab.click(each("Add sofa", "Suggest a piece"))
   expect tab.is_visible("The room is full at 60 pieces. Remove one first.")
   expect tab.count(css(".piece")) == 60 and tab.is_disabled("Undo")
@@ -107,7 +106,7 @@ test "two tabs share the room, and Undo doesn't erase the other one's work" {
 
 test "a room that the first version saved is still there, and can be changed and emptied" {
   tab = open_blank_tab()
-  tab.store(:local, "room", json.encode(room_of([bookcase_by_front_leg])))
+  tab.store(:local, "room", json.encode(Room.furnished([bookcase_by_front_leg])))
   tab.visit("/")
   tab.click("Add cat")
   tab.reload()
@@ -131,7 +130,8 @@ test "a save from before pieces could be hidden opens with all of them shown" {
 }
 
 test "a hidden piece isn't drawn, traces nothing and covers nothing" {
-  var room = room_of([bookcase_by_front_leg, (:sofa, Placement { x: 3200, y: 3900, size: 200 })])
+  var room =
+    Room.furnished([bookcase_by_front_leg, (:sofa, Placement { x: 3200, y: 3900, size: 200 })])
   expect traced_numbers(open_with(room)) != ["8", "9", "33", "34", "35"]
 
   room.set_hidden(2, true)
@@ -187,14 +187,14 @@ test "after random keys, the picture, the score and Finish are those of the save
 
   if tab.is_enabled("Finish") {
     tab.click("Finish")
-    expect link.decode(tab.value("Link").cut('=').1 else "")?.picture() == saved_room(tab).picture()
+    expect room_in(link_code(tab)).picture() == saved_room(tab).picture()
   }
 }
 
 test "whatever interrupts a drag, the room that's shown afterward is the one that's saved" {
   set_time_limit(120s)
   interruption = each("the other list", "a dialog", "another screen")
-  tab = open_with(room_of([bookcase_by_front_leg]))
+  tab = open_with(Room.furnished([bookcase_by_front_leg]))
   if each(false, true) {
     press_at(tab, 3000.0, 3000.0)
   } else {
@@ -221,7 +221,7 @@ test "whatever interrupts a drag, the room that's shown afterward is the one tha
 
 test "Undo goes back through every room of a long sitting" {
   set_time_limit(5m)
-  var rng = random.new(1), rooms: List<Room> = [room_of([bookcase_by_front_leg])]
+  var rng = random.new(1), rooms: List<Room> = [Room.furnished([bookcase_by_front_leg])]
   tab = open_with(rooms[0])
   edits = ["left", "shift+up", "shift+down", "e", "-", "=", "f", "n", "["]
   for step in 0..1500 {
