@@ -1,6 +1,7 @@
 // What the page tests share.
 import json
 import test_tabs { BrowserTab, css, open_tab }
+import ./rules/example { parlor }
 import ./rules/furniture { Kind }
 import ./rules/link
 import ./rules/pen
@@ -10,6 +11,18 @@ import ./rules/room { Room }
 // The bookcase is 140 pixels wide and 308 high. Here its left side runs up the front of the trunk,
 // which is stretches 8 and 9, and its right side up the front leg, which is 33 to 35.
 pub const bookcase_by_front_leg = (Kind.bookcase, Placement { x: 3200, y: 3900 })
+
+// The id of the example's piece of this kind. Where there are two, it's the one in front.
+pub fn example_id(kind: Kind) -> Int {
+  parlor.pieces.last_where(piece => piece.kind == kind)?.id else panic("the example has none")
+}
+
+// The example without the shelf along its back, which leaves just the 39 stretches that it needs.
+pub fn barely_finished() -> Room {
+  var room = copy parlor
+  room.remove(example_id(:shelf))
+  room
+}
 
 // Opens the page as someone who left this room there.
 pub fn open_with(room: Room) -> BrowserTab {

@@ -1,3 +1,4 @@
+import ../helpers { example_id }
 import ./example { parlor }
 import ./placement { Placement }
 import ./room { Room }
@@ -31,7 +32,7 @@ test "a miss says how far off it was" {
 
 test "a part that no edge traces isn't asked for" {
   var room = copy parlor
-  room.remove(12)  // It's the wicker chair, whose back is the tail.
+  room.remove(example_id(:wicker_chair))  // Its back is the tail.
   expect hunt_in(room).parts() == [:trunk, :ear]
 }
 
@@ -44,9 +45,9 @@ test "there are three squints, and giving up ends the hunt" {
 }
 
 test "pointing at the trunk finds it, even where no edge traces it" {
-  // Piece 20 is the swan lamp, whose neck is the trunk's underside. The clock traces the chin.
+  // The swan lamp's neck is the trunk's underside, and the clock traces the chin.
   var room = copy parlor
-  room.remove(20)
+  room.remove(example_id(:swan_lamp))
   room.add(:clock, Placement { x: 3550, y: 3050 })
   var hunt = hunt_in(room)
   expect hunt.guess(Point { x: 3050, y: 3390 }) == :found

@@ -1,16 +1,19 @@
 import random
 import test_tabs { css, open_tab }
 import ../helpers {
-  bookcase_by_front_leg, expect_only_furniture, link_code, move_to, open_list, open_with, press_at,
-  room_in, saved_room,
+  barely_finished, bookcase_by_front_leg, example_id, expect_only_furniture, link_code, move_to,
+  open_list, open_with, press_at, room_in, saved_room,
 }
 import ../rules/example { parlor }
+import ../rules/furniture { Kind }
 import ../rules/pen
 import ../rules/placement { Placement }
 import ../rules/puzzle { Puzzle }
 import ../rules/room { Room }
 
 with test_tabs
+
+const books_at_hind_foot = example_id(:books)
 
 test "a room can't be finished until nine tenths are traced" {
   tab = open_with(Room.furnished([bookcase_by_front_leg]))
@@ -19,15 +22,13 @@ test "a room can't be finished until nine tenths are traced" {
 }
 
 test "39 stretches of 43 are enough, and 38 aren't" {
-  // Piece 8 is the shelf, which traces three stretches of the back, and 19 is the hind foot.
-  var room = copy parlor
-  room.remove(8)
+  var room = barely_finished()
   enough = open_with(room)
   expect enough.texts(css("#traced, #to-go"))
     == ["39 of 43", "That's an elephant. Finish whenever you like."]
   expect enough.is_enabled("Finish")
 
-  room.remove(19)
+  room.remove(books_at_hind_foot)
   short = open_with(room)
   expect short.texts(css("#traced, #to-go")) == ["38 of 43", "Trace 1 more to finish."]
   expect short.is_disabled("Finish")
@@ -63,9 +64,8 @@ test "the download has the furniture's lines in order, and no other" {
 }
 
 test "the finished picture, its figures, its link and its download leave out hidden pieces" {
-  // Piece 6 is the clock, and 22 is the palm.
   var removed = copy parlor
-  for id in [6, 22] { removed.remove(id) }
+  for kind in [Kind.clock, :palm] { removed.remove(example_id(kind)) }
   other = open_with(removed)
   other.click("Finish")
   other.click("Download it to print")
@@ -138,10 +138,8 @@ test "the guide can be hidden for a look at any time" {
 }
 
 test "Finish takes the room as it's scored, even in the middle of a drag" {
-  // Without the shelf, 39 stretches are traced while the books are at the hind foot, and else 38.
-  var room = copy parlor
-  room.remove(8)
-  room.place(19, Placement { x: 4500, y: 6100, size: 90, is_flipped: true })
+  var room = barely_finished()
+  room.place(books_at_hind_foot, Placement { x: 4500, y: 6100, size: 90, is_flipped: true })
   tab = open_with(room)
   expect tab.is_disabled("Finish")
 

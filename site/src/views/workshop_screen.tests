@@ -2,11 +2,12 @@ import json
 import random
 import test_tabs { css, open_blank_tab, open_tab }
 import ../helpers {
-  bookcase_by_front_leg, drawn_kinds, link_code, move_to, open_with, press_at, room_in, saved_room,
-  traced_numbers,
+  barely_finished, bookcase_by_front_leg, drawn_kinds, example_id, link_code, move_to, open_with,
+  press_at, room_in, saved_room, traced_numbers,
 }
 import ../rules/elephant
 import ../rules/example { parlor }
+import ../rules/furniture { Kind }
 import ../rules/pen
 import ../rules/placement { Placement }
 import ../rules/puzzle { Puzzle }
@@ -171,10 +172,9 @@ test "after random keys, the picture, the score and Finish are those of the save
   set_time_limit(120s)
   var rng = random.new(each(0..12))
 
-  // Without the shelf there's no stretch to spare, and the two pieces in front each trace some.
-  var start = copy parlor
-  start.remove(8)
-  for id in [19, 20] { start.restack(id, start.pieces.size) }
+  // There's no stretch to spare, and the two pieces in front each trace some.
+  var start = barely_finished()
+  for kind in [Kind.books, :swan_lamp] { start.restack(example_id(kind), start.pieces.size) }
   tab = open_with(start)
   tab.press("n")
   for _ in 0..12 {
