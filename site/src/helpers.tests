@@ -1,8 +1,9 @@
-// What the page tests share.
+// What the tests share.
 import json
 import test_tabs { BrowserTab, css, open_tab }
 import ./rules/example { parlor }
 import ./rules/furniture { Kind }
+import ./rules/innocence { Doubt }
 import ./rules/link
 import ./rules/pen
 import ./rules/placement { Placement }
@@ -11,6 +12,16 @@ import ./rules/room { Room }
 // The bookcase is 140 pixels wide and 308 high. Here its left side runs up the front of the trunk,
 // which is stretches 8 and 9, and its right side up the front leg, which is 33 to 35.
 pub const bookcase_by_front_leg = (Kind.bookcase, Placement { x: 3200, y: 3900 })
+
+pub fn at(x: Int, y: Int) -> Placement { Placement { x, y } }
+
+// The dresser is 189 pixels high, so this one stands at y = 5000 and has its top at 3110.
+pub const dresser = (Kind.drawers, at(8600, 4055))
+
+// What's odd about each of these pieces, from the back to the front.
+pub fn doubts(pieces: [(Kind, Placement)]) -> List<List<Doubt>> {
+  innocence.judge(Room.furnished(pieces)).map(verdict => verdict.doubts)
+}
 
 // The id of the example's piece of this kind. Where there are two, it's the one in front.
 pub fn example_id(kind: Kind) -> Int {

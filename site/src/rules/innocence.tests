@@ -1,44 +1,13 @@
+import ../helpers { at, doubts, dresser }
 import ./furniture { Kind }
 import ./placement { Placement }
 import ./pose { Pose }
 
 fn verdicts(pieces: [(Kind, Placement)]) -> List<Verdict> { judge(Room.furnished(pieces)) }
 
-fn doubts(pieces: [(Kind, Placement)]) -> List<List<Doubt>> {
-  verdicts(pieces).map(verdict => verdict.doubts)
-}
-
-fn at(x: Int, y: Int) -> Placement { Placement { x, y } }
-
-// The dresser is 189 pixels high, so this one stands at y = 5000 and has its top at 3110.
-const dresser = (Kind.drawers, at(8600, 4055))
-
 test "a piece from the shelf arrives innocent" {
   kind = each(Kind.all)
   expect doubts([(kind, Room().free_spot(kind))]) == [[]]
-}
-
-test "each kind has a place where it belongs" {
-  expect doubts([(:drawers, at(8600, 3455))]) == [[]]
-  expect doubts([(:drawers, at(8600, 3450))]) == [[:misplaced(:floor)]]
-  expect doubts([(:clock, at(8600, 4500))]) == [[:misplaced(:wall)]]
-  expect doubts([(:pendant, at(8600, 1200))]) == [[:misplaced(:ceiling)]]
-  expect doubts([(:rug, at(8600, 4500))]) == [[:misplaced(:underfoot)]]
-}
-
-test "a wall piece may hang 50 pixels over the floor" {
-  // The clock is 92 pixels high.
-  expect doubts([(:clock, at(8600, 4440))]) == [[]]
-  expect doubts([(:clock, at(8600, 4441))]) == [[:misplaced(:wall)]]
-}
-
-test "a small thing needs something level under it" {
-  // The pile is 43 pixels high.
-  expect doubts([dresser, (:books, at(8600, 2895))]) == [[], []]
-  expect doubts([dresser, (:books, at(8600, 2700))]) == [[], [:misplaced(:surface)]]
-  expect doubts([dresser, (:books, at(7500, 2895))]) == [[], [:misplaced(:surface)]]
-  expect doubts([(:curtain, at(8600, 2000)), (:books, at(8600, 300))])
-    == [[], [:misplaced(:surface)]]
 }
 
 test "a hidden piece isn't judged, holds nothing up and furnishes no corner" {
@@ -47,11 +16,6 @@ test "a hidden piece isn't judged, holds nothing up and furnishes no corner" {
   for id in [1, 3] { room.set_hidden(id, true) }
   expect judge(room).map(verdict => verdict.doubts) == [[:misplaced(:surface)]]
   expect overall(judge(room)) == 40
-}
-
-test "two piles of books don't hold each other up" {
-  expect doubts([(:books, at(8600, 900)), (:books, at(8900, 900))])
-    .all(it => it.has(:misplaced(:surface)))
 }
 
 test "a tilt or an odd size costs more the further it goes" {
@@ -89,28 +53,6 @@ test "the fourth of a kind is one too many" {
 
   // The cats average 92, and only the bottom left corner has any.
   expect overall(verdicts(cats)) == 77
-}
-
-test "a piece can't be in front of one that stands nearer" {
-  nearer = (Kind.drawers, at(8000, 4500))
-  clock = (Kind.clock, at(8600, 3200))
-  expect doubts([clock, dresser]) == [[], []]
-  expect doubts([dresser, clock]) == [[], [:cutting_through(:drawers)]]
-  expect doubts([dresser, nearer]) == [[], []]
-  expect doubts([nearer, dresser]) == [[], [:cutting_through(:drawers)]]
-  expect doubts([(:drawers, at(1000, 4500)), dresser]) == [[], []]
-  expect doubts([(:sofa, at(7000, 5000)), (:rug, at(7000, 5800))])[1] == [:cutting_through(:sofa)]
-}
-
-test "furniture may overlap, but three deep is a heap" {
-  chair = (Kind.armchair, at(8200, 4400))
-  expect doubts([dresser, chair]).all(it => not it.has(:heaped))
-  expect doubts([(:rug, at(8000, 5000)), dresser, chair]).all(it => not it.has(:heaped))
-  expect doubts([dresser, chair, (:cushion, at(8300, 4300))])[2] == [:heaped]
-}
-
-test "a cushion on a seat isn't cutting through it" {
-  expect doubts([(:armchair, at(1000, 5150)), (:cushion, at(1000, 5050))]) == [[], []]
 }
 
 test "a room is wholly innocent only once its corners are furnished" {

@@ -1,13 +1,42 @@
-// What stands on what, and what cuts through what, as the player is told it.
+// What belongs where, what stands on what, and what cuts through what, as the player is told it.
 import random { Rng }
+import ../helpers { at, doubts, dresser }
 import ./geometry { Edge, length_of, marks_along, rounded }
 import ./innocence { Doubt }
 import ./placement { Placement }
 import ./room { Room }
 
 fn doubts_about(kind: Kind, pieces: [(Kind, Placement)]) -> List<Doubt> {
-  verdict = innocence.judge(Room.furnished(pieces)).first_where(it => it.piece.kind == kind)
-  verdict?.doubts else panic("the room has no such piece")
+  layer = pieces.find_where(piece => piece.0 == kind) else panic("the room has no such piece")
+  doubts(pieces)[layer]
+}
+
+test "each kind has a place where it belongs" {
+  expect doubts([(:drawers, at(8600, 3455))]) == [[]]
+  expect doubts([(:drawers, at(8600, 3450))]) == [[:misplaced(:floor)]]
+  expect doubts([(:clock, at(8600, 4500))]) == [[:misplaced(:wall)]]
+  expect doubts([(:pendant, at(8600, 1200))]) == [[:misplaced(:ceiling)]]
+  expect doubts([(:rug, at(8600, 4500))]) == [[:misplaced(:underfoot)]]
+}
+
+test "a wall piece may hang 50 pixels over the floor" {
+  // The clock is 92 pixels high.
+  expect doubts([(:clock, at(8600, 4440))]) == [[]]
+  expect doubts([(:clock, at(8600, 4441))]) == [[:misplaced(:wall)]]
+}
+
+test "a small thing needs something level under it" {
+  // The pile is 43 pixels high.
+  expect doubts([dresser, (:books, at(8600, 2895))]) == [[], []]
+  expect doubts([dresser, (:books, at(8600, 2700))]) == [[], [:misplaced(:surface)]]
+  expect doubts([dresser, (:books, at(7500, 2895))]) == [[], [:misplaced(:surface)]]
+  expect doubts([(:curtain, at(8600, 2000)), (:books, at(8600, 300))])
+    == [[], [:misplaced(:surface)]]
+}
+
+test "two piles of books don't hold each other up" {
+  expect doubts([(:books, at(8600, 900)), (:books, at(8900, 900))])
+    .all(it => it.has(:misplaced(:surface)))
 }
 
 // Every seat, shelf, sill and top, read off the drawings by hand. Each has its left end, its right
@@ -140,8 +169,22 @@ fn standing(kind: Kind, x: Int, y: Int, size: Int = 100) -> (Kind, Placement) {
 }
 
 fn cuts(pieces: [(Kind, Placement)]) -> List<Doubt> {
-  innocence.judge(Room.furnished(pieces))
-    .flat_map(verdict => verdict.doubts.filter(doubt => doubt is :cutting_through(_)))
+  doubts(pieces).flat_map(own => own.filter(doubt => doubt is :cutting_through(_)))
+}
+
+test "a piece can't be in front of one that stands nearer" {
+  nearer = (Kind.drawers, at(8000, 4500))
+  clock = (Kind.clock, at(8600, 3200))
+  expect doubts([clock, dresser]) == [[], []]
+  expect doubts([dresser, clock]) == [[], [:cutting_through(:drawers)]]
+  expect doubts([dresser, nearer]) == [[], []]
+  expect doubts([nearer, dresser]) == [[], [:cutting_through(:drawers)]]
+  expect doubts([(:drawers, at(1000, 4500)), dresser]) == [[], []]
+  expect doubts([(:sofa, at(7000, 5000)), (:rug, at(7000, 5800))])[1] == [:cutting_through(:sofa)]
+}
+
+test "a cushion on a seat isn't cutting through it" {
+  expect doubts([(:armchair, at(1000, 5150)), (:cushion, at(1000, 5050))]) == [[], []]
 }
 
 test "a piece that hides a fifth of any nearer one cuts through it, and none does from behind" {
@@ -203,4 +246,11 @@ test "a little overlap passes" {
   (size, expected) = each((50, 0), (100, 1))
   rug = (Kind.rug, Placement { x: 8000, y: 5300, size })
   expect cuts([(:floor_lamp, Placement { x: 8000, y: 4500 }), rug]).size == expected
+}
+
+test "furniture may overlap, but three deep is a heap" {
+  chair = (Kind.armchair, at(8200, 4400))
+  expect doubts([dresser, chair]).all(it => not it.has(:heaped))
+  expect doubts([(:rug, at(8000, 5000)), dresser, chair]).all(it => not it.has(:heaped))
+  expect doubts([dresser, chair, (:cushion, at(8300, 4300))])[2] == [:heaped]
 }

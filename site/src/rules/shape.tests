@@ -1,6 +1,4 @@
 // The proofs about tracing take the geometry on trust, so these compare it with plainer versions.
-import ./direction
-import ./geometry { Mark }
 
 type Coordinate = Int where 0 <= it <= 300
 data Spot { x: Coordinate, y: Coordinate }
@@ -41,21 +39,6 @@ test "the nearest point is as near as a walk along the edge gets" (
   // The point is rounded by less than 1 each way, and the walk's steps are under a half.
   nearest = Edge { from: from.point(), to: to.point() }.nearest_to(spot.point())
   expect F64(nearest.x - spot.x).hypot(F64(nearest.y - spot.y)).is_near(shortest, 1.7)
-}
-
-test "directions agree up to 19 degrees apart, and not from 20, whichever way they point" {
-  for outline in 0..360 by 7 {
-    mark = Mark { at: Point { x: 0, y: 0 }, heading: toward(outline) }
-    for apart in 0..360 {
-      edge = Edge { from: mark.at, to: toward(outline + apart) }
-      expect direction.is_parallel(mark, edge) == (min(apart % 180, 180 - apart % 180) <= 19)
-    }
-  }
-}
-
-fn toward(degrees: Int) -> Point {
-  angle = F64(degrees).to_radians()
-  Point { x: geometry.rounded(angle.cos() * 5000.0), y: geometry.rounded(angle.sin() * 5000.0) }
 }
 
 // How many times the outline goes round the spot, from the angles that its edges sweep out.

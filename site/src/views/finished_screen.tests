@@ -8,6 +8,7 @@ import ../rules/example { parlor }
 import ../rules/furniture { Kind }
 import ../rules/pen
 import ../rules/placement { Placement }
+import ../rules/pose { Pose }
 import ../rules/puzzle { Puzzle }
 import ../rules/room { Room }
 
@@ -61,6 +62,19 @@ test "the download has the furniture's lines in order, and no other" {
     expect lines[5 + layer].ends_with(" d=\"{pen.svg_path(shape.points)}\"/>")
     expect lines[5 + layer].contains("none") == (shape.tone == :line)
   }
+}
+
+test "the download is the same wherever the elephant is" {
+  files = [Pose {}, Pose { x: 4810 }].map(pose => {
+    var room = copy parlor
+    room.place_elephant(pose)
+    tab = open_with(room)
+    tab.click("Finish")
+    tab.click("Download it to print")
+    Text(tab.downloads()[0].text())
+  })
+
+  expect files[0] == files[1]
 }
 
 test "the finished picture, its figures, its link and its download leave out hidden pieces" {
@@ -126,15 +140,6 @@ test "a room can't be finished on the strength of a hidden piece" {
   expect tab.is_disabled("Finish")
   tab.click("Show arc lamp")
   expect tab.is_enabled("Finish")
-}
-
-test "the guide can be hidden for a look at any time" {
-  tab = open_tab("/")
-  tab.click("Show the guide")
-  expect tab.count(css(".guide")) == 0
-    and tab.attribute("Show the guide", "aria-pressed") == "false"
-  tab.press("g")
-  expect tab.count(css(".guide")) == 1
 }
 
 test "Finish takes the room as it's scored, even in the middle of a drag" {

@@ -281,19 +281,6 @@ test "a friend hunts the elephant as it was placed, and can take it apart as it 
   expect saved_room(tab) == cornered_room() and traced_numbers(tab) == traced
 }
 
-test "the download is the same wherever the elephant is" {
-  files = [Pose {}, Pose { x: 4810 }].map(pose => {
-    var room = copy parlor
-    room.place_elephant(pose)
-    tab = open_with(room)
-    tab.click("Finish")
-    tab.click("Download it to print")
-    Text(tab.downloads()[0].text())
-  })
-
-  expect files[0] == files[1]
-}
-
 test "a link that's altered to push the elephant out, or to shrink it too far, can't be read" {
   var bytes = codec.from_base64(link.encode(cornered_room())) else panic("it isn't base 64")
 

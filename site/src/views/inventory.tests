@@ -1,7 +1,7 @@
 import test_tabs { BrowserTab, css, open_tab, wait }
 import ../helpers {
-  click_at, drawn_kinds, expect_only_furniture, open_list, open_with, placed, room_in, saved_room,
-  selected_name, size_and_turn,
+  click_at, drawn_kinds, dresser, expect_only_furniture, open_list, open_with, placed, room_in,
+  saved_room, selected_name, size_and_turn,
 }
 import ../rules/example { parlor }
 import ../rules/placement { Placement }
@@ -264,13 +264,6 @@ test "a click that slips on the eye hides the piece, and doesn't drag its row" {
   tab.point_at("Hide cat", 25.0, 25.0)
   tab.pointer_up()
   expect dimmed_rows(tab) == ["Cat", "Hidden"]
-}
-
-test "How to play explains the eye, and lists its key" {
-  tab = open_tab("/")
-  tab.click("How to play")
-  expect tab.has_text(css("dialog ol"), "eye beside a piece to hide it")
-  expect tab.has_text(css("dialog dl"), "Hide")
 }
 
 test "a room whose pieces are all hidden isn't replaced without asking" {

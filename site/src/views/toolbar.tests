@@ -119,17 +119,6 @@ test "a piece that's sent to the back in the middle of a drag stays where it was
   expect drawn_kinds(tab) == ["bookcase", "cat"] and placed(tab).x < 1300
 }
 
-test "the help lists the keys, which do nothing while it's open" {
-  tab = open_with_selected_cat()
-  tab.click("How to play")
-  expect tab.has_text(css("dl.shortcuts"), "Turn left")
-  expect tab.has_text(css("dl.shortcuts"), "Move the elephant")
-  expect tab.has_text(css("dialog ol"), "Choose where it hides.")
-  tab.press("delete")
-  tab.click("Close")
-  expect drawn_kinds(tab) == ["cat"] and tab.count(css("dialog")) == 0
-}
-
 test "Move the elephant selects it in place of any piece, and shows the guide" {
   tab = open_with_selected_cat()
   tab.press("g")

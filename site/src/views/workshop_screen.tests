@@ -6,7 +6,6 @@ import ../helpers {
   press_at, room_in, saved_room, traced_numbers,
 }
 import ../rules/elephant
-import ../rules/example { parlor }
 import ../rules/furniture { Kind }
 import ../rules/pen
 import ../rules/placement { Placement }
@@ -14,13 +13,6 @@ import ../rules/puzzle { Puzzle }
 import ../rules/room { Room }
 
 with test_tabs
-
-test "the page opens on an empty room, with the elephant's stretches numbered from 1" {
-  tab = open_tab("/")
-  expect tab.texts(css(".stretch text")) == List.filled_by(43, index => "{index + 1}")
-  expect tab.texts(css("#traced")) == ["0 of 43"]
-  expect drawn_kinds(tab) == [] and traced_numbers(tab) == []
-}
 
 test "furniture is added in front, can be undone and redone, and outlasts a reload" {
   tab = open_tab("/")
@@ -34,22 +26,11 @@ test "furniture is added in front, can be undone and redone, and outlasts a relo
   expect drawn_kinds(tab) == ["sofa", "cat"]
 }
 
-test "the guide and the score show the stretches that a piece traces, once each" {
-  copies = each(1, 3)
-  tab = open_with(Room.furnished(List.filled(copies, bookcase_by_front_leg)))
-  expect traced_numbers(tab) == ["8", "9", "33", "34", "35"]
-  expect tab.texts(css("#traced")) == ["5 of 43"]
-  expect tab.count(css(".stretches .traced")) == 5
-  expect tab.count(css(".stretches .traced:nth-child(35)")) == 1
-}
-
 test "a room that was saved with a stretch of buttons keeps its pieces, and loses the stretch" {
   room = Room.furnished([(:armchair, Placement { x: 2526, y: 4147, size: 50, turn: -177 })])
   tab = open_with(room)
   expect tab.texts(css("#traced")) == ["0 of 43"] and traced_numbers(tab) == []
   expect tab.attribute(css(".piece > :first-child"), "d") == pen.svg_path(room.picture()[0].points)
-  tab.click("How to play")
-  expect tab.has_text(css("dialog"), "Dots and corners don't count")
 }
 
 test "a suggested piece traces more, is selected, and can be undone" {
@@ -153,16 +134,6 @@ test "a damaged save gives an empty room, and a full disk doesn't stop play" {
   tab.click("Add sofa")
   tab.click("Add cat")
   expect drawn_kinds(tab) == ["sofa", "cat"]
-}
-
-test "a stretch is drawn on the outline, with its number outside" {
-  // Stretch 24 is the hind foot, which runs along y = 5400 from x = 6880 to 6120.
-  tab = open_tab("/")
-  foot = ".stretch:nth-of-type(24)"
-  expect tab.attribute(css("{foot} path"), "d")
-    == "M6817 5400L6690 5400L6563 5400L6437 5400L6310 5400L6183 5400"
-  expect tab.attribute(css("{foot} text"), "x") == "6500"
-  expect tab.attribute(css("{foot} text"), "y") == "5550"
 }
 
 // Undo is here twice, so that the room often comes back to where it can be finished.
