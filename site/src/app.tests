@@ -1,5 +1,5 @@
 import test_tabs { BrowserTab, css, open_tab }
-import ./helpers { open_with }
+import ./helpers { open_with, take_example_apart }
 import ./rules/example { parlor }
 import ./rules/furniture { Kind }
 import ./rules/placement { Placement }
@@ -103,6 +103,21 @@ test "every upright phone keeps the count, the room, its tools and a whole row i
     expect_a_whole_row(tab, height)
     expect not tab.overflows_horizontally(css("html"))
   }
+}
+
+test "the innocence score comes before the lists on a phone up to 592 high, and then after" {
+  (height, is_score_first) = each((592, true), (593, false))
+  tab = take_example_apart()
+  tab.resize(375, height)
+  expect (tab.bounding_box(css("#innocence")).y < tab.bounding_box(css(".drawer")).y)
+    == is_score_first
+  expect tab.bounding_box(css(".room")).width == 351.0
+}
+
+test "on the shortest phone, the room shrinks to leave space for a row" {
+  tab = take_example_apart()
+  tab.resize(384, 454)
+  expect tab.bounding_box(css(".room")).width == 297.0
 }
 
 test "random use breaks nothing" {

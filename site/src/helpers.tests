@@ -50,6 +50,16 @@ pub fn open_list(room: Room) -> BrowserTab {
   tab
 }
 
+// Takes apart the first screen's finished room as a newcomer would, and opens its list.
+pub fn take_example_apart() -> BrowserTab {
+  tab = open_tab("/")
+  for step in ["hunt in a finished room", "Give up", "Take this room apart", "In the room (26)"] {
+    tab.click(step)
+  }
+
+  tab
+}
+
 // The code of the link that the finished screen shows.
 pub fn link_code(tab: BrowserTab) -> Text {
   address = tab.value("Link")

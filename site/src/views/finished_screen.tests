@@ -2,7 +2,7 @@ import random
 import test_tabs { css, open_tab }
 import ../helpers {
   barely_finished, bookcase_by_front_leg, example_id, expect_only_furniture, link_code, move_to,
-  open_list, open_with, press_at, room_in, saved_room,
+  open_list, open_with, press_at, room_in, saved_room, take_example_apart,
 }
 import ../rules/example { parlor }
 import ../rules/furniture { Kind }
@@ -102,6 +102,19 @@ test "the finished picture, its figures, its link and its download leave out hid
   tab.click("Hide one yourself")
   tab.click("In the room (26)")
   expect tab.is_visible("Show clock") and tab.is_visible("Show palm")
+}
+
+test "a room with a hidden piece and a moved elephant is finished with just the other pieces" {
+  tab = take_example_apart()
+  tab.click("Hide clock")
+  for key in ["m", "right"] { tab.press(key) }
+  tab.click("Finish")
+  expect tab.texts(css(".results dd")) == ["42 of 43", "94%", "25"]
+  expect room_in(link_code(tab)).pose == Pose { x: 4820 }
+
+  var without_clock = copy parlor
+  without_clock.remove(example_id(:clock))
+  expect_only_furniture(tab, without_clock)
 }
 
 test "the finished screen says how many hidden pieces its link leaves out" {

@@ -1,9 +1,10 @@
 import test_tabs { BrowserTab, css, open_tab, wait }
 import ../helpers {
-  click_at, drawn_kinds, dresser, expect_only_furniture, open_list, open_with, placed, room_in,
+  at, click_at, drawn_kinds, dresser, expect_only_furniture, open_list, open_with, placed, room_in,
   saved_room, selected_name, size_and_turn,
 }
 import ../rules/example { parlor }
+import ../rules/furniture { Kind }
 import ../rules/placement { Placement }
 import ../rules/room { Room }
 
@@ -42,6 +43,34 @@ fn rows(tab: BrowserTab) -> List<Text> { tab.texts(css(".entry :is(.remarks, .nu
 
 const at_home: List<Text> = ["It looks right at home.", "100%"]
 const on_thin_air: List<Text> = ["It's standing on thin air.", "60%"]
+
+test "a rug may reach 12 pixels up the wall, and a pendant may hang 12 under the ceiling" {
+  (kind, placement, remark, percent) = each(
+    (Kind.rug, at(7000, 4780), "It looks right at home.", "100%"),
+    (Kind.rug, at(7000, 4770), "It's climbing the wall.", "60%"),
+    (Kind.pendant, at(8500, 1000), "It looks right at home.", "100%"),
+    (Kind.pendant, at(8500, 1010), "It's hanging from nothing.", "60%"),
+  )
+  expect rows(open_list(Room.furnished([(kind, placement)]))) == [remark, percent]
+}
+
+test "a piece is nearer only if it reaches more than 12 pixels lower" {
+  (y, remark, percent) = each(
+    (4620, "It looks right at home.", "100%"),
+    (4630, "It's cutting through the dresser.", "60%"),
+  )
+  tab = open_list(Room.furnished([(:drawers, at(8200, y)), (:drawers, at(8700, 4500))]))
+  expect rows(tab)[..2] == [remark, percent] and rows(tab)[2..] == at_home
+}
+
+test "of two pieces that are cut through, the one at the back is named" {
+  lamp = (Kind.floor_lamp, at(8000, 4500))
+  palm = (Kind.palm, at(8800, 5000))
+  (back, front, name) = each((lamp, palm, "floor lamp"), (palm, lamp, "palm"))
+  tab = open_list(Room.furnished([back, front, (:rug, at(7500, 5300))]))
+  expect rows(tab)[..2] == ["It's cutting through the {name}.", "60%"]
+  expect rows(tab)[2..] == at_home + at_home
+}
 
 test "a teapot stands on a sill or a dresser's top, but not on the sun or a drawer" {
   (code, x, y) =

@@ -7,17 +7,16 @@ import ../rules/geometry { Point }
 
 with test_tabs
 
-fn carry_arc_lamp_into_room() -> BrowserTab {
-  tab = open_tab("/")
+fn carry_arc_lamp_into_room(tab: BrowserTab) {
   tab.hover("Add arc lamp")
   tab.pointer_down()
   move_to(tab, 9000.0, 3000.0)
   move_to(tab, 6110.0, 3520.0)
-  tab
 }
 
 test "a piece that's dragged in is scored on the way, and lands where it's let go" {
-  tab = carry_arc_lamp_into_room()
+  tab = open_tab("/")
+  carry_arc_lamp_into_room(tab)
   expect traced_numbers(tab).has("18") and saved_room(tab).pieces.is_empty()
   tab.pointer_up()
   expect drawn_kinds(tab) == ["arc_lamp"] and selected_name(tab) == "Arc lamp"
@@ -25,7 +24,8 @@ test "a piece that's dragged in is scored on the way, and lands where it's let g
 }
 
 test "a piece that's taken back to the shelf isn't added" {
-  tab = carry_arc_lamp_into_room()
+  tab = open_tab("/")
+  carry_arc_lamp_into_room(tab)
   tab.point_at("Add arc lamp", 20.0, 20.0)
   expect tab.count(css(".carried")) == 1
   tab.pointer_up()
@@ -36,7 +36,8 @@ test "a piece that's taken back to the shelf isn't added" {
 }
 
 test "Escape calls off a drag from the shelf" {
-  tab = carry_arc_lamp_into_room()
+  tab = open_tab("/")
+  carry_arc_lamp_into_room(tab)
   tab.press("escape")
   tab.pointer_up()
   expect drawn_kinds(tab) == [] and tab.is_disabled("Undo")
@@ -54,7 +55,8 @@ test "finishing in the middle of a drag from the shelf adds the piece once" {
 }
 
 test "a piece that's snapped on its way from the shelf is added once" {
-  tab = carry_arc_lamp_into_room()
+  tab = open_tab("/")
+  carry_arc_lamp_into_room(tab)
   move_to(tab, 6280.0, 3380.0)
   tab.press("n")
   tab.press("s")
@@ -63,8 +65,19 @@ test "a piece that's snapped on its way from the shelf is added once" {
 }
 
 test "a piece that's shown is saved, even if the shelf goes while it's being carried" {
-  tab = carry_arc_lamp_into_room()
+  tab = open_tab("/")
+  carry_arc_lamp_into_room(tab)
   tab.press_in("Furniture", "right")
   tab.pointer_up()
   expect tab.count(css(".shelf")) == 0 and drawn_kinds(tab).size == saved_room(tab).pieces.size
+}
+
+test "a piece that's on its way from the shelf is still in hand after Undo" {
+  tab = open_tab("/")
+  tab.click("Add cat")
+  carry_arc_lamp_into_room(tab)
+  tab.press("ctrl+z")
+  expect drawn_kinds(tab) == []
+  tab.pointer_up()
+  expect drawn_kinds(tab) == ["arc_lamp"]
 }

@@ -79,6 +79,28 @@ test "a duplicate is selected, and removing twice removes only that one" {
   expect drawn_kinds(tab) == ["cat", "cat"]
 }
 
+test "Undo brings a removed piece back selected, unless the selection has changed since" {
+  (key, name) = each((none, some("Cat")), (some("m"), some("Elephant")), (some("n"), some("Sofa")))
+  tab = open_tab("/")
+  for step in ["Add sofa", "Add cat", "Remove"] { tab.click(step) }
+  expect selected_name(tab) is none
+  if key is some(pressed) { tab.press(pressed) }
+  tab.click("Undo")
+  expect drawn_kinds(tab) == ["sofa", "cat"] and selected_name(tab) == name
+}
+
+test "with no piece to select, N keeps the elephant selected, but forgets a removed piece" {
+  tab = open_tab("/")
+  for step in ["Add cat", "Remove"] { tab.click(step) }
+  tab.press("n")
+  tab.click("Undo")
+  expect drawn_kinds(tab) == ["cat"] and selected_name(tab) is none
+
+  tab.click("Redo")
+  for key in ["m", "n"] { tab.press(key) }
+  expect is_elephant_selected(tab)
+}
+
 test "N goes through the pieces from the front, and Escape lets go" {
   tab = open_with(Room.furnished([(:sofa, spot), (:cat, spot)]))
   for name in ["Cat", "Sofa", "Cat"] {
