@@ -33,6 +33,7 @@ JUMBLE = (
 # So that this can't go blind unnoticed, it has to see the fault in each of these styles.
 BAD_STYLES = {
     ".silhouette path { stroke: black; stroke-width: 30 }": "stray ink",
+    ".silhouette circle { stroke: black; stroke-width: 30 }": "stray ink",
     ".room > rect { stroke: black; stroke-width: 30 }": "stray ink",
     ".room > rect { stroke: #f0e5cc; stroke-width: 10 }": "outlined wash",
     ".silhouette { filter: drop-shadow(0 0 10px black) }": "stray ink",
@@ -160,6 +161,33 @@ def check_download(tab, folder):
             yield f"the download of the {folder.name}, on {device}: {faults}"
 
 
+def check_hidden_piece_and_moved_elephant(tab, address):
+    use_device(tab, *DEVICES["a laptop"])
+    for screen in visit_each_screen(tab, address, None):
+        if screen == "the workshop":
+            break
+
+    # They're read while the clock is still there, so a line that it left behind would be a stray.
+    shapes = tab.run(JUDGE + "judge.furniture('.piece:not([data-kind=clock])')")
+    tab.click("In the room (26)")
+    tab.wait_for(".inventory")
+    tab.click("Hide clock")
+    tab.click("Move the elephant")
+    tab.wait_for(".room.placing")
+    tab.press("ArrowRight")
+    tab.wait_for(".guide-eye[cx='3140']")
+
+    for step, sign, screen in [
+        ("Finish", ".results", "the finished picture"),
+        ("Hunt on this screen", ".squint-0", "a new hunt"),
+        ("Give up", ".silhouette circle[cx='3140']", "the answer"),
+    ]:
+        tab.click(step)
+        tab.wait_for(sign)
+        if faults := faults_in(tab, ".room", shapes):
+            yield f"{screen}, with the clock hidden and the elephant moved: {faults}"
+
+
 def check(tab, address, folder):
     for device in DEVICES:
         yield from check_screens(tab, address, device)
@@ -167,6 +195,7 @@ def check(tab, address, folder):
     yield from check_download(tab, folder / "example")
     yield from check_screens(tab, address, "a laptop", JUMBLE)
     yield from check_download(tab, folder / "jumble")
+    yield from check_hidden_piece_and_moved_elephant(tab, address)
 
 
 def main(program, address, folder):

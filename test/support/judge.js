@@ -44,8 +44,8 @@ globalThis.judge = (() => {
   }
 
   // The page tests show that these are the shapes which are scored, in the same order.
-  function furniture() {
-    return [...document.querySelectorAll(".room .ink")].map(path => ({
+  function furniture(pieces = ".piece") {
+    return [...document.querySelectorAll(`.room ${pieces} .ink`)].map(path => ({
       tone: tones.findIndex(tone => path.classList.contains(`tone-${tone}`)),
       points: pointsOf(path),
     }));
@@ -120,7 +120,14 @@ globalThis.judge = (() => {
     for (const shape of shapes) painting.drawShape(shape);
     svg.querySelectorAll(".silhouette > *, .miss, .lens").forEach((wash, index) => {
       if (getComputedStyle(wash).display == "none") return;
-      painting.inside(outlineOf(wash), at => { painting.regions[at] |= firstWash << index; });
+
+      // The eye is solid, so it's one region. Cut up by what's behind it, it could leave a sliver
+      // with no pixel clear of ink, whose color would then be unknown.
+      const isSolid = wash.matches(".silhouette circle");
+      painting.inside(outlineOf(wash), at => {
+        if (isSolid) painting.regions[at] = tones.indexOf("paper");
+        painting.regions[at] |= firstWash << index;
+      });
     });
 
     return painting;
