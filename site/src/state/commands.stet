@@ -2,6 +2,7 @@
 import widgets/shortcuts
 import ../rules/room { most_pieces }
 import ./editing
+import ./history
 import ./workshop
 
 // What has to be selected for a command to run. A `selection` is either a piece or the elephant.
@@ -60,8 +61,8 @@ const size_step = 5
 pub fn can_run(command: Command) -> Bool {
   match command {
     :hint => workshop.progress.credited.size < workshop.progress.total
-    :undo => workshop.history.can_undo()
-    :redo => workshop.history.can_redo()
+    :undo => history.can_undo
+    :redo => history.can_redo
     else => has(command.needs)
   }
 }
@@ -104,7 +105,7 @@ pub fn run(command: Command) {
     :hide => editing.set_hidden(workshop.selected?.id else return, true)
     :remove => editing.remove()
     :let_go => workshop.let_go()
-    :undo => workshop.undo_step()
-    :redo => workshop.redo_step()
+    :undo => history.undo_step()
+    :redo => history.redo_step()
   }
 }

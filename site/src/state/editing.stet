@@ -4,7 +4,9 @@ import ../rules/fitting
 import ../rules/furniture { Kind }
 import ../rules/hint
 import ../rules/placement { Placement }
-import ../rules/room { most_pieces }
+import ../rules/room { Room, most_pieces }
+import ./drag
+import ./history
 import ./workshop
 
 // How far to the side a duplicate appears.
@@ -13,7 +15,7 @@ const duplicate_offset = 400
 pub fn add(kind: Kind, placement: Placement) {
   var changed = copy workshop.room
   id = changed.add(kind, placement) else return say_full()
-  workshop.keep(changed)
+  history.keep(changed)
   workshop.select(id)
 }
 
@@ -24,7 +26,7 @@ pub fn add_hint() {
     return
   }
 
-  workshop.keep(found.room)
+  history.keep(found.room)
   workshop.select(found.id)
 }
 
@@ -32,27 +34,31 @@ fn say_full() {
   toasts.show("The room is full at {most_pieces} pieces. Remove one first.")
 }
 
-pub fn restack(id: Int, layer: Int) { workshop.change(room => room.restack(id, layer)) }
-
-pub fn set_hidden(id: Int, is_hidden: Bool) {
-  workshop.change(room => room.set_hidden(id, is_hidden))
+fn change(make_change: fn(edit Room)) {
+  var changed = copy workshop.room
+  make_change(edit changed)
+  history.keep(changed)
 }
+
+pub fn restack(id: Int, layer: Int) { change(room => room.restack(id, layer)) }
+
+pub fn set_hidden(id: Int, is_hidden: Bool) { change(room => room.set_hidden(id, is_hidden)) }
 
 // The rest act on what's selected, and do nothing if nothing is.
 
 pub fn adjust(adjusted: fn(Placement) -> Placement) {
   if workshop.is_elephant_selected { return place_elephant(adjusted(workshop.pose.placement())) }
   piece = workshop.selected else return
-  workshop.change(room => room.place(piece.id, adjusted(piece.placement)))
+  change(room => room.place(piece.id, adjusted(piece.placement)))
 }
 
 fn place_elephant(wanted: Placement) {
   pose = workshop.pose.placed(wanted) else {
     toasts.show("The elephant wouldn't fit in the picture that way.")
-    return workshop.keep_draft()
+    return drag.end()
   }
 
-  workshop.change(room => room.place_elephant(pose))
+  change(room => room.place_elephant(pose))
 }
 
 pub fn snap() {
@@ -63,7 +69,7 @@ pub fn snap() {
     return
   }
 
-  workshop.keep(snapped)
+  history.keep(snapped)
 }
 
 fn snap_elephant() {
@@ -72,7 +78,7 @@ fn snap_elephant() {
     return
   }
 
-  workshop.keep(snapped)
+  history.keep(snapped)
 }
 
 pub fn duplicate() {
@@ -82,5 +88,5 @@ pub fn duplicate() {
 
 pub fn remove() {
   piece = workshop.selected else return
-  workshop.change(room => room.remove(piece.id))
+  change(room => room.remove(piece.id))
 }

@@ -7,6 +7,7 @@ import ../rules/hunt { Answer, Hunt }
 import ../rules/link
 import ../rules/puzzle { Progress, Puzzle }
 import ../rules/room { Room }
+import ../state/history
 import ../state/workshop
 import ./hunt_picture { HuntPicture }
 
@@ -152,7 +153,7 @@ action take_apart(room: Room) {
 
   would_lose_work = not workshop.room.pieces.is_empty() and workshop.room != room
   if would_lose_work {
-    detail = workshop.undo_promise
+    detail = history.undo_promise
     if not await dialog.confirm("Replace your room?", detail: detail, accept: "Replace it") {
       return
     }

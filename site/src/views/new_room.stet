@@ -3,6 +3,7 @@ import widgets/dialog
 import ../rules/geometry { room_height, room_width }
 import ../rules/pose { Pose, Stance }
 import ../rules/room { Room }
+import ../state/history
 import ../state/workshop
 import ./picture { Backdrop, Silhouette }
 
@@ -11,7 +12,7 @@ pub view NewRoom(on.close) {
 
   <dialog.Dialog class="new-room" aria-label="New room" on.close={on.close()}>
     <h2>"Which elephant?"</h2>
-    <p class="muted">"It starts in an empty room. {workshop.undo_promise}"</p>
+    <p class="muted">"It starts in an empty room. {history.undo_promise}"</p>
     <div class="poses">
       for stance in Stance.all {
         pose = Pose { stance, is_mirrored: @is_mirrored }

@@ -4,6 +4,7 @@ import extra/sortable/dragging
 import ../rules/furniture { Kind }
 import ../rules/geometry { Point, room_bounds, room_width, rounded }
 import ../rules/placement { Placement }
+import ../state/drag
 import ../state/editing
 import ../state/workshop
 import ./picture { Thumbnail }
@@ -12,41 +13,41 @@ pub view Shelf() {
   // A drag that ends back on its own button is followed by a click, which mustn't add the piece.
   var was_dragged = false
 
-  live drag = dragging.drag<Kind>(
+  live grab = dragging.drag<Kind>(
     on.lift: lift(value),
-    on.follow: workshop.show_carried(placement_under(@drag.pointer)),
+    on.follow: drag.show_carried(placement_under(@grab.pointer)),
     on.drop: put_down(),
-    on.cancel: workshop.end_drag(),
+    on.cancel: drag.forget(),
   )
 
   task call_off {
-    run while @drag.is_lifted
+    run while @grab.is_lifted
 
     // This runs too if the shelf goes, when no drop will ever be heard.
-    on_exit(() => workshop.end_drag())
+    on_exit(() => drag.forget())
     await Window.wait_for_key("Escape")
-    @drag.stop()
+    @grab.stop()
   }
 
   fn lift(kind: Kind) {
-    workshop.carry(kind)
+    drag.carry(kind)
     @was_dragged = true
   }
 
   fn put_down() {
-    kind = workshop.carried else return
-    workshop.end_drag()
-    editing.add(kind, placement_under(@drag.pointer) else return)
+    kind = drag.carried else return
+    drag.forget()
+    editing.add(kind, placement_under(@grab.pointer) else return)
   }
 
-  <div class="shelf" on.touchmove={if @drag.is_lifted { event.prevent_default() }}>
+  <div class="shelf" on.touchmove={if @grab.is_lifted { event.prevent_default() }}>
     for kind in Kind.all {
       <button
         class="plain"
         aria-label="Add {kind.label}"
         on.pointerdown={
           @was_dragged = false
-          @drag.begin(kind, event.handle)
+          @grab.begin(kind, event.handle)
         }
         on.click={
           is_by_key = event.click_count == 0
@@ -58,8 +59,8 @@ pub view Shelf() {
       </button>
     }
   </div>
-  if workshop.carried is some(kind) and workshop.draft is none {
-    <div class="carried swatch" style.left="{@drag.pointer.x}px" style.top="{@drag.pointer.y}px">
+  if drag.carried is some(kind) and drag.draft is none {
+    <div class="carried swatch" style.left="{@grab.pointer.x}px" style.top="{@grab.pointer.y}px">
       <Thumbnail kind={kind}/>
     </div>
   }

@@ -2,6 +2,7 @@
 import ../rules/geometry { Point, room_height, room_width }
 import ../rules/gesture { Hold, Subject }
 import ../rules/pen
+import ../state/drag
 import ../state/workshop
 import ./guide { Guide }
 import ./picture { Backdrop, Furniture, in_room_units, point_of }
@@ -26,7 +27,7 @@ fn begin(event: PointerEvent) {
   hold = gesture.take_hold(workshop.room, workshop.subject, point_of(event), reach_of(event))
   workshop.select(if hold?.subject is some(:piece(piece)) { piece.id } else { none })
   @press = Press { pointer: event.id, hold: hold else return }
-  workshop.begin_draft()
+  drag.begin()
 }
 
 fn follow(event: PointerEvent) {
@@ -36,13 +37,11 @@ fn follow(event: PointerEvent) {
       press.is_drag = true
     }
 
-    if press.is_drag {
-      workshop.place_in_draft(press.hold.subject, press.hold.dragged_to(point))
-    }
+    if press.is_drag { drag.place(press.hold.subject, press.hold.dragged_to(point)) }
   }
 }
 
-fn finish(event: PointerEvent) {
+fn release(event: PointerEvent) {
   ended = @press else return
   if ended.pointer != event.id { return }
 
@@ -52,12 +51,12 @@ fn finish(event: PointerEvent) {
   }
 
   @press = none
-  workshop.keep_draft()
+  drag.end()
 }
 
 fn cancel() {
   @press = none
-  workshop.drop_draft()
+  drag.call_off()
 }
 
 pub view Stage() {
@@ -75,7 +74,7 @@ pub view Stage() {
       aria-label="The room"
       on.pointerdown={begin(event)}
       on.pointermove={follow(event)}
-      on.pointerup={finish(event)}
+      on.pointerup={release(event)}
       on.pointercancel={if @press?.pointer == event.id { cancel() }}
     >
       <Backdrop/>

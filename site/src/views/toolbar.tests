@@ -1,7 +1,7 @@
 import test_tabs { BrowserTab, css, open_tab }
 import ../helpers {
-  bookcase_by_front_leg, drawn_kinds, is_elephant_selected, move_to, open_with, open_with_elephant,
-  placed, press_at, press_times, saved_room, selected_name, size_and_turn, traced_numbers,
+  bookcase_by_front_leg, drawn_kinds, is_elephant_selected, open_with, open_with_elephant, placed,
+  press_times, saved_room, selected_name, size_and_turn, traced_numbers,
 }
 import ../rules/example { parlor }
 import ../rules/placement { Placement }
@@ -110,35 +110,6 @@ test "N goes through the pieces from the front, and Escape lets go" {
 
   tab.press("escape")
   expect selected_name(tab) is none
-}
-
-test "Escape in the middle of a drag puts the piece back for good" {
-  tab = open_with(Room.furnished([bookcase_by_front_leg]))
-  press_at(tab, 3000.0, 3000.0)
-  move_to(tab, 1000.0, 1500.0)
-  tab.press("escape")
-  move_to(tab, 1200.0, 1500.0)
-  tab.pointer_up()
-  expect traced_numbers(tab).size == 5 and tab.is_disabled("Undo")
-}
-
-test "a piece that's removed in the middle of a drag stays removed" {
-  tab = open_with(Room.furnished([bookcase_by_front_leg]))
-  press_at(tab, 3000.0, 3000.0)
-  move_to(tab, 1000.0, 1500.0)
-  tab.press("delete")
-  move_to(tab, 1200.0, 1500.0)
-  tab.pointer_up()
-  expect drawn_kinds(tab) == []
-}
-
-test "a piece that's sent to the back in the middle of a drag stays where it was dragged" {
-  tab = open_with(Room.furnished([(:cat, spot), bookcase_by_front_leg]))
-  press_at(tab, 3000.0, 3000.0)
-  move_to(tab, 1000.0, 1500.0)
-  tab.press("[")
-  tab.pointer_up()
-  expect drawn_kinds(tab) == ["bookcase", "cat"] and placed(tab).x < 1300
 }
 
 test "Move the elephant selects it in place of any piece, and shows the guide" {

@@ -3,6 +3,7 @@ import icons { Icon }
 import widgets/shortcuts
 import widgets/tabs
 import ../state/commands
+import ../state/saves
 import ../state/workshop
 import ./help { Help }
 import ./inventory { Inventory }
@@ -32,7 +33,7 @@ pub view WorkshopScreen() {
       <div class="count"><TracedScore/></div>
       <InnocenceScore/>
       <Drawers/>
-      if workshop.warns_of_save { <SaveWarning/> }
+      if saves.shows_warning { <SaveWarning/> }
     </aside>
   </div>
 }
