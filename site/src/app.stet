@@ -4,7 +4,7 @@ import site
 import widgets/dialog
 import widgets/toasts
 import widgets/tooltips
-import ./state/workshop
+import ./state/display
 import ./views/finished_screen { FinishedScreen }
 import ./views/hunt_screen { HuntScreen }
 import ./views/workshop_screen { WorkshopScreen }
@@ -16,7 +16,7 @@ view Page() {
 
   if @fragment.strip_prefix("hunt=") is some(code) {
     <HuntScreen key={code} code={code}/>
-  } else if workshop.finished is some(puzzle) {
+  } else if display.finished is some(puzzle) {
     <FinishedScreen puzzle={puzzle}/>
   } else {
     <WorkshopScreen/>

@@ -8,7 +8,7 @@ import ./room { Piece, Room }
 // What can be selected and dragged.
 pub type Subject = piece(Piece) | elephant(Pose)
 
-fn Subject.placement(self) -> Placement {
+pub fn Subject.placement(self) -> Placement {
   match self {
     :piece(piece) => piece.placement
     :elephant(pose) => pose.placement()
@@ -140,9 +140,11 @@ pub fn Hold.dragged_to(self, point: Point) -> Placement {
   }
 }
 
-// An elephant that wouldn't fit stays as it last did.
-pub fn Subject.place_in(self, edit room: Room, placement: Placement) {
-  // Dragging the elephant never moves the furniture, or the other way round.
+// Returns false, and leaves the room as it was, if the elephant wouldn't fit.
+pub fn Subject.place_in(self, edit room: Room, placement: Placement) -> Bool {
+  claim result or identical(room, old room)
+
+  // Placing the elephant never moves the furniture, or the other way round.
   claim if self is :elephant(_) {
     room.pieces == old room.pieces
   } else {
@@ -151,6 +153,8 @@ pub fn Subject.place_in(self, edit room: Room, placement: Placement) {
 
   match self {
     :piece(piece) => room.place(piece.id, placement)
-    :elephant(pose) => room.place_elephant(pose.placed(placement) else return)
+    :elephant(pose) => room.place_elephant(pose.placed(placement) else return false)
   }
+
+  true
 }

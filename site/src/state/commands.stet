@@ -1,8 +1,11 @@
 // What the buttons and the keys do in the workshop. One table feeds both, and the help sheet too.
 import widgets/shortcuts
-import ../rules/room { most_pieces }
+import ../rules/room { Piece, most_pieces }
+import ./display
+import ./drag
 import ./editing
 import ./history
+import ./selection
 import ./workshop
 
 // What has to be selected for a command to run. A `selection` is either a piece or the elephant.
@@ -36,7 +39,7 @@ pub table Command | label: Str              | keys: Str     | needs: Need {
   duplicate       | "Duplicate"             | "d"           | :piece
   hide            | "Hide"                  | "v"           | :piece
   remove          | "Remove"                | "backspace"   | :piece
-  let_go          | "Let go"                | "escape"      | :selection
+  escape          | "Let go"                | "escape"      | :selection
   undo            | "Undo"                  | "mod+z"       | :nothing
   redo            | "Redo"                  | "mod+shift+z" | :nothing
 }
@@ -70,17 +73,17 @@ pub fn can_run(command: Command) -> Bool {
 fn has(need: Need) -> Bool {
   match need {
     :nothing => true
-    :selection => workshop.subject is not none
-    :piece => workshop.selected is not none
+    :selection => selection.subject is not none
+    :piece => selection.subject is some(:piece(_))
   }
 }
 
 pub fn run(command: Command) {
   match command {
-    :next_piece => workshop.select_next()
-    :elephant => workshop.select_elephant()
+    :next_piece => selection.select_next_piece()
+    :elephant => selection.select_elephant()
     :hint => editing.add_hint()
-    :guide => workshop.toggle_guide()
+    :guide => display.toggle_guide()
     :snap => editing.snap()
     :left => editing.adjust(it => it.moved_by(-nudge, 0))
     :right => editing.adjust(it => it.moved_by(nudge, 0))
@@ -99,13 +102,17 @@ pub fn run(command: Command) {
     :shrink => editing.adjust(it => it.sized(it.size - 1))
     :grow => editing.adjust(it => it.sized(it.size + 1))
     :flip => editing.adjust(it => it.flipped())
-    :to_back => editing.restack(workshop.selected?.id else return, 0)
-    :to_front => editing.restack(workshop.selected?.id else return, most_pieces)
-    :duplicate => editing.duplicate()
-    :hide => editing.set_hidden(workshop.selected?.id else return, true)
-    :remove => editing.remove()
-    :let_go => workshop.let_go()
+    :to_back => on_selected_piece(piece => editing.restack(piece.id, 0))
+    :to_front => on_selected_piece(piece => editing.restack(piece.id, most_pieces))
+    :duplicate => on_selected_piece(piece => editing.duplicate(piece))
+    :hide => on_selected_piece(piece => editing.set_hidden(piece.id, true))
+    :remove => on_selected_piece(piece => editing.remove(piece.id))
+    :escape => if drag.draft is none { selection.clear() } else { drag.call_off() }
     :undo => history.undo_step()
     :redo => history.redo_step()
   }
+}
+
+fn on_selected_piece(act: fn(Piece)) {
+  if selection.subject is some(:piece(piece)) { act(piece) }
 }

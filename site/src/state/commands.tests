@@ -46,7 +46,7 @@ test "a key in the middle of a drag does what it would just after the drop" {
   tab = open_tab("/")
 
   // These three take things back, and that includes the drag.
-  for command in Command.all.filter(it => it is not :let_go | :undo | :redo) {
+  for command in Command.all.filter(it => it is not :escape | :undo | :redo) {
     expect (command, drag_and_run(tab, command, is_from_shelf, false).pieces)
       == (command, drag_and_run(tab, command, is_from_shelf, true).pieces)
   }

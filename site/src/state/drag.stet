@@ -6,7 +6,7 @@ import ../rules/placement { Placement }
 import ../rules/room { Room }
 import ./history
 import ./saves
-import ./workshop
+import ./selection
 
 // The room as it would be if the drag ended now. An edit starts from this, and so ends the drag
 // where it is.
@@ -17,8 +17,9 @@ pub var carried: Kind? = none
 
 pub fn begin() { @draft = saves.room }
 
+// An elephant that wouldn't fit stays where it last did.
 pub fn place(dragged: Subject, placement: Placement) {
-  if edit @draft is some(draft) { dragged.place_in(edit draft, placement) }
+  if edit @draft is some(draft) { _ = dragged.place_in(edit draft, placement) }
 }
 
 pub fn end() { history.keep(@draft else return) }
@@ -38,7 +39,7 @@ pub fn carry(kind: Kind) { @carried = kind }
 pub fn show_carried(spot: Placement?) {
   kind = @carried else return
   placement = spot else return call_off()
-  workshop.deselect()
+  selection.clear()
   begin()
   if edit @draft is some(draft) { draft.add(kind, placement) }
 }

@@ -4,9 +4,11 @@ import ../rules/fitting
 import ../rules/furniture { Kind }
 import ../rules/hint
 import ../rules/placement { Placement }
-import ../rules/room { Room, most_pieces }
+import ../rules/room { Piece, Room, most_pieces }
+import ./display
 import ./drag
 import ./history
+import ./selection
 import ./workshop
 
 // How far to the side a duplicate appears.
@@ -16,7 +18,7 @@ pub fn add(kind: Kind, placement: Placement) {
   var changed = copy workshop.room
   id = changed.add(kind, placement) else return say_full()
   history.keep(changed)
-  workshop.select(id)
+  selection.select_piece(id)
 }
 
 pub fn add_hint() {
@@ -27,7 +29,7 @@ pub fn add_hint() {
   }
 
   history.keep(found.room)
-  workshop.select(found.id)
+  selection.select_piece(found.id)
 }
 
 fn say_full() {
@@ -44,49 +46,50 @@ pub fn restack(id: Int, layer: Int) { change(room => room.restack(id, layer)) }
 
 pub fn set_hidden(id: Int, is_hidden: Bool) { change(room => room.set_hidden(id, is_hidden)) }
 
-// The rest act on what's selected, and do nothing if nothing is.
-
-pub fn adjust(adjusted: fn(Placement) -> Placement) {
-  if workshop.is_elephant_selected { return place_elephant(adjusted(workshop.pose.placement())) }
-  piece = workshop.selected else return
-  change(room => room.place(piece.id, adjusted(piece.placement)))
-}
-
-fn place_elephant(wanted: Placement) {
-  pose = workshop.pose.placed(wanted) else {
-    toasts.show("The elephant wouldn't fit in the picture that way.")
-    return drag.end()
-  }
-
-  change(room => room.place_elephant(pose))
-}
-
-pub fn snap() {
-  if workshop.is_elephant_selected { return snap_elephant() }
-  piece = workshop.selected else return
-  snapped = fitting.snap(workshop.room, piece.id) else {
-    toasts.show("There's no better fit nearby. Bring an edge close to a stretch that isn't green.")
-    return
-  }
-
-  history.keep(snapped)
-}
-
-fn snap_elephant() {
-  snapped = fitting.snap_elephant(workshop.room) else {
-    toasts.show("There's no better fit nearby. Bring the outline close to the furniture's edges.")
-    return
-  }
-
-  history.keep(snapped)
-}
-
-pub fn duplicate() {
-  piece = workshop.selected else return
+pub fn duplicate(piece: Piece) {
   add(piece.kind, piece.placement.moved_by(duplicate_offset, 0))
 }
 
-pub fn remove() {
-  piece = workshop.selected else return
-  change(room => room.remove(piece.id))
+pub fn remove(id: Int) { change(room => room.remove(id)) }
+
+// Replaces the whole room, and returns to the workshop as it is on a first visit.
+pub fn start_over(room: Room) {
+  selection.clear()
+  display.turn_guide_on()
+  display.return_to_workshop()
+  history.keep(room)
+}
+
+// The rest act on what's selected, and do nothing if nothing is.
+
+pub fn adjust(adjusted: fn(Placement) -> Placement) {
+  subject = selection.subject else return
+
+  var changed = copy workshop.room
+  if subject.place_in(edit changed, adjusted(subject.placement())) { return history.keep(changed) }
+  toasts.show("The elephant wouldn't fit in the picture that way.")
+  drag.end()
+}
+
+pub fn snap() {
+  subject = selection.subject else return
+  match subject {
+    :piece(piece) => keep_snapped(
+      fitting.snap(workshop.room, piece.id),
+      "Bring an edge close to a stretch that isn't green.",
+    )
+    :elephant(_) => keep_snapped(
+      fitting.snap_elephant(workshop.room),
+      "Bring the outline close to the furniture's edges.",
+    )
+  }
+}
+
+fn keep_snapped(take snapped: Room?, advice: Str) {
+  room = snapped else {
+    toasts.show("There's no better fit nearby. {advice}")
+    return
+  }
+
+  history.keep(room)
 }

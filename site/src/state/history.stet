@@ -3,7 +3,7 @@ import extra/undo
 import ../rules/room { Room }
 import ./drag
 import ./saves
-import ./workshop
+import ./selection
 
 // No step is too old to keep, since it may be all that's left of a room that was replaced.
 var steps = undo.History<Room>.new(Size.max_items())
@@ -39,10 +39,10 @@ pub fn redo_step() {
 pub fn follow_other_tab() {
   drag.call_off()
   @steps.clear()
-  workshop.let_go_if_hidden()
+  selection.clear_if_hidden()
 }
 
 fn save(take room: Room) {
   saves.write(room)
-  workshop.let_go_if_hidden()
+  selection.clear_if_hidden()
 }

@@ -9,7 +9,7 @@ import ../rules/innocence
 import ../rules/link
 import ../rules/printout
 import ../rules/puzzle { Puzzle }
-import ../state/workshop
+import ../state/display
 import ./picture { Backdrop, Furniture }
 
 pub view FinishedScreen(puzzle: Puzzle) {
@@ -19,7 +19,9 @@ pub view FinishedScreen(puzzle: Puzzle) {
         <h1 tabindex="-1" autofocus>"Elephant? What elephant?"</h1>
         <p>"The guide is gone. Every line that's left belongs to the furniture."</p>
       </hgroup>
-      <button on.click={workshop.reopen()}><Icon name={icons.arrow_left}/>"Keep arranging"</button>
+      <button on.click={display.return_to_workshop()}>
+        <Icon name={icons.arrow_left}/>"Keep arranging"
+      </button>
     </header>
     <main class="easel">
       <div class="frame">

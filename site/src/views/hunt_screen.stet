@@ -7,6 +7,8 @@ import ../rules/hunt { Answer, Hunt }
 import ../rules/link
 import ../rules/puzzle { Progress, Puzzle }
 import ../rules/room { Room }
+import ../state/display
+import ../state/editing
 import ../state/history
 import ../state/workshop
 import ./hunt_picture { HuntPicture }
@@ -46,7 +48,7 @@ view BrokenLink() {
 }
 
 view WorkshopLink(is_primary: Bool = true) {
-  <a class="button" class.primary={is_primary} href="#" on.click={workshop.reopen()}>
+  <a class="button" class.primary={is_primary} href="#" on.click={display.return_to_workshop()}>
     "Hide one yourself"
   </a>
 }
@@ -159,6 +161,6 @@ action take_apart(room: Room) {
     }
   }
 
-  workshop.start_over(room)
+  editing.start_over(room)
   router.push("#")
 }

@@ -4,6 +4,7 @@ import extra/sortable { Sortable }
 import ../rules/innocence { Verdict }
 import ../rules/room { Piece }
 import ../state/editing
+import ../state/selection
 import ../state/workshop
 import ./picture { Thumbnail }
 
@@ -36,9 +37,9 @@ view Entry(piece: Piece) {
 
   <button
     class="plain entry"
-    aria-pressed={workshop.selected?.id == piece.id}
+    aria-pressed={selection.subject is some(:piece(selected)) and selected.id == piece.id}
     aria-disabled={piece.is_hidden}
-    on.click={workshop.select(piece.id)}
+    on.click={selection.select_piece(piece.id)}
   >
     <span class="swatch"><Thumbnail kind={piece.kind}/></span>
     <span class="words">

@@ -3,6 +3,7 @@ import widgets/dialog
 import ../rules/geometry { room_height, room_width }
 import ../rules/pose { Pose, Stance }
 import ../rules/room { Room }
+import ../state/editing
 import ../state/history
 import ../state/workshop
 import ./picture { Backdrop, Silhouette }
@@ -19,7 +20,7 @@ pub view NewRoom(on.close) {
         <button
           class="plain"
           on.click={
-            workshop.start_over(Room(pose))
+            editing.start_over(Room(pose))
             on.close()
           }
         >

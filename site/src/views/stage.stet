@@ -2,7 +2,9 @@
 import ../rules/geometry { Point, room_height, room_width }
 import ../rules/gesture { Hold, Subject }
 import ../rules/pen
+import ../state/display
 import ../state/drag
+import ../state/selection
 import ../state/workshop
 import ./guide { Guide }
 import ./picture { Backdrop, Furniture, in_room_units, point_of }
@@ -24,8 +26,12 @@ fn begin(event: PointerEvent) {
   if event.button != 0 or is_second_finger { return }
 
   cancel()
-  hold = gesture.take_hold(workshop.room, workshop.subject, point_of(event), reach_of(event))
-  workshop.select(if hold?.subject is some(:piece(piece)) { piece.id } else { none })
+  hold = gesture.take_hold(workshop.room, selection.subject, point_of(event), reach_of(event))
+  match hold?.subject {
+    some(:piece(piece)) => selection.select_piece(piece.id)
+    else => selection.clear_unless_elephant()
+  }
+
   @press = Press { pointer: event.id, hold: hold else return }
   drag.begin()
 }
@@ -47,7 +53,10 @@ fn release(event: PointerEvent) {
 
   // A plain click means the piece that's seen there, even if something else is selected.
   if not ended.is_drag and ended.hold.grip == :body {
-    workshop.select(gesture.piece_at(workshop.room, ended.hold.from, reach_of(event) / 3)?.id)
+    match gesture.piece_at(workshop.room, ended.hold.from, reach_of(event) / 3) {
+      some(piece) => selection.select_piece(piece.id)
+      none => selection.clear_unless_elephant()
+    }
   }
 
   @press = none
@@ -67,7 +76,7 @@ pub view Stage() {
     <svg
       id="room"
       class="room"
-      class.placing={workshop.is_elephant_selected}
+      class.placing={selection.subject is some(:elephant(_))}
       class.holding={@press is not none}
       viewBox="0 0 {room_width} {room_height}"
       role="img"
@@ -79,10 +88,10 @@ pub view Stage() {
     >
       <Backdrop/>
       <Furniture pieces={workshop.room.shown()}/>
-      if workshop.shows_guide {
+      if display.is_guide_on {
         <Guide elephant={workshop.elephant} credited={workshop.progress.credited}/>
       }
-      if workshop.subject is some(subject) { <Selection subject={subject}/> }
+      if selection.subject is some(subject) { <Selection subject={subject}/> }
     </svg>
   </div>
 }

@@ -2,18 +2,20 @@
 import icons { Icon }
 import ../rules/placement { Placement }
 import ../state/commands { Command }
+import ../state/selection
 import ../state/workshop
 import ./help { ExampleLink }
 import ./inventory { Remarks }
 import ./picture { Thumbnail }
 
 pub view Toolbar() {
-  <section
-    class="toolbar card"
-    aria-label={if workshop.is_elephant_selected { "Selected elephant" } else { "Selected piece" }}
-    tabindex="-1"
-  >
-    if workshop.selected is some(piece) {
+  live label = match selection.subject {
+    some(:elephant(_)) => "Selected elephant"
+    else => "Selected piece"
+  }
+
+  <section class="toolbar card" aria-label={@label} tabindex="-1">
+    if selection.subject is some(:piece(piece)) {
       <div class="subject">
         <div class="swatch"><Thumbnail kind={piece.kind}/></div>
         <div>
@@ -30,16 +32,16 @@ pub view Toolbar() {
         <CommandButton command={:duplicate} icon={icons.copy_icon}/>
         <CommandButton command={:remove} icon={icons.trash_2}/>
       </div>
-    } else if workshop.is_elephant_selected {
+    } else if selection.subject is some(:elephant(pose)) {
       <div class="subject">
         <div>
-          <Name title="Elephant" placement={workshop.pose.placement()}/>
+          <Name title="Elephant" placement={pose.placement()}/>
           <small>"Drag anywhere in the picture to move it."</small>
         </div>
       </div>
       <div class="tools">
         <PlacingTools snap_tip="Ease it onto the furniture"/>
-        <button class="done" on.click={workshop.deselect()}>"Done"</button>
+        <button class="done" on.click={selection.clear()}>"Done"</button>
       </div>
     } else if workshop.room.shown().is_empty() {
       <p>

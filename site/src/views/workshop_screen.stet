@@ -3,7 +3,9 @@ import icons { Icon }
 import widgets/shortcuts
 import widgets/tabs
 import ../state/commands
+import ../state/display
 import ../state/saves
+import ../state/selection
 import ../state/workshop
 import ./help { Help }
 import ./inventory { Inventory }
@@ -19,7 +21,7 @@ pub view WorkshopScreen() {
 
   <div
     class="screen"
-    class.placing={workshop.is_elephant_selected}
+    class.placing={selection.subject is some(:elephant(_))}
     on.keydown={
       if @listener.press(event, commands.usable) is some(command) { commands.run(command) }
     }
@@ -96,8 +98,8 @@ view Masthead() {
       </button>
       <CommandButton
         command={:guide}
-        icon={if workshop.shows_guide { icons.eye } else { icons.eye_off }}
-        aria-pressed={workshop.shows_guide}
+        icon={if display.is_guide_on { icons.eye } else { icons.eye_off }}
+        aria-pressed={display.is_guide_on}
       />
       <CommandButton command={:undo} icon={icons.undo_2}/>
       <CommandButton command={:redo} icon={icons.redo_2}/>
@@ -114,7 +116,7 @@ view Masthead() {
         class="primary"
         disabled={not workshop.progress.can_finish()}
         aria-describedby="to-go"
-        on.click={workshop.finish()}
+        on.click={display.finish()}
       >
         "Finish"
       </button>
