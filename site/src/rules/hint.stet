@@ -2,7 +2,6 @@
 // outline at random, settles the most promising, and lets the real rule choose among those.
 import random { Rng }
 import ./elephant
-import ./exposure
 import ./fitting
 import ./furniture { Kind }
 import ./geometry { Mark, Point, rounded }
@@ -10,6 +9,7 @@ import ./innocence
 import ./layout { Layout }
 import ./placement { Placement }
 import ./room { Piece, Room }
+import ./sampling
 
 const tries = 1500
 const finalists = 6
@@ -57,7 +57,7 @@ fn shortlist(room: Room, wanted: [Mark], seed: Int) -> List<Piece> {
   var rng = random.new(seed), rated = List<(F64, Piece)>()
   for _ in 0..tries {
     piece = lay_against(wanted[rng.below(wanted.size)], edit rng) else continue
-    is_at_home = layout.is_at_home(piece.kind.home, piece.shapes(), layout.pieces.size)
+    is_at_home = layout.would_be_at_home(piece)
     rated.push(
       (fitting.merit(piece, wanted) - (if is_at_home { 0.0 } else { misplaced_cost }), piece)
     )
@@ -71,7 +71,7 @@ fn shortlist(room: Room, wanted: [Mark], seed: Int) -> List<Piece> {
 // to lean too far for its line to run the right way.
 fn lay_against(mark: Mark, edit rng: Rng) -> Piece? {
   kind = Kind.all[rng.below(Kind.all.size)]
-  ink = try rng.choice(exposure.samples_of(kind))
+  ink = try rng.choice(sampling.samples_of(kind))
   is_flipped = rng.chance(0.5)
   heading = if is_flipped { Point { ..ink.heading, x: -ink.heading.x } } else { ink.heading }
 

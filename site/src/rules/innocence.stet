@@ -1,7 +1,6 @@
 // How innocent the furniture looks. A piece starts at 100, and loses points for each thing about it
 // that would make a visitor look twice.
-import ./elephant
-import ./exposure { Exposure }
+import ./elephant { Elephant }
 import ./furniture { Home, Kind }
 import ./geometry { room_height, room_width }
 import ./layout { Layout }
@@ -113,7 +112,7 @@ pub fn judge(room: Room) -> List<Verdict> {
     piece = layout.pieces[layer]
     doubts = doubts_about_company(layout, layer)
       + doubts_about_stance(piece)
-      + doubts_about_exposure(exposure.of(piece, layout.drawn[layer + 1..], animal))
+      + doubts_about_exposure(layout, layer, animal)
     Verdict { piece, doubts }
   })
 }
@@ -128,11 +127,8 @@ fn doubts_about_company(layout: Layout, layer: Size) -> List<Doubt> {
   kind = layout.pieces[layer].kind
 
   var doubts = List<Doubt>()
-  if not layout.is_at_home(kind.home, layout.drawn[layer], layer) {
-    doubts.push(:misplaced(kind.home))
-  }
-
-  if layout.cut_through_by(layer) is some(other) { doubts.push(:cutting_through(other)) }
+  if not layout.is_at_home(layer) { doubts.push(:misplaced(kind.home)) }
+  if layout.piece_cut_by(layer) is some(cut) { doubts.push(:cutting_through(cut.kind)) }
   if layout.is_in_heap(layer) { doubts.push(:heaped) }
   if layout.pieces[..layer].count(other => other.kind == kind) >= most_alike {
     doubts.push(:repeated)
@@ -152,8 +148,11 @@ pub fn doubts_about_stance(piece: Piece) -> List<Doubt> {
 }
 
 // A piece's other lines are what distract from the elephant, so enough of them have to show.
-fn doubts_about_exposure(ink: Exposure) -> List<Doubt> {
-  if ink.showing * 3 < ink.total { return [:buried] }
-  if ink.on_outline * 2 > ink.showing { return [:bare] }
+fn doubts_about_exposure(layout: Layout, layer: Size, animal: Elephant) -> List<Doubt> {
+  visible = layout.visible_ink(layer)
+  if visible.size * 3 < layout.ink[layer].size { return [:buried] }
+
+  on_outline = visible.count(point => animal.stretches.any(stretch => stretch.passes(point)))
+  if on_outline * 2 > visible.size { return [:bare] }
   []
 }

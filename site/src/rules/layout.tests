@@ -1,6 +1,7 @@
 // What belongs where, what stands on what, and what cuts through what, as the player is told it.
 import random { Rng }
 import ../helpers { at, doubts, dresser }
+import ./furniture { Kind }
 import ./geometry { Edge, length_of, marks_along, rounded }
 import ./innocence { Doubt }
 import ./placement { Placement }
@@ -100,7 +101,7 @@ test "off the floor, a thing stands on no other part of any piece, or on one tha
     level = if turn.abs() < 20 { surfaces_of(kind, placement) } else { [] }
 
     // The foot goes on each of the piece's lines, which is where a mistake would be.
-    for foot in exposure.ink_of(Piece { id: 1, kind, placement }) {
+    for foot in sampling.ink_of(Piece { id: 1, kind, placement }) {
       is_near_surface = level.any(surface => surface.nearest_to(foot).is_within(130, foot))
       if is_near_surface or foot.y < 265 or foot.y >= floor_line { continue }
       expect is_on_thin_air([(kind, placement), teapot_on(foot)])
@@ -134,6 +135,12 @@ test "a surface bears nothing through a piece that's stacked between the two" {
   expect is_on_thin_air([bearer, cover, teapot]) and is_on_thin_air([teapot, cover, bearer])
   expect not is_on_thin_air([cover, bearer, teapot]) and not is_on_thin_air([bearer, teapot, cover])
   expect not is_on_thin_air([bearer, beside, teapot])
+
+  // A suggestion asks about the teapot before it's in the room.
+  for behind in [[bearer, cover], [cover, bearer], [bearer, beside]] {
+    expect Layout(Room.furnished(behind).pieces).would_be_at_home(piece_of(teapot))
+      != is_on_thin_air(behind + [teapot])
+  }
 
   var room = Room.furnished([bearer, cover, teapot])
   room.set_hidden(2, true)
