@@ -64,7 +64,6 @@ h2 { font-family: var(--font-heading) }
 }
 
 .panel { display: flex; flex-direction: column; gap: 0.9rem; min-height: 0 }
-.drawer { flex: 1; min-height: 0; overflow-y: auto; scrollbar-width: thin; padding: 2px }
 
 @media (max-width: 56rem) {
   .screen {
@@ -75,11 +74,7 @@ h2 { font-family: var(--font-heading) }
   }
 
   .masthead h1 { font-size: 1.45rem }
-
-  /* The furniture comes straight after the room, so that both are in view at once. */
   .panel { gap: 0.6rem }
-  .panel > .score { order: 1 }
-  .drawer { flex: none; max-height: 16rem }
 }
 
 /* The room. Lengths inside it are in tenths of a pixel. */

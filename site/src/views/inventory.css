@@ -15,6 +15,14 @@
 .words { display: grid; flex: 1; line-height: 1.25 }
 .remarks:not(.warning) { color: var(--muted-foreground) }
 
+/* A cramped workshop_screen.css sets the limit. */
+.entry .remarks {
+  display: -webkit-box;
+  -webkit-box-orient: vertical;
+  -webkit-line-clamp: var(--remark-lines, none);
+  overflow: var(--remark-overflow, visible);
+}
+
 /* A hidden piece's row is dimmed, but not so far that its words can't be read. */
 .entry[aria-disabled="true"] { opacity: 1; color: var(--muted-foreground); cursor: inherit }
 .entry[aria-disabled="true"] .swatch { opacity: 0.4 }

@@ -25,8 +25,8 @@ pub view TracedScore() {
   </section>
 }
 
-pub view InnocenceScore() {
-  <section class="score" aria-label="Innocence">
+pub view InnocenceScore(...section) {
+  <section class="score" aria-label="Innocence" ...>
     <header>
       <h2>"Innocence"</h2>
       if workshop.innocence is some(percent) {

@@ -1,3 +1,6 @@
+/* A cramped workshop_screen.css sets the limit. */
+.frame { width: min(100%, var(--widest-room, 100%)); margin-inline: auto }
+
 .room { touch-action: none }
 .room.placing, .room :global(.piece), .handle { cursor: grab }
 .room.holding, .room.holding :global(*) { cursor: grabbing }

@@ -10,7 +10,18 @@
 }
 
 .toolbar > p { flex: 1; margin: 0; text-align: center; color: var(--muted-foreground) }
-.subject { display: flex; flex: 1 1 14rem; align-items: center; gap: 0.7rem }
+
+/* A cramped workshop_screen.css sets the limit. */
+.subject {
+  display: flex;
+  flex: 1 1 14rem;
+  align-items: center;
+  align-items: safe center;
+  gap: 0.7rem;
+  max-height: var(--tallest-subject, none);
+  overflow-y: var(--subject-overflow, visible);
+}
+
 h2 { margin: 0; font-size: 1.1rem; line-height: 1.2 }
 .name { display: flex; flex-wrap: wrap; align-items: baseline; gap: 0 0.5rem }
 small { color: var(--muted-foreground) }

@@ -20,7 +20,7 @@ pub view WorkshopScreen() {
   var listener = shortcuts.Listener()
 
   <div
-    class="screen"
+    class="screen workshop"
     class.placing={selection.subject is some(:elephant(_))}
     on.keydown={
       if @listener.press(event, commands.usable) is some(command) { commands.run(command) }
@@ -33,9 +33,9 @@ pub view WorkshopScreen() {
     </main>
     <aside class="panel">
       <div class="count"><TracedScore/></div>
-      <InnocenceScore/>
+      <InnocenceScore class="innocence"/>
       <Drawers/>
-      if saves.shows_warning { <SaveWarning/> }
+      if saves.shows_warning { <SaveWarning class="save-warning"/> }
     </aside>
   </div>
 }
@@ -47,6 +47,7 @@ view Drawers() {
 
   <tabs.Tabs
     id="drawers"
+    class="drawer-tabs"
     aria-label="Furniture lists"
     items={Drawer.all}
     selected={@open}
