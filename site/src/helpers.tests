@@ -129,7 +129,7 @@ pub fn open_with_elephant(room: Room) -> BrowserTab {
 pub fn selected_name(tab: BrowserTab) -> Text? { only_text(tab, ".toolbar h2") }
 
 // What the toolbar says beside that name.
-pub fn size_and_turn(tab: BrowserTab) -> Text? { only_text(tab, "#stance") }
+pub fn size_and_turn(tab: BrowserTab) -> Text? { only_text(tab, "#size-and-turn") }
 
 fn only_text(tab: BrowserTab, selector: Str) -> Text? {
   texts = tab.texts(css(selector))

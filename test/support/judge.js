@@ -196,7 +196,7 @@ globalThis.judge = (() => {
     const contrast = distance(pixels, at, colors);
     if (inks[at] == bare) return contrast > allowed && "stray ink";
 
-    // A wash may hide ink, as the elephant's eye does.
+    // A wash may cover ink, as the elephant's eye does.
     const isInTheOpen = around.every(near => regions[near] < firstWash);
     return isInTheOpen && contrast <= palestInk && "missing ink";
   }

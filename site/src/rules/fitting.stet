@@ -167,7 +167,8 @@ pub fn merit(piece: Piece, wanted: [Mark]) -> F64 {
     0.0
   })
 
-  fit - innocence_weight * F64(innocence.doubts_about_stance(piece).sum(doubt => doubt.cost()))
+  fit
+    - innocence_weight * F64(innocence.doubts_about_turn_and_size(piece).sum(doubt => doubt.cost()))
 }
 
 // It's 1 if an edge runs right through the mark, and falls away to 0 at the limit of the pull.

@@ -80,11 +80,11 @@ fn lay_against(mark: Mark, edit rng: Rng) -> Piece? {
   if needed.abs() > kind.lean + loose_angle { return none }
 
   turn = if needed.abs() <= loose_angle { 0 } else { needed.clamp(-kind.lean, kind.lean) }
-  stance = Placement { x: 0, y: 0, turn, size: rng.between(75, 130), is_flipped }
-  Piece { id: 0, kind, placement: stance.moved_to(mark.at.minus(stance.apply([ink.at])[0])) }
+  at_origin = Placement { x: 0, y: 0, turn, size: rng.between(75, 130), is_flipped }
+  Piece { id: 0, kind, placement: at_origin.moved_to(mark.at.minus(at_origin.apply([ink.at])[0])) }
 }
 
-// In front a piece may hide what others trace, and at the back it may be hidden itself.
+// In front a piece may cover what others trace, and at the back it may be covered itself.
 fn at_several_depths(room: Room, piece: Piece) -> List<Hint> {
   claim every hint in result { only_adds_a_piece(room, hint) }
 

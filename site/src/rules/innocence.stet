@@ -111,7 +111,7 @@ pub fn judge(room: Room) -> List<Verdict> {
   List.filled_by(layout.pieces.size, layer => {
     piece = layout.pieces[layer]
     doubts = doubts_about_company(layout, layer)
-      + doubts_about_stance(piece)
+      + doubts_about_turn_and_size(piece)
       + doubts_about_exposure(layout, layer, animal)
     Verdict { piece, doubts }
   })
@@ -137,7 +137,7 @@ fn doubts_about_company(layout: Layout, layer: Size) -> List<Doubt> {
   doubts
 }
 
-pub fn doubts_about_stance(piece: Piece) -> List<Doubt> {
+pub fn doubts_about_turn_and_size(piece: Piece) -> List<Doubt> {
   (turn, size) = (piece.placement.turn.abs(), piece.placement.size)
 
   var doubts = List<Doubt>()

@@ -34,7 +34,7 @@ test "a tilt or an odd size costs more the further it goes" {
   expect scores == [100, 89, 70, 50, 100, 85, 100, 90, 15]
 }
 
-test "a piece is doubted if it's hidden, or shows little but elephant" {
+test "a piece is doubted if it's covered, or shows little but elephant" {
   expect doubts([(:teapot, at(8600, 4400)), dresser]) == [[:buried], []]
   expect doubts([dresser, (:teapot, at(8600, 4800))]) == [[], []]
   expect doubts([(:arc_lamp, at(6130, 3520))]) == [[:bare]]

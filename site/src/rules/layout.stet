@@ -24,7 +24,7 @@ const sole_height = 20
 // Things slide off a piece that's turned by more degrees than this.
 const steepest_ledge = 19
 
-// A ledge is looked for this far under its edge, so that what else stands on it doesn't hide it.
+// A ledge is looked for this far under its edge, so that what else is on it doesn't cover it.
 const under_ledge = 40
 
 // An edge that things can stand on, and the layer of the piece that has it.

@@ -194,13 +194,13 @@ test "a cushion on a seat isn't cutting through it" {
   expect doubts([(:armchair, at(1000, 5150)), (:cushion, at(1000, 5050))]) == [[], []]
 }
 
-test "a piece that hides a fifth of any nearer one cuts through it, and none does from behind" {
+test "a piece that covers a fifth of any nearer one cuts through it, and none does from behind" {
   kind = each(Kind.all.filter(it => it.home is :floor | :surface))
   is_on_table = kind.home == :surface and each(false, true)
   side_table = standing(:side_table, 4800, 6300)
   farther_kinds = Kind.all.filter(it => it.home is :wall | :underfoot | :floor)
 
-  var rng = random.new(Int(kind)), hiding = 0
+  var rng = random.new(Int(kind)), cuts_seen = 0
   for _ in 0..60 {
     nearer = standing(kind, 4800, if is_on_table { 5107 } else { 5400 }, rng.between(50, 150))
     farther_kind = farther_kinds[rng.below(farther_kinds.size)]
@@ -211,16 +211,16 @@ test "a piece that hides a fifth of any nearer one cuts through it, and none doe
     expect cuts([farther] + in_front).is_empty()
 
     found = cuts(in_front + [farther])
-    hidden = overlap(piece_of(nearer), piece_of(farther))
-    if hidden >= 20 {
+    covered = overlap(piece_of(nearer), piece_of(farther))
+    if covered >= 20 {
       expect found == [:cutting_through(kind)]
-      hiding += 1
-    } else if hidden < 3 and overlap(piece_of(farther), piece_of(nearer)) < 3 {
+      cuts_seen += 1
+    } else if covered < 3 and overlap(piece_of(farther), piece_of(nearer)) < 3 {
       expect not found.has(:cutting_through(kind))
     }
   }
 
-  expect hiding >= 3
+  expect cuts_seen >= 3
 }
 
 test "a thing is as near as the furniture that it stands on, however it's piled up" {
@@ -249,7 +249,7 @@ test "a vase stays on its table, though a window's sill is drawn across its foot
 }
 
 test "a little overlap passes" {
-  // A rug that's half as deep hides half as much of the pole.
+  // A rug that's half as deep covers half as much of the pole.
   (size, expected) = each((50, 0), (100, 1))
   rug = (Kind.rug, Placement { x: 8000, y: 5300, size })
   expect cuts([(:floor_lamp, Placement { x: 8000, y: 4500 }), rug]).size == expected

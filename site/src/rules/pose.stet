@@ -16,7 +16,7 @@ pub table Stance | label: Str {
 // The point of a drawing that says where its elephant is. It turns, grows and flips about this.
 pub const pivot = Point { x: 4800, y: 3200 }
 
-// The outline keeps this far inside every side, so that no part can be hidden by pushing it out.
+// The outline keeps this far inside every side, so that no part can be pushed out of sight.
 const margin = 200
 
 const smallest_size = 60

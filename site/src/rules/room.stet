@@ -1,4 +1,4 @@
-// A room is its furniture, from the back to the front, and the elephant that it hides.
+// A room is its furniture, from the back to the front, and the elephant that it traces.
 import json { Json }
 import ./furniture { Kind }
 import ./geometry { Point }
@@ -9,7 +9,8 @@ import ./shape { Shape }
 // This keeps a room quick to score, and its link short enough to send.
 pub const most_pieces = 60
 
-// A hidden piece keeps its place and its layer in the room, but it's no part of the picture.
+// A *hidden* piece is one that the player has switched off. It keeps its place and its layer in the
+// room, but it's no part of the picture. One that's only behind others is *covered*.
 pub data Piece { key id: Int, kind: Kind, placement: Placement, is_hidden: Bool = false }
 
 pub fn Piece.shapes(self) -> List<Shape> {

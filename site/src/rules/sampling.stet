@@ -13,7 +13,7 @@ pub fn ink_of(piece: Piece) -> List<Point> {
   piece.placement.apply(samples_of(piece.kind).map(mark => mark.at))
 }
 
-// It leaves out the ink that the drawing hides by itself.
+// It leaves out the ink that the drawing covers by itself.
 fn sample_ink(drawing: [Shape]) -> List<Mark> {
   spacing = drawing.sum(shape => length_of(shape.points)) / samples_per_piece
 

@@ -1,7 +1,7 @@
 // A shape is one stroke of the pen. A picture is a list of them, from the back to the front.
 import ./geometry { Bounds, Edge, Point, room_bounds }
 
-// A bare line hides nothing. Every other tone is a wash that hides whatever is behind it.
+// A bare line covers nothing. Every other tone is a wash that covers whatever is behind it.
 pub type Tone = line | paper | wood | leaf | rose | sky | gold
 
 pub type Shape {

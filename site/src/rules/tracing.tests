@@ -72,7 +72,7 @@ test "an edge shows through a gap in the shape that's in front of it" {
   expect score([along_both, arch]) == [1]
 }
 
-test "one mark of a stretch may be hidden, but not two" {
+test "one mark of a stretch may be covered, but not two" {
   expect score([along_both, block(:wood, 1200, 500, 1300, 1500)]) == [1, 2]
   expect score([along_both, block(:wood, 1200, 500, 1400, 1500)]) == [2]
 }
@@ -128,7 +128,7 @@ test "separate strokes never add up" {
   expect not is_followed_by([[(-40, 0), (0, 0)], [(0, 0), (40, 0)]])
 }
 
-test "the rest of a run may be further off, or hidden" {
+test "the rest of a run may be further off, or covered" {
   expect is_followed_by([[(60, 0), (61, 0), (110, 0)]])
 
   mark = level_stretch(950, 1000).marks[0]

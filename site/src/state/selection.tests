@@ -53,7 +53,7 @@ test "Move the elephant selects it in place of any piece, and shows the guide" {
   expect tab.count(css(".guide")) == 1 and tab.is_disabled("Undo")
 }
 
-test "Escape, Done, selecting a piece and hiding the guide each let go of the elephant" {
+test "Escape, Done, selecting a piece and turning off the guide each let go of the elephant" {
   tab = open_with_elephant(Room.furnished([(:cat, spot)]))
   match each("escape", "Done", "n", "g", "Add sofa", "Suggest a piece") {
     "escape" => tab.press("escape")

@@ -30,7 +30,7 @@ test "the guide and the score show the stretches that a piece traces, once each"
   expect tab.count(css(".stretches .traced:nth-child(35)")) == 1
 }
 
-test "the guide can be hidden for a look at any time" {
+test "the guide can be turned off for a look at any time" {
   tab = open_tab("/")
   tab.click("Show the guide")
   expect tab.count(css(".guide")) == 0

@@ -60,7 +60,7 @@ pub view Toolbar() {
 view Name(title: Str, placement: Placement) {
   <div class="name">
     <h2>{title}</h2>
-    <small id="stance">"{placement.size}% size, turned {placement.turn}°"</small>
+    <small id="size-and-turn">"{placement.size}% size, turned {placement.turn}°"</small>
   </div>
 }
 

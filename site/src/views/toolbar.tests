@@ -44,7 +44,7 @@ test "the arrows nudge a piece, and go further with Shift" {
   expect placed(tab) == Placement { ..spot, x: 8000 + 220 * x, y: 1500 + 220 * y }
 }
 
-test "a piece in front hides a traced edge, until it's sent to the back" {
+test "a piece in front covers a traced edge, until it's sent to the back" {
   tab = open_with(Room.furnished([
     bookcase_by_front_leg,
     (:rug, Placement { x: 3900, y: 4400, size: 200 }),

@@ -1,4 +1,4 @@
-// The screen on which an elephant is hidden.
+// The screen on which the furniture is arranged along the elephant.
 import icons { Icon }
 import widgets/shortcuts
 import widgets/tabs
