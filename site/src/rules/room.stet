@@ -62,9 +62,6 @@ pub fn Room.piece(self, id: Int) -> Piece? { @pieces[try @layer_of(id)] }
 
 // The pieces that are in the picture, from the back to the front.
 pub fn Room.shown(self) -> List<Piece> {
-  claim every piece in @pieces { result.has(piece) != piece.is_hidden }
-
-  // The picture's order rests on this.
   claim result == @pieces.filter(piece => not piece.is_hidden)
 
   @pieces.filter(piece => not piece.is_hidden)
@@ -74,20 +71,8 @@ spec fn shape_count(pieces: [Piece]) -> Int { pieces.sum(piece => piece.kind.dra
 
 // Everything that's drawn and scored. The elephant has no say in it.
 pub fn Room.picture(self) -> List<Shape> {
-  claim every shape in result {
-    any piece in @pieces { not piece.is_hidden and piece.shapes().has(shape) }
-  }
-
-  claim every piece in @pieces {
-    piece.is_hidden or every shape in piece.shapes() { result.has(shape) }
-  } by {
-    prove piece.is_hidden or @shown().has(piece)
-    prove every drawn in @shown() {
-      every shape in drawn.shapes() { result.has(shape) }
-    }
-  }
-
-  // Each shape comes once, in its drawing's order, after those of all the pieces behind its own.
+  // It's the shapes of the shown pieces and nothing else. Each comes once, in its drawing's order,
+  // after those of all the pieces behind its own.
   spec shown = @shown()
   claim result.size == shape_count(shown) by { shapes_add_up(shown) }
   claim every layer, piece in shown {
@@ -145,8 +130,6 @@ pub fn Room.place_elephant(edit self, pose: Pose) {
 
 pub fn Room.remove(edit self, id: Int) {
   claim @pose == old @pose
-  claim every piece in @pieces { piece.id != id }
-  claim every piece in old @pieces { piece.id == id or @pieces.has(piece) }
   claim match old @layer_of(id) {
     some(layer) => @pieces == (old @pieces).without(layer)
     none => identical(self, old self)

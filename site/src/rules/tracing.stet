@@ -72,27 +72,6 @@ pub fn credited(stretches: [Stretch], picture: [Shape]) -> List<Int> {
   numbers
 }
 
-// No credit comes from nothing, from a dot or a corner, or from ink that's far off, runs another
-// way or is out of sight.
-pub proof fn only_agreeing_ink_counts(mark: Mark, picture: [Shape]) {
-  claim if is_followed(mark, picture) {
-    any layer in 0..picture.size {
-      any index in 0..picture[layer].edge_count() {
-        edge = picture[layer].edge(index)
-        ink = edge.nearest_to(mark.at)
-        gap = ink.minus(mark.at)
-        gap.dot(gap) <= 60 * 60
-          and mark.heading.dot(edge.heading()) != 0
-          and mark.heading.cross(edge.heading()).abs() * 100
-            <= mark.heading.dot(edge.heading()).abs() * 36
-          and is_part_of_a_line(picture[layer], index, mark)
-          and room_bounds.has(ink)
-          and every nearer in layer + 1..picture.size { not picture[nearer].covers(ink) }
-      }
-    }
-  }
-}
-
 // The rule again, in plain numbers and with none of the code's limits or arithmetic.
 spec fn agrees(picture: [Shape], layer: Size, index: Int, mark: Mark) -> Bool {
   edge = picture[layer].edge(index)
@@ -108,7 +87,9 @@ spec fn agrees(picture: [Shape], layer: Size, index: Int, mark: Mark) -> Bool {
     and every nearer in layer + 1..picture.size { not picture[nearer].covers(ink) }
 }
 
-// A rule that was too strict would pass the claim above, but not this one.
+// With the claim on `is_followed`, this is the whole promise. No credit comes from nothing, from a
+// dot or a corner, or from ink that's far off, runs another way or is out of sight. Nor is any
+// other ink refused.
 pub proof fn exactly_agreeing_edges_follow(picture: [Shape], layer: Size, index: Int, mark: Mark) {
   require layer < picture.size, 0 <= index < picture[layer].edge_count()
   claim follows(picture, layer, index, mark) == agrees(picture, layer, index, mark)
