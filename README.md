@@ -135,8 +135,8 @@ any shift in from the margin. Suggestions are unlimited.
 - A plain click selects the piece that's under the pointer when the button comes up.
 - A hidden piece can't be selected, by N or by its row. A piece is let go of however it comes to be
   hidden, and showing it doesn't select it.
-- A drag ends where it is at any edit, even a refused one, at Finish, and when the elephant is
-  selected or let go of. Escape calls it off.
+- A drag ends where it is at any edit, at Finish, and when the elephant is selected, let go of or
+  refused a turn or size. Escape calls it off.
 - A piece grows by = or the number pad's +, and not by Shift and =. The keys [ and ] do nothing with
   AltGr or Option.
 
